@@ -1,0 +1,70 @@
+// The riverbank: where its footholds are, and how good the clay is at each.
+import ./vector { Vector }
+
+pub const ledge_count = 8
+pub const ledge_length = 7
+
+// How far apart the footholds on a ledge are, and how far she can stretch for one, in meters.
+pub const spacing = 0.75
+pub const reach = 0.7
+
+pub type Ledge = Int where 0 <= it < ledge_count
+pub type Step = Int where 0 <= it < ledge_length
+
+// The steps of a ledge are counted from its left end.
+pub data Foothold { ledge: Ledge, step: Step }
+
+pub table Clay | grams_a_bite: Int | label: Str {
+  red          | 1                 | "red earth"
+  ochre        | 2                 | "ochre clay"
+  white        | 4                 | "white clay"
+}
+
+// A ledge's seam is the one step where the white clay shows.
+data Shelf { left: F64, height: F64, seam: Step }
+
+const shelves = [
+  Shelf { left: -5.0, height: 5.0, seam: 2 },
+  Shelf { left: 1.3, height: 5.2, seam: 3 },
+  Shelf { left: -6.0, height: 6.7, seam: 4 },
+  Shelf { left: 0.2, height: 6.9, seam: 5 },
+  Shelf { left: -4.4, height: 8.4, seam: 1 },
+  Shelf { left: 1.8, height: 8.6, seam: 2 },
+  Shelf { left: -5.6, height: 10.1, seam: 3 },
+  Shelf { left: 0.7, height: 10.3, seam: 4 },
+]
+
+pub const footholds: List<Foothold> = list_footholds()
+
+fn list_footholds() -> List<Foothold> {
+  var all = List<Foothold>()
+  for ledge in 0..ledge_count {
+    for step in 0..ledge_length { all.push(Foothold { ledge, step }) }
+  }
+
+  all
+}
+
+pub fn Foothold.position(self) -> Vector {
+  shelf = shelves[@ledge]
+  Vector { x: shelf.left + F64(@step) * spacing, y: shelf.height }
+}
+
+pub fn Foothold.clay(self) -> Clay {
+  match (@step - shelves[@ledge].seam).abs() {
+    0 => :white
+    1 => :ochre
+    else => :red
+  }
+}
+
+// The foothold that many steps to the right, unless that's past an end of the ledge.
+pub fn Foothold.along(self, steps: Int) -> Foothold? {
+  Foothold { ledge: @ledge, step: try Step.of(@step + steps) }
+}
+
+// The foothold that a bird who touches the cliff here would grab, if any is within her reach.
+pub fn foothold_near(point: Vector) -> Foothold? {
+  nearest = try footholds.min_by(foothold => (foothold.position() - point).length())
+  if (nearest.position() - point).length() <= reach { nearest } else { none }
+}
