@@ -1,0 +1,132 @@
+// Who holds which foothold, and what an arrival does to the birds who are already there.
+import ./bank { Foothold, Step, ledge_length }
+
+// There are more birds than footholds, so there's never room for everyone.
+pub const flock_size = 60
+
+pub type Bird = Int where 0 <= it < flock_size
+pub const player: Bird = 0
+
+// Each bird has an entry in `perches`, which is none while she's on the wing.
+pub type Flock { pub readonly perches: List<Foothold?> }
+  // The flock's count never changes.
+  claim @perches.size == flock_size
+  // No two birds ever hold the same foothold.
+  claim every a in 0..flock_size {
+    every b in 0..flock_size { a == b or @perches[a] is none or @perches[a] != @perches[b] }
+  }
+
+pub fn Flock.new() -> Flock { Flock { perches: List.filled(flock_size, none) } }
+
+pub fn Flock.perched_count(self) -> Int { @perches.count(perch => perch is not none) }
+pub fn Flock.flying_count(self) -> Int { @perches.count(perch => perch is none) }
+
+pub fn Flock.is_free(self, foothold: Foothold) -> Bool {
+  claim result == (every bird in 0..flock_size { @perches[bird] != foothold })
+
+  not @perches.has(foothold)
+}
+
+// The free step of the same ledge that's nearest to a foothold, which may be the foothold's own.
+// Of two that are equally near, it's the left one.
+pub fn Flock.nearest_opening(self, to: Foothold) -> Step? {
+  claim if result is some(step) { @is_free(Foothold { ledge: to.ledge, step }) }
+  claim every step: Step {
+    if @is_free(Foothold { ledge: to.ledge, step }) {
+      result is some(nearest) and (nearest - to.step).abs() <= (step - to.step).abs()
+    }
+  }
+
+  var best: Step? = none
+  for step in 0..ledge_length {
+    if not @is_free(Foothold { ledge: to.ledge, step }) { continue }
+    if best is some(other) and (other - to.step).abs() <= (step - to.step).abs() { continue }
+    best = step
+  }
+
+  best
+}
+
+// A bird lands on a foothold, or shuffles to it. If it's held, she stays where she was.
+pub fn Flock.settle(edit self, bird: Bird, foothold: Foothold) {
+  claim @perches[bird] == (if old @is_free(foothold) { some(foothold) } else { old @perches[bird] })
+  claim every other in 0..flock_size { other == bird or @perches[other] == old @perches[other] }
+
+  if @is_free(foothold) { @perches[bird] = foothold }
+}
+
+pub fn Flock.take_off(edit self, bird: Bird) { @perches[bird] = none }
+
+pub fn Flock.flush(edit self) {
+  claim every perch in @perches { perch is none }
+
+  @perches = List.filled(flock_size, none)
+}
+
+// A gentle arrival takes the nearest opening herself, and disturbs nobody. Only on a full ledge
+// does the row have to make room for her.
+pub fn Flock.squeeze_in(edit self, bird: Bird, at: Foothold) {
+  require @perches[bird] is none
+  claim @perches[bird]
+    == Foothold { ledge: at.ledge, step: (old @nearest_opening(at)) else at.step }
+  claim if old @nearest_opening(at) is not none {
+    every other in 0..flock_size { other == bird or @perches[other] == old @perches[other] }
+  }
+
+  if @nearest_opening(at) is some(step) {
+    @settle(bird, Foothold { ledge: at.ledge, step })
+  } else {
+    @barge_in(bird, at)
+  }
+}
+
+// A firm arrival takes the foothold that she hits, and bumps the row along to the nearest opening.
+// A full ledge is bumped toward its nearer end, where the last bird flies off.
+pub fn Flock.barge_in(edit self, bird: Bird, at: Foothold) {
+  require @perches[bird] is none
+  claim @perches[bird] == at
+  claim every other in 0..flock_size {
+    other == bird
+      or is_fair_bump(old @perches[other], @perches[other], at, old @nearest_opening(at))
+  }
+
+  // Nobody is driven off a ledge that has room, and no arrival drives off two birds.
+  claim every a in 0..flock_size {
+    if old @perches[a] is some(lost) and @perches[a] is none {
+      (every step: Step { not old @is_free(Foothold { ledge: lost.ledge, step }) })
+        and (every b in 0..flock_size {
+          a == b or old @perches[b] is none or @perches[b] is not none
+        })
+    }
+  }
+
+  past_the_end = if at.step <= ledge_length / 2 { -1 } else { ledge_length }
+  gap: Int = @nearest_opening(at) else past_the_end
+  @perches = @perches.map(perch => bumped(perch, at, gap))
+  @perches[bird] = at
+}
+
+// Where a bird ends up, when the row that starts at `hit` is pushed along to the step `gap`.
+fn bumped(perch: Foothold?, hit: Foothold, gap: Int) -> Foothold? {
+  foothold = try perch
+  if foothold.ledge != hit.ledge { return foothold }
+  if hit.step <= foothold.step < gap { return foothold.along(1) }
+  if gap < foothold.step <= hit.step { return foothold.along(-1) }
+  foothold
+}
+
+// The birds between the hit and the opening each move one step toward the opening, and the rest
+// stay put. With no opening, a bird on that ledge moves at most a step, or flies off from one of
+// its ends.
+spec fn is_fair_bump(before: Foothold?, after: Foothold?, hit: Foothold, opening: Step?) -> Bool {
+  from = before else return after is none
+  if from.ledge != hit.ledge { return after == from }
+  to = after else return opening is none and (from.step == 0 or from.step == ledge_length - 1)
+  if to.ledge != from.ledge or (to.step - from.step).abs() > 1 { return false }
+  gap = opening else return true
+  if min(hit.step, gap) <= from.step <= max(hit.step, gap) {
+    (to.step - gap).abs() == (from.step - gap).abs() - 1
+  } else {
+    to == from
+  }
+}
