@@ -1,0 +1,48 @@
+const start = Flight { position: Vector { y: 12.0, z: -50.0 }, speed: 9.0 }
+
+fn flown(from: Flight, hundredths: Int, controls: Controls) -> Flight {
+  var flight = from
+  for _ in 0..hundredths { flight = flight.after(0.01, controls) }
+  flight
+}
+
+// The height that she could reach, if all of her speed were turned into it.
+fn energy(flight: Flight) -> F64 { flight.position.y + flight.speed * flight.speed / 19.6 }
+
+test "a dive trades height for speed, and a flare trades it back" {
+  dived = flown(start, 100, Controls { wings: :diving })
+  expect dived.position.y < 8.0 and dived.speed > 12.0
+
+  level = flown(dived, 80, Controls {})
+  flared = flown(level, 120, Controls { wings: :flaring })
+  expect flared.position.y > level.position.y + 3.5 and flared.speed < 3.5
+}
+
+test "a bank carries her to that side, and she straightens out when it ends" {
+  banked = flown(start, 60, Controls { bank: :left })
+  expect banked.position.x < -1.0 and banked.heading < -0.3
+  expect flown(banked, 150, Controls {}).heading.abs() < 0.01
+  expect flown(start, 60, Controls { bank: :right }).position.x > 1.0
+}
+
+test "a flare that's held too long ends in a stall" {
+  expect not flown(start, 90, Controls { wings: :flaring }).has_stalled()
+  expect flown(start, 150, Controls { wings: :flaring }).has_stalled()
+}
+
+test "her angle counts both how far she has flared and how far she has turned" {
+  expect Flight { ..start, slope: 0.0 }.contact() == Contact { speed: 90, angle: 90 }
+  expect Flight { ..start, speed: 2.46, flare: 1.0 }.contact() == Contact { speed: 25, angle: 11 }
+  expect Flight { ..start, flare: 1.0, heading: 0.36 }.contact().angle == 23
+}
+
+test "no way of flying gains her energy" (moves: List<(Controls, u8)>) {
+  var flight = start
+  for (controls, hundredths) in moves {
+    next = flown(flight, hundredths, controls)
+
+    // The allowance is for the least speed, which keeps her from stopping dead in the air.
+    expect energy(next) <= energy(flight) + 0.02
+    flight = next
+  }
+}
