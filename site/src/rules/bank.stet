@@ -24,14 +24,14 @@ pub table Clay | grams_a_bite: Int | label: Str {
 data Shelf { left: F64, height: F64, seam: Step }
 
 const shelves = [
-  Shelf { left: -5.0, height: 5.0, seam: 2 },
-  Shelf { left: 1.3, height: 5.2, seam: 3 },
-  Shelf { left: -6.0, height: 6.7, seam: 4 },
-  Shelf { left: 0.2, height: 6.9, seam: 5 },
-  Shelf { left: -4.4, height: 8.4, seam: 1 },
-  Shelf { left: 1.8, height: 8.6, seam: 2 },
-  Shelf { left: -5.6, height: 10.1, seam: 3 },
-  Shelf { left: 0.7, height: 10.3, seam: 4 },
+  Shelf { left: -5.0, height: 6.5, seam: 2 },
+  Shelf { left: 1.3, height: 6.7, seam: 3 },
+  Shelf { left: -6.0, height: 8.2, seam: 4 },
+  Shelf { left: 0.2, height: 8.4, seam: 5 },
+  Shelf { left: -4.4, height: 9.9, seam: 1 },
+  Shelf { left: 1.8, height: 10.1, seam: 2 },
+  Shelf { left: -5.6, height: 11.6, seam: 3 },
+  Shelf { left: 0.7, height: 11.8, seam: 4 },
 ]
 
 pub const footholds: List<Foothold> = list_footholds()

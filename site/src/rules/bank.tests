@@ -4,9 +4,9 @@ test "a bird who touches a foothold grabs that one" {
 }
 
 test "she can stretch a little, but not across the bare clay between ledges" {
-  expect foothold_near(Vector { x: -4.2, y: 5.6 }) == Foothold { ledge: 0, step: 1 }
-  expect foothold_near(Vector { x: -4.2, y: 5.85 }) is none
-  expect foothold_near(Vector { x: 20.0, y: 5.0 }) is none
+  expect foothold_near(Vector { x: -4.2, y: 7.1 }) == Foothold { ledge: 0, step: 1 }
+  expect foothold_near(Vector { x: -4.2, y: 7.35 }) is none
+  expect foothold_near(Vector { x: 20.0, y: 6.5 }) is none
 }
 
 test "the clay is white at a ledge's seam, and ochre on either side of it" {

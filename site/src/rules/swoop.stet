@@ -1,0 +1,44 @@
+// One approach to the cliff, from the far side of the river until she first touches something.
+import ./flight { Controls, Flight }
+
+// A swoop moves in ticks of the player's time, so it plays out the same on every screen.
+pub const tick_seconds = 1.0 / 60.0
+
+const skimming_height = 0.15
+
+pub type Ending = touched | splashed | stalled
+
+// `path` has her flight at each tick so far.
+pub type Swoop { pub readonly path: List<Flight> }
+  claim @path.size > 0
+  // The path stops at first contact, so whatever is judged from its end is judged from that moment.
+  claim every tick in 0..@path.size - 1 { not (@path[tick].position.z >= 0.0) }
+
+pub fn Swoop.new(start: Flight) -> Swoop { Swoop { path: [start] } }
+
+pub fn Swoop.flight(self) -> Flight { @path[@path.size - 1] }
+pub fn Swoop.ending(self) -> Ending? { ending_of(@flight()) }
+
+pub fn Swoop.tick(edit self, controls: Controls) {
+  // Nothing that she does afterward can change how a swoop ended.
+  claim if old @ending() is not none { identical(self, old self) }
+
+  if @ending() is none { @path.push(ticked(@flight(), controls)) }
+}
+
+pub fn ending_of(flight: Flight) -> Ending? {
+  if flight.position.z >= 0.0 { return :touched }
+  if flight.position.y <= skimming_height { return :splashed }
+  if flight.has_stalled() { :stalled } else { none }
+}
+
+// A `share` of less than a whole tick is for drawing her between two of them.
+pub fn ticked(flight: Flight, controls: Controls, share: F64 = 1.0) -> Flight {
+  flight.after(tick_seconds * pace(flight) * share, controls)
+}
+
+// At life's speed a landing is over in a blink, so time slows as the moment to flare comes near.
+fn pace(flight: Flight) -> F64 {
+  farness = ((flight.distance() - 11.0) / 16.0).clamp(0.0, 1.0)
+  max(0.28 + 0.42 * farness, 0.55 * flight.flare)
+}
