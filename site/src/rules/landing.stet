@@ -1,0 +1,77 @@
+// What comes of a swoop: where she ends up, what it does to the flock, and how much clay she eats.
+import ./bank { Foothold, foothold_near }
+import ./flock { Flock, flock_size, player }
+import ./judging { Contact, judge }
+
+pub const perfect_speed = 22
+
+pub table Outcome | bites: Int | title: Str {
+  perfect         | 12         | "Perfect"
+  gentle          | 9          | "Gentle"
+  squeezed        | 6          | "Squeezed in"
+  firm            | 4          | "Firm"
+  crashed         | 0          | "Crash"
+  slipped         | 0          | "No foothold"
+  stalled         | 0          | "Fell short"
+  splashed        | 0          | "Splash"
+}
+
+// `foothold` is the one that she ends up holding. `bumped` counts the neighbors who moved along the
+// ledge, and `flown` those who left the bank.
+pub data Landing {
+  outcome: Outcome,
+  contact: Contact? = none,
+  foothold: Foothold? = none,
+  bumped: Int = 0,
+  flown: Int = 0,
+}
+
+pub fn Landing.grams(self) -> Int {
+  foothold = @foothold else return 0
+  @outcome.bites * foothold.clay().grams_a_bite
+}
+
+// She touches the cliff. `hit` is the foothold that's within her reach, if there is one.
+pub fn land(edit flock: Flock, contact: Contact, hit: Foothold?) -> Landing {
+  require flock.perches[player] is none
+  claim result.contact == contact and result.foothold == flock.perches[player]
+  claim (result.outcome == :crashed) == (judge(contact) == :crash)
+  claim (result.outcome == :firm) == (judge(contact) == :firm and hit is not none)
+  claim (result.outcome is :perfect | :gentle | :squeezed)
+    == (judge(contact) == :gentle and hit is not none)
+  claim if result.outcome == :crashed {
+    every perch in flock.perches { perch is none }
+  }
+
+  claim if result.outcome == :slipped { flock.perches == old flock.perches }
+  claim if result.outcome is :perfect | :gentle | :firm { result.foothold == hit }
+
+  before = copy flock
+  outcome = arrive(edit flock, contact, hit)
+  var landing = Landing { outcome, contact, foothold: flock.perches[player] }
+  for bird, perch in before.perches {
+    if perch is none or flock.perches[bird] == perch { continue }
+    if flock.perches[bird] is none { landing.flown += 1 } else { landing.bumped += 1 }
+  }
+
+  landing
+}
+
+fn arrive(edit flock: Flock, contact: Contact, hit: Foothold?) -> Outcome {
+  arrival = judge(contact)
+  if arrival == :crash {
+    flock.flush()
+    return :crashed
+  }
+
+  foothold = hit else return :slipped
+  if arrival == :firm {
+    flock.barge_in(player, foothold)
+    return :firm
+  }
+
+  was_free = flock.is_free(foothold)
+  flock.squeeze_in(player, foothold)
+  if not was_free { return :squeezed }
+  if contact.speed <= perfect_speed { :perfect } else { :gentle }
+}
