@@ -1,0 +1,30 @@
+// What the other birds get up to. It only ever asks the flock, which refuses a foothold that's
+// held.
+import random { Rng }
+import ./bank { footholds }
+import ./flock { Bird, Flock, flock_size, player }
+
+// One bird, picked at random, may take a step along her ledge or leave it.
+pub fn shuffle(edit flock: Flock, edit rng: Rng) {
+  claim flock.perches[player] == old flock.perches[player]
+
+  bird = some_neighbor(edit rng)
+  here = flock.perches[bird] else return
+  if rng.chance(0.1) { return flock.take_off(bird) }
+
+  next = here.along(if rng.chance(0.5) { -1 } else { 1 }) else return
+  is_worse = next.clay().grams_a_bite < here.clay().grams_a_bite
+  if not is_worse or rng.chance(0.5) { flock.settle(bird, next) }
+}
+
+// One bird, picked at random, comes down if she's flying. She tries the better of two footholds.
+pub fn drop_in(edit flock: Flock, edit rng: Rng) {
+  claim flock.perches[player] == old flock.perches[player]
+
+  bird = some_neighbor(edit rng)
+  if flock.perches[bird] is not none { return }
+  wanted = rng.sample(footholds, 2).max_by(foothold => foothold.clay().grams_a_bite) else return
+  flock.settle(bird, wanted)
+}
+
+fn some_neighbor(edit rng: Rng) -> Bird { 1 + rng.below(flock_size - 1) }

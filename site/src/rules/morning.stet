@@ -1,0 +1,98 @@
+// A whole game: a morning of swoops at one bank, which grows more crowded as it goes on.
+import random { Rng }
+import ./bank { foothold_near }
+import ./bustle
+import ./flight { Controls, Flight }
+import ./flock { Flock, player }
+import ./landing { Landing, land }
+import ./swoop { Swoop }
+import ./vector { Vector }
+
+pub const swoops_a_morning = 7
+
+const ticks_between_shuffles = 18
+const ticks_of_alarm = 240
+const first_crowd = 34
+const newcomers_a_swoop = 2
+
+// A swoop that's over, with the path that the replay draws.
+pub data Visit { landing: Landing, path: List<Flight> }
+
+pub type Morning {
+  pub readonly flock: Flock,
+  pub readonly swoop: Swoop,
+  pub readonly visits: List<Visit> = [],
+  rng: Rng,
+  ticks: Int = 0,
+  calm_at: Int = 0,
+}
+  claim @visits.size + (if @swoop.ending() is none { 1 } else { 0 }) <= swoops_a_morning
+  claim if @swoop.ending() is none { @flock.perches[player] is none }
+
+pub fn Morning.new(seed: Int) -> Morning {
+  var rng = random.new(seed), flock = Flock()
+  while flock.perched_count() < first_crowd { bustle.drop_in(edit flock, edit rng) }
+  swoop = set_out(0, edit rng)
+  Morning { flock, swoop, rng }
+}
+
+// Each swoop starts a little faster, nearer and further off to one side than the one before.
+fn set_out(done: Int, edit rng: Rng) -> Swoop {
+  lateness = F64(done)
+  side = if rng.chance(0.5) { -1.0 } else { 1.0 }
+  position = Vector { x: side * (1.5 + 0.7 * lateness), y: 12.5, z: lateness - 52.0 }
+  Swoop(Flight { position, speed: 9.0 + 0.3 * lateness })
+}
+
+pub fn Morning.is_flying(self) -> Bool { @swoop.ending() is none }
+pub fn Morning.is_over(self) -> Bool { @visits.size == swoops_a_morning }
+pub fn Morning.grams(self) -> Int { @visits.sum(visit => visit.landing.grams()) }
+
+// The swoop that she's on or has just finished, counting from 1.
+pub fn Morning.swoop_number(self) -> Int {
+  @visits.size + (if @is_flying() { 1 } else { 0 })
+}
+
+// Moves the other birds on by a tick. After a crash, they keep away for a while.
+pub fn Morning.tick_flock(edit self) {
+  @ticks += 1
+  if @ticks < @calm_at { return }
+  if @ticks % ticks_between_shuffles == 0 { bustle.shuffle(edit @flock, edit @rng) }
+  if @flock.perched_count() < first_crowd + newcomers_a_swoop * (@swoop_number() - 1) {
+    bustle.drop_in(edit @flock, edit @rng)
+  }
+}
+
+// Moves her on by a tick, and returns the landing if that ended her swoop.
+pub fn Morning.tick_player(edit self, controls: Controls) -> Landing? {
+  // Each swoop is scored once, at the tick when it ends.
+  claim (result is not none) == (old @is_flying() and not @is_flying())
+  claim @visits.size == old @visits.size + (if result is none { 0 } else { 1 })
+  claim every i in 0..(old @visits.size) { @visits[i].landing == old @visits[i].landing }
+  claim if result is some(landing) { @visits[@visits.size - 1].landing == landing }
+
+  // What's judged is her speed and angle at first contact.
+  claim if result is some(landing) and @swoop.ending() == :touched {
+    landing.contact == @swoop.flight().contact()
+  }
+
+  if not @is_flying() { return none }
+  @swoop.tick(controls)
+  flight = @swoop.flight()
+  landing = match try @swoop.ending() {
+    :touched => land(edit @flock, flight.contact(), foothold_near(flight.position))
+    :splashed => Landing { outcome: :splashed }
+    :stalled => Landing { outcome: :stalled }
+  }
+
+  if landing.outcome == :crashed { @calm_at = @ticks + ticks_of_alarm }
+  @visits.push(Visit { landing, path: @swoop.path })
+  landing
+}
+
+// She leaves the bank and comes round again, unless she's still flying or the morning is over.
+pub fn Morning.come_round(edit self) {
+  if @is_flying() or @is_over() { return }
+  @flock.take_off(player)
+  @swoop = set_out(@visits.size, edit @rng)
+}

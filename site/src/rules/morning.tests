@@ -1,0 +1,57 @@
+import ./bank { Foothold }
+import ./pilot { steer }
+
+fn finish(edit morning: Morning, controls: fn(Flight) -> Controls) -> Landing {
+  loop {
+    morning.tick_flock()
+    if morning.tick_player(controls(morning.swoop.flight())) is some(landing) { return landing }
+  }
+}
+
+test "seven firm landings on white clay are 112 grams, and there's no eighth" {
+  var morning = Morning(1)
+  seam = Foothold { ledge: 5, step: 2 }
+  for number in 1..=7 {
+    expect morning.swoop_number() == number and not morning.is_over()
+    landing =
+      finish(edit morning, flight => steer(flight, seam.position() + Vector { y: 0.4 }, :firm))
+    expect (landing.outcome, landing.foothold) == (:firm, seam)
+    morning.come_round()
+  }
+
+  expect morning.is_over() and not morning.is_flying()
+  expect morning.grams() == 112
+  expect morning.flock.perched_count() >= 45
+}
+
+test "after a crash the bank stays empty for four seconds, and then fills again" {
+  var morning = Morning(2)
+  expect finish(edit morning, _ => Controls {}).outcome == :crashed
+  for _ in 0..239 { morning.tick_flock() }
+  expect morning.flock.perched_count() == 0
+  for _ in 0..240 { morning.tick_flock() }
+  expect morning.flock.perched_count() >= 33
+}
+
+test "a swoop can't be started over halfway" {
+  var morning = Morning(3)
+  _ = morning.tick_player(Controls {})
+  morning.come_round()
+  expect morning.swoop.path.size == 2
+}
+
+test "the other birds shuffle along their ledges a step at a time" {
+  var morning = Morning(4), steps = 0
+  for _ in 0..1200 {
+    before = copy morning.flock
+    bustle.shuffle(edit morning.flock, edit morning.rng)
+    for bird, perch in before.perches {
+      if perch is some(from) and morning.flock.perches[bird] is some(to) and from != to {
+        expect to == from.along(1) or to == from.along(-1)
+        steps += 1
+      }
+    }
+  }
+
+  expect steps > 50
+}
