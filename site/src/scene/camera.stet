@@ -1,0 +1,34 @@
+// The camera always faces the cliff squarely, so anything flat at one depth only needs scaling.
+import ../rules/flight { Flight }
+import ../rules/vector { Vector }
+
+const meters_behind = 11.0
+
+// A place on the canvas, in CSS pixels.
+pub data Point { x: F64, y: F64 }
+pub data Camera { eye: Vector, width: F64, height: F64 }
+
+// The eye rides above her to see past her, and comes down level with her as she lands.
+pub fn eye_behind(flight: Flight) -> Vector {
+  above = 0.1 + 2.0 * (flight.distance() / 7.0).clamp(0.0, 1.0)
+  flight.position + Vector { y: above, z: -meters_behind }
+}
+
+pub fn Camera.horizon(self) -> F64 { @height * 0.4 }
+
+// How many pixels a meter covers at a depth.
+pub fn Camera.scale_at(self, z: F64) -> F64 {
+  focal_length = (@height * 1.75).clamp(@width * 0.7, @width * 2.6)
+  focal_length / max(z - @eye.z, 0.5)
+}
+
+pub fn Camera.project(self, place: Vector) -> Point {
+  scale = @scale_at(place.z)
+  Point { x: @width / 2.0 + (place.x - @eye.x) * scale, y: @horizon() - (place.y - @eye.y) * scale }
+}
+
+test "a place twice as far away is half as far from the middle" {
+  camera = Camera { eye: Vector { y: 5.0, z: -10.0 }, width: 1280.0, height: 800.0 }
+  expect camera.project(Vector { x: 1.0, y: 6.0 }) == Point { x: 780.0, y: 180.0 }
+  expect camera.project(Vector { x: 1.0, y: 6.0, z: 10.0 }) == Point { x: 710.0, y: 250.0 }
+}
