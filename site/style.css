@@ -2,15 +2,47 @@
 
 @palette { color: #f5b921; gray: warm }
 
+:root {
+  --font-heading: "Iowan Old Style", "Palatino Linotype", Palatino, Georgia, "Liberation Serif", serif;
+  --edge: clamp(0.5rem, 2vmin, 1.25rem);
+  --night: #0e1c1e;
+  --glass: rgb(14 28 30 / 0.84);
+  --cream: #fbf1dc;
+  --gold: #ffcb3d;
+}
+
 .game {
   position: fixed;
   inset: 0;
   overflow: hidden;
-  background: #12211f;
+  background: var(--night);
+  color: var(--cream);
 }
 
 .stage {
   position: absolute;
   width: 100%;
   height: 100%;
+}
+
+.panel {
+  position: absolute;
+  display: grid;
+  gap: 0.8rem;
+  max-width: calc(100% - 2 * var(--edge));
+  padding: clamp(0.9rem, 3vmin, 1.6rem);
+  border-radius: 1.25rem;
+  background: var(--glass);
+}
+
+.panel :is(h1, h2, p, dl) { margin: 0 }
+
+button.primary {
+  min-height: 2.9rem;
+  padding-inline: 1.5rem;
+  border-radius: 2rem;
+  background: var(--gold);
+  color: var(--night);
+  font-size: 1.05rem;
+  font-weight: 700;
 }

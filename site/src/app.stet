@@ -1,7 +1,26 @@
+import ./controls { Pads }
+import ./game
 import ./stage { Stage }
 
 view Page() {
-  <main class="game dark">
+  <main
+    class="game dark"
+    on.keydown={if game.is_steering { controls.press_key(event) }}
+    on.keyup={controls.release_key(event)}
+  >
     <Stage/>
+    if game.phase == :title { <Title/> }
+    if game.is_steering { <Pads/> }
   </main>
+}
+
+view Title() {
+  <section class="title panel">
+    <h1><small>"Landing at the "</small>"Clay Lick"</h1>
+    <p>
+      "Macaws crowd this riverbank at dawn to eat clay, and there’s never enough room. "
+      "Dive for speed, then flare, so that you run out of it just at a free foothold."
+    </p>
+    <button class="primary" autofocus on.click={game.start()}>"Take wing"</button>
+  </section>
 }

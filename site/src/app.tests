@@ -9,3 +9,32 @@ test "the first screen shows red clay under a blue sky" {
   clay = tab.color_at(css(".stage"), 700.0, 560.0)
   expect sky.b > sky.r and clay.r > clay.g > clay.b
 }
+
+test "she's drawn in scarlet, below the middle of the screen" {
+  tab = open_tab("/")
+  tab.click("Take wing")
+  wait(100ms)
+  back = tab.color_at(css(".stage"), 640.0, 587.0)
+  expect (back.r, back.g, back.b) == (232, 40, 30)
+}
+
+test "a move lasts until every key that holds it is let go" {
+  tab = open_tab("/")
+  tab.click("Take wing")
+  tab.key_down("down")
+  tab.key_down("s")
+  tab.key_up("down")
+  expect tab.attribute("Dive", "aria-pressed") == "true"
+  tab.key_up("s")
+  expect tab.attribute("Dive", "aria-pressed") == "false"
+}
+
+test "two fingers hold two pads, and an interrupted touch lets go of both" {
+  tab = open_tab("/")
+  tab.click("Take wing")
+  tab.finger_down("Bank left", 30.0, 30.0)
+  tab.finger_down("Dive", 30.0, 30.0, finger: 2)
+  expect tab.count(css(".pads [aria-pressed=true]")) == 2
+  tab.cancel_touch()
+  expect tab.count(css(".pads [aria-pressed=true]")) == 0
+}

@@ -6,6 +6,8 @@ const meters_behind = 11.0
 
 // A place on the canvas, in CSS pixels.
 pub data Point { x: F64, y: F64 }
+pub Point is vector
+
 pub data Camera { eye: Vector, width: F64, height: F64 }
 
 // The eye rides above her to see past her, and comes down level with her as she lands.

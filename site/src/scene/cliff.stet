@@ -1,5 +1,6 @@
 // Paints the clay: its beds, its weathering and its ledges. The pen is in meters.
 import browser
+import math { tau }
 import random { Rng }
 import ../rules/bank { Clay, Foothold, footholds, spacing }
 import ./brush { Pen, between, hsl, oval, wobble }
@@ -96,16 +97,18 @@ fn paint_hollow(pen: Pen, foothold: Foothold) {
 fn paint_seam(pen: Pen, foothold: Foothold, edit rng: Rng) {
   at = foothold.position()
   pen.fill_style = seam_color(foothold.clay())
-  for _ in 0..60 {
-    (x, y) = (at.x + between(edit rng, -0.25, 0.25), at.y + between(edit rng, -0.22, 0.46))
-    oval(pen, x, y, between(edit rng, 0.1, 0.22), between(edit rng, 0.03, 0.08))
+  for _ in 0..130 {
+    (turn, out) = (rng.float() * tau, rng.float().sqrt())
+    (x, y) = (at.x + 0.4 * out * turn.cos(), at.y + 0.08 + 0.34 * out * turn.sin())
+    size = 0.19 - 0.12 * out
+    oval(pen, x, y, size, size * 0.55, tilt: 0.15)
   }
 }
 
 table seam_color(clay: Clay) -> Str {
   :red   => "rgb(125 58 38 / 0.12)"
-  :ochre => "rgb(232 172 68 / 0.55)"
-  :white => "rgb(252 246 230 / 0.65)"
+  :ochre => "rgb(232 172 68 / 0.3)"
+  :white => "rgb(252 246 230 / 0.45)"
 }
 
 fn paint_lip(pen: Pen, foothold: Foothold, edit rng: Rng) {

@@ -1,0 +1,70 @@
+// What the player is holding down, on the keyboard and on the pads at the foot of the screen.
+import ./rules/flight { Bank, Controls, Wings }
+
+table Move | label: Str   | key_cap: Str {
+  left     | "Bank left"  | "←"
+  right    | "Bank right" | "→"
+  dive     | "Dive"       | "↓"
+  flare    | "Flare"      | "↑"
+}
+
+// Keys go by their place on the keyboard, so that Shift and the layout make no difference.
+table move_for(code: Str) -> Move? {
+  "ArrowLeft" or "KeyA"          => :left
+  "ArrowRight" or "KeyD"         => :right
+  "ArrowDown" or "KeyS"          => :dive
+  "ArrowUp" or "KeyW" or "Space" => :flare
+  else                           => none
+}
+
+// Two keys or fingers may hold the same move, and it lasts until both let go.
+type Grip = keyboard(code: Text) | pointer(id: Int)
+
+var held = Map<Grip, Move>()
+
+pub live controls = Controls { bank: bank(), wings: wings() }
+
+fn is_held(move: Move) -> Bool { @held.any((_, other) => other == move) }
+
+fn bank() -> Bank {
+  if is_held(:left) == is_held(:right) { return :level }
+  if is_held(:left) { :left } else { :right }
+}
+
+fn wings() -> Wings {
+  if is_held(:flare) { return :flaring }
+  if is_held(:dive) { :diving } else { :gliding }
+}
+
+pub fn press_key(event: KeyEvent) {
+  if event.ctrl or event.alt or event.meta { return }
+  move = move_for(event.code) else return
+  event.prevent_default()
+  @held[:keyboard(event.code)] = move
+}
+
+pub fn release_key(event: KeyEvent) { _ = @held.swap_remove(:keyboard(event.code)) }
+pub fn release_all() { @held = Map() }
+
+fn release_pointer(event: PointerEvent) { _ = @held.swap_remove(:pointer(event.id)) }
+
+// The pads also show which keys to use, so they needn't take the keyboard's focus themselves.
+pub view Pads() {
+  <div class="pads" on.contextmenu.prevent={}>
+    for move in Move.all {
+      <button
+        class="plain"
+        tabindex="-1"
+        aria-label={move.label}
+        aria-pressed={is_held(move)}
+        on.pointerdown={@held[:pointer(event.id)] = move}
+        on.pointermove={}
+        on.pointerup={release_pointer(event)}
+        on.pointercancel={release_pointer(event)}
+      >
+        <kbd>{move.key_cap}</kbd>
+        {move.label}
+      </button>
+    }
+  </div>
+}

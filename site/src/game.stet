@@ -1,0 +1,36 @@
+// The state of the game, and the clock that moves it on.
+import ./controls
+import ./rules/morning { Morning }
+import ./rules/swoop { tick_seconds, ticked }
+
+pub type Phase = title | playing
+
+pub var phase = Phase.title
+pub var morning = new_morning()
+
+// Frames and ticks don't line up, so this much of a tick is carried over to the next frame.
+var spare_ticks = 0.0
+
+pub live is_steering = @phase == :playing and @morning.is_flying()
+
+// Her flight at this very frame, which may be between two ticks.
+pub live flight = if @morning.is_flying() {
+  ticked(@morning.swoop.flight(), controls.controls, share: @spare_ticks)
+} else {
+  @morning.swoop.flight()
+}
+
+fn new_morning() -> Morning { Morning(Random.below(1_000_000_000)) }
+
+pub fn start() { @phase = :playing }
+
+pub fn advance(seconds: F64) {
+  @spare_ticks += seconds / tick_seconds
+  while @spare_ticks >= 1.0 {
+    @spare_ticks -= 1.0
+    @morning.tick_flock()
+    if @phase == :playing and @morning.tick_player(controls.controls) is not none {
+      controls.release_all()
+    }
+  }
+}
