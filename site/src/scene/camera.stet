@@ -29,6 +29,12 @@ pub fn Camera.project(self, place: Vector) -> Point {
   Point { x: @width / 2.0 + (place.x - @eye.x) * scale, y: @horizon() - (place.y - @eye.y) * scale }
 }
 
+// Whether a bird at this place could show on the canvas.
+pub fn Camera.can_see(self, place: Vector) -> Bool {
+  (at, margin) = (@project(place), @scale_at(place.z))
+  place.z > @eye.z + 2.0 and -margin < at.x < @width + margin and -margin < at.y < @height + margin
+}
+
 test "a place twice as far away is half as far from the middle" {
   camera = Camera { eye: Vector { y: 5.0, z: -10.0 }, width: 1280.0, height: 800.0 }
   expect camera.project(Vector { x: 1.0, y: 6.0 }) == Point { x: 780.0, y: 180.0 }

@@ -1,0 +1,21 @@
+import ../rules/bank { Foothold }
+
+fn follow_for(edit crowd: Crowd, flock: Flock, frames: Int, frames_a_second: Int) {
+  seconds = 1.0 / F64(frames_a_second)
+  for frame in 0..frames { crowd.follow(flock, F64(frame) * seconds, seconds) }
+}
+
+test "a figure flies to her foothold and leaves it with the flock, at any frame rate" {
+  rate = each(10, 60, 144)
+  foothold = Foothold { ledge: 0, step: 3 }
+  var flock = Flock()
+  var crowd = Crowd(flock)
+  flock.settle(7, foothold)
+  follow_for(edit crowd, flock, 4 * rate, rate)
+  expect crowd.figures.count(figure => figure.has_landed) == 1
+  expect (crowd.figures[7].position - foothold.position()).length() < 0.01
+
+  flock.flush()
+  follow_for(edit crowd, flock, 3 * rate, rate)
+  expect not crowd.figures[7].has_landed and crowd.figures[7].position.y > 13.0
+}

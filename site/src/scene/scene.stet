@@ -1,0 +1,110 @@
+// The whole picture of a morning, and the parts of it that move between the rules' ticks.
+import browser
+import ../rules/flight { Flight }
+import ../rules/flock { Bird, flock_size, player }
+import ../rules/morning { Morning, swoops_a_morning }
+import ../rules/vector { Vector }
+import ./backdrop { Backdrop }
+import ./brush { Pen, in_meters }
+import ./camera { Camera, eye_behind }
+import ./crowd { Crowd }
+import ./flier { Stance }
+import ./plumage { species_of }
+import ./sitter { Sitter }
+import ./wings { Pose, pose_of }
+
+// What the camera is showing: her hovering behind the title, her swoop, or what came of it.
+pub type Shot = portrait | chase(Flight) | aftermath
+
+const portrait_flight = Flight {
+  position: Vector { x: -1.5, y: 9.3, z: -21.0 },
+  speed: 0.0,
+  flare: 0.35,
+}
+
+pub type Scene {
+  backdrop: Backdrop,
+  sitter: Sitter,
+  crowd: Crowd,
+  shot: Shot = :portrait,
+  eye: Vector = Vector {},
+  clock: F64 = 0.0,
+}
+
+pub fn Scene.new(morning: Morning) -> Scene? {
+  Scene { backdrop: try Backdrop.new(), sitter: Sitter(), crowd: Crowd(morning.flock) }
+}
+
+pub fn Scene.advance(edit self, morning: Morning, shot: Shot, seconds: F64) {
+  @shot = shot
+  @clock += seconds
+  @crowd.follow(morning.flock, @clock, seconds)
+  match shot {
+    :portrait => @eye = eye_behind(portrait_flight) + Vector { x: -0.6, y: 0.5 }
+    :chase(flight) => {
+      @crowd.pin_player(flight)
+      @eye = eye_behind(flight)
+    }
+    :aftermath => @eye += (eye_afterward(morning) - @eye) * min(2.5 * seconds, 1.0)
+  }
+}
+
+// The camera leans in to watch her eat, or stands back to take in what went wrong.
+fn eye_afterward(morning: Morning) -> Vector {
+  foothold = morning.flock.perches[player] else return Vector { y: 12.0, z: -38.0 }
+  foothold.position() + Vector { z: -8.5 }
+}
+
+pub fn Scene.draw(self, pen: Pen, morning: Morning) {
+  (width, height) = brush.fit(pen)
+  camera = Camera { eye: @eye, width, height }
+  @backdrop.draw(pen, camera, @clock, F64(morning.swoop_number() - 1) / F64(swoops_a_morning))
+  for bird in @back_to_front() {
+    if bird == player and @shot is not :aftermath { continue }
+    @draw_bird(pen, camera, bird)
+  }
+
+  match @shot {
+    :portrait => draw_flier(pen, camera, player, @hovering())
+    :chase(flight) => draw_flier(pen, camera, player, pose_of(flight).tipped_up())
+    :aftermath => {}
+  }
+}
+
+fn Scene.back_to_front(self) -> List<Int> {
+  birds = List.filled_by(flock_size, bird => Int(bird))
+  birds.sorted_by(bird => (not @crowd.figures[bird].has_landed, -@crowd.figures[bird].position.z))
+}
+
+fn Scene.hovering(self) -> Pose {
+  pose = pose_of(portrait_flight).tipped_up()
+  Pose { ..pose, roll: 0.14 * (@clock * 0.9).sin(), beat: 0.15 + 0.3 * (@clock * 4.0).sin() }
+}
+
+fn Scene.draw_bird(self, pen: Pen, camera: Camera, bird: Bird) {
+  figure = @crowd.figures[bird]
+  if not camera.can_see(figure.position) { return }
+  if not figure.has_landed {
+    return draw_flier(pen, camera, bird, figure.pose(bird, @clock))
+  }
+
+  // She turns round now and then, pecks in bursts, and waddles as she steps along.
+  own_clock = @clock + F64(bird) * 7.3
+  facing = if (own_clock * 0.3).sin() < 0.0 { -1.0 } else { 1.0 }
+  appetite = if bird == player { 1.0 } else { (2.0 * (own_clock * 0.8).sin()).clamp(0.0, 1.0) }
+  peck = appetite * (0.45 + 0.3 * (own_clock * 9.0).sin())
+  lean = figure.velocity.x * (0.12 + 0.06 * (own_clock * 25.0).sin()) - 0.15 * facing * peck
+  in_meters(
+    pen,
+    camera,
+    figure.position,
+    () => @sitter.draw(pen, species_of(bird), facing, lean, peck),
+  )
+}
+
+fn draw_flier(pen: Pen, camera: Camera, bird: Bird, pose: Pose) {
+  scale = camera.scale_at(pose.position.z)
+  quills = if bird == player { 16 } else if scale > 60.0 { 10 } else { 5 }
+  stance = Stance(pose, scale, place => camera.project(place))
+  flier.draw(pen, stance, pose.feathers(quills), species_of(bird))
+}

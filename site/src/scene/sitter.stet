@@ -1,0 +1,66 @@
+// Draws a macaw on a ledge, in profile.
+import browser
+import ./brush { Pen, oval }
+import ./plumage { Species }
+
+// Her outlines are in centimeters from her feet, with y pointing up, and she faces right.
+pub type Sitter {
+  tail: Path2D,
+  under_tail: Path2D,
+  body: Path2D,
+  quills: Path2D,
+  band: Path2D,
+  shoulder: Path2D,
+  beak: Path2D,
+}
+
+pub fn Sitter.new() -> Sitter {
+  Sitter {
+    tail: Path2D("M-12 12Q-22-20-27-58Q-12-26-1 6Z"),
+    under_tail: Path2D("M-13 10Q-25-10-28-34L-14-14L-13-38Q-3-14 1 6Z"),
+    body: Path2D("M-3 50C-18 38-18 12-10 0C6-2 21 18 15 46Z"),
+    quills: Path2D("M-2 44C-22 40-21 10-21-12C-4 0 16 30-2 44Z"),
+    band: Path2D("M-2 44Q-20 40-19 13L-14 17L-11 11L-7 17L-2 14L0 20L4 20Q11 38-2 44Z"),
+    shoulder: Path2D("M-2 45Q-16 43-18 27L-13 29L-10 24L-6 28L-1 25L2 29L7 28Q8 42-2 45Z"),
+    beak: Path2D("M11 16C23 17 27 4 19-5Q19 3 11 5Z"),
+  }
+}
+
+// The pen is in meters from her foothold. She faces left if `facing` is -1. `lean` tips her whole
+// body to the left, and `peck` bows her head, both in radians.
+pub fn Sitter.draw(self, pen: Pen, species: Species, facing: F64, lean: F64, peck: F64) {
+  pen.translate(0, -0.24)
+  pen.rotate(lean)
+  pen.scale(0.012 * facing, 0.012)
+  pen.fill_style = "rgb(40 12 8 / 0.25)"
+  oval(pen, 7.0 * facing, 25.0, 17.0, 28.0)
+  for (outline, color) in [
+    (@under_tail, species.quills),
+    (@tail, species.tail),
+    (@body, species.head),
+    (@quills, species.quills),
+    (@band, species.band),
+    (@shoulder, species.body),
+  ] {
+    pen.fill_style = color
+    pen.fill(outline)
+  }
+
+  pen.fill_style = "#3b3335"
+  oval(pen, 3.0, 1.0, 6.5, 2.5)
+  @draw_head(pen, species, peck)
+}
+
+fn Sitter.draw_head(self, pen: Pen, species: Species, peck: F64) {
+  pen.translate(4, 42)
+  pen.rotate(-peck)
+  pen.fill_style = species.head
+  oval(pen, 2.0, 8.0, 13.0, 12.0)
+  pen.fill_style = "#fbf3e8"
+  oval(pen, 8.0, 8.0, 6.0, 7.0)
+  pen.fill_style = "#241d20"
+  oval(pen, 13.0, 2.0, 5.0, 4.5)
+  oval(pen, 7.0, 11.0, 1.7, 1.7)
+  pen.fill_style = if species is :scarlet | :red_and_green { "#efdfc4" } else { "#332b2e" }
+  pen.fill(@beak)
+}
