@@ -1,5 +1,6 @@
 import ./controls { Pads }
 import ./game
+import ./hud { Cue, Gauges, Tally }
 import ./stage { Stage }
 
 view Page() {
@@ -9,8 +10,12 @@ view Page() {
     on.keyup={controls.release_key(event)}
   >
     <Stage/>
-    if game.phase == :title { <Title/> }
-    if game.is_steering { <Pads/> }
+    if game.phase == :title { <Title/> } else { <Tally/> }
+    if game.guide is some(forecast) { <Cue forecast={forecast}/> }
+    if game.is_steering {
+      <Gauges/>
+      <Pads/>
+    }
   </main>
 }
 

@@ -1,5 +1,6 @@
 // The state of the game, and the clock that moves it on.
 import ./controls
+import ./rules/forecast { Forecast, forecast }
 import ./rules/morning { Morning }
 import ./rules/swoop { tick_seconds, ticked }
 
@@ -19,6 +20,8 @@ pub live flight = if @morning.is_flying() {
 } else {
   @morning.swoop.flight()
 }
+
+pub live guide: Forecast? = if @is_steering { forecast(@morning.swoop.flight()) } else { none }
 
 fn new_morning() -> Morning { Morning(Random.below(1_000_000_000)) }
 

@@ -4,6 +4,9 @@ import ./judging { Arrival, judge }
 import ./swoop { ending_of, ticked }
 import ./vector { Vector }
 
+// The best moment to flare is about this many meters after the first one that reaches the cliff.
+const leeway = 0.5
+
 // What would come of leveling her wings and flaring from now on. If that's too early, `meters` is
 // how far short of the cliff she'd stall.
 pub type Prospect = too_early(meters: F64) | arrives(Arrival) | splashes
@@ -19,7 +22,12 @@ pub fn forecast(flight: Flight) -> Forecast {
     else => :too_early(end.distance())
   }
 
-  aimed = if prospect is :too_early(meters) { flared_out(glided(flight, meters)) } else { end }
+  aimed = if prospect is :too_early(meters) {
+    flared_out(glided(flight, meters + leeway))
+  } else {
+    end
+  }
+
   Forecast { prospect, aim: Vector { ..aimed.position, z: 0.0 } }
 }
 

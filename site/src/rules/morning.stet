@@ -12,7 +12,7 @@ pub const swoops_a_morning = 7
 
 const ticks_between_shuffles = 18
 const ticks_of_alarm = 240
-const first_crowd = 34
+const first_crowd = 38
 const newcomers_a_swoop = 2
 
 // A swoop that's over, with the path that the replay draws.

@@ -21,7 +21,7 @@ test "seven firm landings on white clay are 112 grams, and there's no eighth" {
 
   expect morning.is_over() and not morning.is_flying()
   expect morning.grams() == 112
-  expect morning.flock.perched_count() >= 45
+  expect morning.flock.perched_count() >= 49
 }
 
 test "after a crash the bank stays empty for four seconds, and then fills again" {
@@ -30,7 +30,7 @@ test "after a crash the bank stays empty for four seconds, and then fills again"
   for _ in 0..239 { morning.tick_flock() }
   expect morning.flock.perched_count() == 0
   for _ in 0..240 { morning.tick_flock() }
-  expect morning.flock.perched_count() >= 33
+  expect morning.flock.perched_count() >= 37
 }
 
 test "a swoop can't be started over halfway" {

@@ -39,6 +39,6 @@ pub fn ticked(flight: Flight, controls: Controls, share: F64 = 1.0) -> Flight {
 
 // At life's speed a landing is over in a blink, so time slows as the moment to flare comes near.
 fn pace(flight: Flight) -> F64 {
-  farness = ((flight.distance() - 11.0) / 16.0).clamp(0.0, 1.0)
-  max(0.28 + 0.42 * farness, 0.55 * flight.flare)
+  farness = ((flight.distance() - 9.0) / 14.0).clamp(0.0, 1.0)
+  max(0.22 + 0.48 * farness, 0.55 * flight.flare)
 }

@@ -2,6 +2,7 @@
 import browser
 import ../rules/flight { Flight }
 import ../rules/flock { Bird, flock_size, player }
+import ../rules/forecast { Forecast }
 import ../rules/morning { Morning, swoops_a_morning }
 import ../rules/vector { Vector }
 import ./backdrop { Backdrop }
@@ -9,6 +10,7 @@ import ./brush { Pen, in_meters }
 import ./camera { Camera, eye_behind }
 import ./crowd { Crowd }
 import ./flier { Stance }
+import ./guide
 import ./plumage { species_of }
 import ./sitter { Sitter }
 import ./wings { Pose, pose_of }
@@ -55,7 +57,7 @@ fn eye_afterward(morning: Morning) -> Vector {
   foothold.position() + Vector { z: -8.5 }
 }
 
-pub fn Scene.draw(self, pen: Pen, morning: Morning) {
+pub fn Scene.draw(self, pen: Pen, morning: Morning, forecast: Forecast?) {
   (width, height) = brush.fit(pen)
   camera = Camera { eye: @eye, width, height }
   @backdrop.draw(pen, camera, @clock, F64(morning.swoop_number() - 1) / F64(swoops_a_morning))
@@ -64,6 +66,7 @@ pub fn Scene.draw(self, pen: Pen, morning: Morning) {
     @draw_bird(pen, camera, bird)
   }
 
+  if forecast is some(ahead) { guide.draw(pen, camera, ahead) }
   match @shot {
     :portrait => draw_flier(pen, camera, player, @hovering())
     :chase(flight) => draw_flier(pen, camera, player, pose_of(flight).tipped_up())

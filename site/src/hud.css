@@ -1,0 +1,46 @@
+.tally, .gauges, .cue {
+  position: absolute;
+  margin: 0;
+  padding: 0.45rem 0.9rem;
+  border-radius: 0.9rem;
+  background: var(--glass);
+  font-variant-numeric: tabular-nums;
+  white-space: nowrap;
+  pointer-events: none;
+}
+
+dl { left: var(--edge); display: flex; gap: clamp(0.6rem, 2.5vw, 1.2rem) }
+dl > div { display: block }
+dt { color: inherit; font-size: 0.7rem; opacity: 0.8 }
+dd { margin: 0; font-size: clamp(0.95rem, 3vmin, 1.25rem); font-weight: 700; line-height: 1.25 }
+
+.tally { top: var(--edge) }
+.grams { color: var(--gold) }
+
+.gauges { top: calc(var(--edge) + 3.9rem) }
+
+.gauges dd {
+  width: 4.8em;
+  padding-bottom: 0.5rem;
+  background: linear-gradient(var(--gold) 0 0), linear-gradient(rgb(255 255 255 / 0.2) 0 0);
+  background-position: left bottom;
+  background-repeat: no-repeat;
+}
+
+.cue {
+  bottom: var(--edge);
+  left: 50%;
+  display: grid;
+  min-width: 18rem;
+  text-align: center;
+  translate: -50%;
+}
+
+.cue strong { font-size: 1.15rem }
+.cue[data-arrival="gentle"] { background: #6dff9c; color: var(--night) }
+.cue[data-arrival="firm"] { background: #ffc233; color: var(--night) }
+.cue[data-arrival="crash"] { background: #ff7a70; color: var(--night) }
+
+@media (max-width: 44rem) {
+  .cue { bottom: calc(var(--edge) + 5rem) }
+}

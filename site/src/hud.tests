@@ -1,0 +1,42 @@
+import test_tabs { becomes_true, css, wait }
+import ./player { cue_becomes, take_wing }
+
+with test_tabs
+
+test "the gauges show a dive trading height for speed" {
+  tab = take_wing()
+  expect tab.texts(css(".gauges dd")) == ["9.0 m/s", "12.5 m"]
+  tab.key_down("down")
+  wait(1500ms)
+  [speed, height] = tab.texts(css(".gauges dd")).filter_map(text => text.cut(' ').0.to_float())
+    else panic("a gauge has no figure")
+
+  // A stone that set out at her speed and fell as far would be a little faster, for want of drag.
+  stone = (9.0 * 9.0 + 2.0 * 9.8 * (12.5 - height)).sqrt()
+  expect 7.0 < height < 8.5 and stone - 0.6 < speed < stone
+}
+
+test "the cue counts down to the flare, and on past it" {
+  tab = take_wing()
+  for cue in [
+    "Dive and bank to aim the ring",
+    "Get ready to flare…",
+    "Flare now!",
+    "Flare now to barge in!",
+    "Too late!",
+  ] {
+    expect cue_becomes(tab, cue)
+  }
+}
+
+test "a crash moves the whole flock from perched to flying" {
+  tab = take_wing()
+  expect tab.texts(css(".tally dd")) == ["0 g", "1 of 7", "38", "22"]
+  expect becomes_true(15s, () => tab.texts(css(".tally dd")) == ["0 g", "1 of 7", "0", "60"])
+}
+
+test "she's told to let go of a flare that's too early" {
+  tab = take_wing()
+  tab.key_down("space")
+  expect tab.is_visible("Too early. Let go!")
+}
