@@ -2,13 +2,17 @@ import ./controls { Pads }
 import ./game
 import ./hud { Cue, Gauges, Tally }
 import ./stage { Stage }
+import ./verdict { Verdict }
+
+fn press_key(event: KeyEvent) {
+  if game.is_steering { controls.press_key(event) }
+
+  // Space may still be held for the flare when the verdict's button takes the focus.
+  if event.repeat and event.code == "Space" { event.prevent_default() }
+}
 
 view Page() {
-  <main
-    class="game dark"
-    on.keydown={if game.is_steering { controls.press_key(event) }}
-    on.keyup={controls.release_key(event)}
-  >
+  <main class="game dark" on.keydown={press_key(event)} on.keyup={controls.release_key(event)}>
     <Stage/>
     if game.phase == :title { <Title/> } else { <Tally/> }
     if game.guide is some(forecast) { <Cue forecast={forecast}/> }
@@ -16,6 +20,9 @@ view Page() {
       <Gauges/>
       <Pads/>
     }
+    <div aria-live="polite">
+      if game.landing is some(landing) { <Verdict landing={landing}/> }
+    </div>
   </main>
 }
 

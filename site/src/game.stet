@@ -1,6 +1,7 @@
 // The state of the game, and the clock that moves it on.
 import ./controls
 import ./rules/forecast { Forecast, forecast }
+import ./rules/landing { Landing }
 import ./rules/morning { Morning }
 import ./rules/swoop { tick_seconds, ticked }
 
@@ -23,9 +24,20 @@ pub live flight = if @morning.is_flying() {
 
 pub live guide: Forecast? = if @is_steering { forecast(@morning.swoop.flight()) } else { none }
 
+// How her swoop was judged, from when it ends until she comes round again.
+pub live landing: Landing? = if @morning.is_flying() {
+  none
+} else {
+  @morning.visits.last()?.landing
+}
+
 fn new_morning() -> Morning { Morning(Random.below(1_000_000_000)) }
 
 pub fn start() { @phase = :playing }
+
+pub fn go_on() {
+  if @morning.is_over() { @morning = new_morning() } else { @morning.come_round() }
+}
 
 pub fn advance(seconds: F64) {
   @spare_ticks += seconds / tick_seconds

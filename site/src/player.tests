@@ -1,5 +1,5 @@
 // What a player does at the page, for the page tests to share.
-import test_tabs { BrowserTab, becomes_true, css, open_blank_tab }
+import test_tabs { BrowserTab, becomes_true, css, open_blank_tab, wait }
 
 // A small window and a low frame rate keep the tests quick.
 pub fn take_wing() -> BrowserTab {
@@ -13,4 +13,23 @@ pub fn take_wing() -> BrowserTab {
 
 pub fn cue_becomes(tab: BrowserTab, cue: Str) -> Bool {
   becomes_true(15s, () => tab.texts(css(".cue strong")) == [cue])
+}
+
+// Glides until the cue, flares, and holds that until the verdict shows.
+pub fn flare_at(tab: BrowserTab, cue: Str) {
+  expect cue_becomes(tab, cue)
+  tab.key_down("space")
+  await_verdict(tab)
+  tab.key_repeat("space")
+  tab.key_up("space")
+}
+
+pub fn await_verdict(tab: BrowserTab) {
+  expect becomes_true(20s, () => tab.count(css(".verdict")) == 1)
+}
+
+pub fn hold(tab: BrowserTab, key: Str, time: Duration) {
+  tab.key_down(key)
+  wait(time)
+  tab.key_up(key)
 }

@@ -4,6 +4,7 @@ import ./rules/flight { Wings }
 import ./rules/flock { Flock }
 import ./rules/forecast { Prospect }
 import ./rules/judging { Speed }
+import ./rules/landing { Landing }
 import ./rules/vector { Vector }
 
 pub fn speed_text(speed: Speed) -> Text { "{speed / 10}.{speed % 10} m/s" }
@@ -27,4 +28,33 @@ pub fn cue(prospect: Prospect, wings: Wings) -> Str {
 pub fn target(aim: Vector, flock: Flock) -> Text {
   foothold = foothold_near(aim) else return "No foothold there"
   "{if flock.is_free(foothold) { "Free" } else { "Taken" }}: {foothold.clay().label}"
+}
+
+// What happened, and what to do about it if it went wrong.
+pub fn story(landing: Landing) -> Text {
+  match landing.outcome {
+    :perfect => "She ran out of speed just as her toes closed on the clay."
+    :gentle => "She settled on a free foothold, and nobody looked up."
+    :squeezed if landing.flown == 0 =>
+      "That foothold was taken, so she sidled to the nearest opening."
+    :squeezed => "The ledge was full, so it made room. {upset(landing)}"
+    :firm if landing.bumped + landing.flown == 0 =>
+      "She landed with a thump. Flare a moment sooner."
+    :firm => "She barged in. {upset(landing)}"
+    :crashed => "{landing.flown.with_noun("bird", "birds")} fled the bank. Flare sooner, and hold it until she lands."
+    :slipped => "There was nothing to grip. Aim at a ledge. A late flare arrives lower."
+    :stalled => "She ran out of speed before she got there. Flare later."
+    :splashed => "She hit the river. Pull out of the dive sooner."
+  }
+}
+
+fn upset(landing: Landing) -> Text {
+  if landing.bumped == 0 { return "The bird at the end flew off." }
+  ending = if landing.flown > 0 { ", and the last in the row flew off" } else { "" }
+  "{landing.bumped.with_noun("neighbor", "neighbors")} moved along{ending}."
+}
+
+pub fn meal(landing: Landing) -> Text? {
+  clay = (try landing.foothold).clay()
+  "{landing.outcome.bites} bites of {clay.label}, at {clay.grams_a_bite} g each"
 }

@@ -8,3 +8,18 @@ test "the target says what the clay is, and whether anyone's on it" {
   expect target(seam.position(), flock) == "Taken: white clay"
   expect target(Vector {}, flock) == "No foothold there"
 }
+
+test "the story of a firm landing counts who moved and who left" {
+  firm = Landing { outcome: :firm }
+  expect story(firm) == "She landed with a thump. Flare a moment sooner."
+  expect story(Landing { ..firm, bumped: 1 }) == "She barged in. 1 neighbor moved along."
+  expect story(Landing { ..firm, flown: 1 }) == "She barged in. The bird at the end flew off."
+  expect story(Landing { ..firm, bumped: 2, flown: 1 })
+    == "She barged in. 2 neighbors moved along, and the last in the row flew off."
+}
+
+test "a meal shows how its grams add up" {
+  seam = Foothold { ledge: 0, step: 2 }
+  expect meal(Landing { outcome: :gentle, foothold: seam }) == "9 bites of white clay, at 4 g each"
+  expect meal(Landing { outcome: :crashed }) is none
+}

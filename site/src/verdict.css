@@ -1,0 +1,22 @@
+.verdict {
+  inset: auto 0 var(--edge);
+  gap: 0.55rem;
+  width: 26rem;
+  margin-inline: auto;
+}
+
+header { display: flex; align-items: baseline; justify-content: space-between }
+h2 { font-size: 1.9rem; line-height: 1 }
+strong { color: var(--gold); font-size: 1.4rem }
+small { color: var(--gold) }
+
+dl { display: grid; grid-template-columns: 1fr 1fr; gap: 1.2rem }
+dl > div { display: block }
+dt { color: inherit; font-size: 0.75rem; opacity: 0.8 }
+dd { margin: 0; font-weight: 700 }
+svg { display: block; width: 100% }
+
+/* On a short screen the card moves aside, so that it doesn't hide her. */
+@media (max-height: 40rem) and (orientation: landscape) {
+  .verdict { width: 19rem; margin-right: var(--edge) }
+}

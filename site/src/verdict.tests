@@ -1,0 +1,44 @@
+import test_tabs { becomes_true, css }
+import ./player { await_verdict, flare_at, hold, take_wing }
+
+with test_tabs
+
+test "a flare on cue lands gently, and letting go of Space doesn't dismiss the card" {
+  tab = take_wing()
+  hold(tab, "down", 1400ms)
+  flare_at(tab, "Flare now!")
+  expect tab.texts(css(".verdict header")) == ["Perfect +12 g"]
+  expect tab.is_visible("12 bites of red earth, at 1 g each")
+  expect tab.texts(css(".verdict dd")) == ["2.1 m/s", "11°"]
+  expect tab.texts(css(".tally dd")) == ["12 g", "1 of 7", "39", "21"]
+
+  tab.press("enter")
+  expect tab.count(css(".verdict")) == 0 and tab.is_visible("2 of 7")
+  expect tab.attribute("Flare", "aria-pressed") == "false"
+}
+
+test "a later flare is firm" {
+  tab = take_wing()
+  hold(tab, "down", 1200ms)
+  flare_at(tab, "Flare now to barge in!")
+  expect tab.texts(css(".verdict header")) == ["Firm +4 g"]
+}
+
+test "a flare just after she hits neither saves the crash nor skips its card" {
+  tab = take_wing()
+  expect becomes_true(20s, () => tab.count(css(".pads")) == 0)
+  tab.press("space")
+  await_verdict(tab)
+  expect tab.texts(css(".verdict header")) == ["Crash No clay"]
+
+  // Her glide holds the speed that she set out with, and slopes down by three degrees.
+  expect tab.texts(css(".verdict dd")) == ["9.0 m/s", "93°"]
+  expect tab.has_text(css(".verdict p"), "38 birds fled the bank.")
+}
+
+test "a swoop that never reaches the cliff has no speed or angle to show" {
+  tab = take_wing()
+  flare_at(tab, "Dive and bank to aim the ring")
+  expect tab.texts(css(".verdict header")) == ["Fell short No clay"]
+  expect tab.count(css(".verdict dd")) == 0
+}
