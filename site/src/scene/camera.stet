@@ -2,18 +2,17 @@
 import ../rules/flight { Flight }
 import ../rules/vector { Vector }
 
-const meters_behind = 11.0
-
 // A place on the canvas, in CSS pixels.
 pub data Point { x: F64, y: F64 }
 pub Point is vector
 
 pub data Camera { eye: Vector, width: F64, height: F64 }
 
-// The eye rides above her to see past her, and comes down level with her as she lands.
+// The eye rides above her to see past her, and comes down level with her as she lands. The
+// faster she goes, the higher she can climb, so the further back it has to be to show her goal.
 pub fn eye_behind(flight: Flight) -> Vector {
-  above = 0.1 + 2.0 * (flight.distance() / 7.0).clamp(0.0, 1.0)
-  flight.position + Vector { y: above, z: -meters_behind }
+  above = 0.1 + (0.9 + 0.14 * flight.speed) * (flight.distance() / 7.0).clamp(0.0, 1.0)
+  flight.position + Vector { y: above, z: -8.5 - 0.35 * flight.speed }
 }
 
 pub fn Camera.horizon(self) -> F64 { @height * 0.4 }

@@ -1,10 +1,14 @@
 // Draws a macaw in flight.
 import browser
+import math { tau }
 import ../rules/vector { Vector }
-import ./brush { Pen, oval }
+import ./brush { Pen }
 import ./camera { Point }
 import ./plumage { Species }
 import ./wings { Feather, Pose, Tract }
+
+// The birds are drawn this much larger than life.
+pub const size = 1.25
 
 // How a bird lies on the canvas: where her middle is, and where a meter to her right, above her and
 // ahead of her are from there. She's small enough to need no perspective of her own.
@@ -14,10 +18,10 @@ pub fn Stance.new(pose: Pose, scale: F64, project: fn(Vector) -> Point) -> Stanc
   middle = project(pose.position)
   Stance {
     middle,
-    right: project(pose.place(Vector { x: 1.0 })) - middle,
-    up: project(pose.place(Vector { y: 1.0 })) - middle,
-    ahead: project(pose.place(Vector { z: 1.0 })) - middle,
-    scale,
+    right: project(pose.place(Vector { x: size })) - middle,
+    up: project(pose.place(Vector { y: size })) - middle,
+    ahead: project(pose.place(Vector { z: size })) - middle,
+    scale: scale * size,
   }
 }
 
@@ -35,13 +39,30 @@ pub fn draw(pen: Pen, stance: Stance, feathers: [Feather], species: Species) {
     if stance.scale > 80.0 { pen.stroke() }
   }
 
-  pen.fill_style = "#f7ecdc"
-  fill_ball(pen, stance, Vector { y: -0.01, z: 0.345 }, 0.036)
-  for x in [-0.032, 0.032] { fill_ball(pen, stance, Vector { x, z: 0.29 }, 0.046) }
-  pen.fill_style = species.head
-  fill_head(pen, stance)
-  pen.fill_style = species.body
-  fill_trunk(pen, stance)
+  fill(pen, "#f7ecdc", () => trace_face(pen, stance))
+  fill(pen, species.head, () => trace_head(pen, stance))
+  fill(pen, species.body, () => trace_trunk(pen, stance))
+}
+
+fn fill(pen: Pen, color: Str, outline: fn()) {
+  pen.fill_style = color
+  pen.begin_path()
+  outline()
+  pen.fill()
+}
+
+// Draws just her shape, in the pen's own color. If that's faint, her overlapping quills show.
+pub fn draw_ghost(pen: Pen, stance: Stance, feathers: [Feather]) {
+  for feather in feathers {
+    if feather.tract is :band | :shoulder { continue }
+    trace_feather(pen, stance, feather)
+    pen.fill()
+  }
+
+  pen.begin_path()
+  trace_head(pen, stance)
+  trace_trunk(pen, stance)
+  pen.fill()
 }
 
 fn color_of(tract: Tract, species: Species) -> Str {
@@ -63,16 +84,24 @@ fn trace_feather(pen: Pen, stance: Stance, feather: Feather) {
   pen.bezier_curve_to(right.x, right.y, right.x + back.x, right.y + back.y, root.x, root.y)
 }
 
-fn fill_head(pen: Pen, stance: Stance) { fill_ball(pen, stance, Vector { y: 0.02, z: 0.26 }, 0.07) }
+fn trace_face(pen: Pen, stance: Stance) {
+  trace_ball(pen, stance, Vector { y: -0.01, z: 0.345 }, 0.036)
+  for x in [-0.032, 0.032] { trace_ball(pen, stance, Vector { x, z: 0.29 }, 0.046) }
+}
 
-fn fill_trunk(pen: Pen, stance: Stance) {
+fn trace_head(pen: Pen, stance: Stance) {
+  trace_ball(pen, stance, Vector { y: 0.02, z: 0.26 }, 0.07)
+}
+
+fn trace_trunk(pen: Pen, stance: Stance) {
   for i in -5..=5 {
     along = F64(i) / 5.0
-    fill_ball(pen, stance, Vector { z: 0.03 + 0.17 * along }, 0.088 - 0.035 * along * along)
+    trace_ball(pen, stance, Vector { z: 0.03 + 0.17 * along }, 0.088 - 0.035 * along * along)
   }
 }
 
-fn fill_ball(pen: Pen, stance: Stance, middle: Vector, radius: F64) {
+fn trace_ball(pen: Pen, stance: Stance, middle: Vector, radius: F64) {
   at = stance.at(middle)
-  oval(pen, at.x, at.y, radius * stance.scale, radius * stance.scale)
+  pen.move_to(at.x, at.y)
+  pen.arc(at.x, at.y, radius * stance.scale, 0, tau)
 }

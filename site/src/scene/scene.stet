@@ -9,10 +9,12 @@ import ./backdrop { Backdrop }
 import ./brush { Pen, in_meters }
 import ./camera { Camera, eye_behind }
 import ./crowd { Crowd }
+import ./debris
 import ./flier { Stance }
 import ./guide
 import ./plumage { species_of }
 import ./sitter { Sitter }
+import ./wake
 import ./wings { Pose, pose_of }
 
 // What the camera is showing: her hovering behind the title, her swoop, or what came of it.
@@ -20,7 +22,7 @@ pub type Shot = portrait | chase(Flight) | aftermath
 
 const portrait_flight = Flight {
   position: Vector { x: -1.5, y: 9.3, z: -21.0 },
-  speed: 0.0,
+  speed: 9.0,
   flare: 0.35,
 }
 
@@ -31,6 +33,7 @@ pub type Scene {
   shot: Shot = :portrait,
   eye: Vector = Vector {},
   clock: F64 = 0.0,
+  last_flew_at: F64 = 0.0,
 }
 
 pub fn Scene.new(morning: Morning) -> Scene? {
@@ -44,6 +47,7 @@ pub fn Scene.advance(edit self, morning: Morning, shot: Shot, seconds: F64) {
   match shot {
     :portrait => @eye = eye_behind(portrait_flight) + Vector { x: -0.6, y: 0.5 }
     :chase(flight) => {
+      @last_flew_at = @clock
       @crowd.pin_player(flight)
       @eye = eye_behind(flight)
     }
@@ -69,8 +73,16 @@ pub fn Scene.draw(self, pen: Pen, morning: Morning, forecast: Forecast?) {
   if forecast is some(ahead) { guide.draw(pen, camera, ahead) }
   match @shot {
     :portrait => draw_flier(pen, camera, player, @hovering())
-    :chase(flight) => draw_flier(pen, camera, player, pose_of(flight).tipped_up())
-    :aftermath => {}
+    :chase(flight) => {
+      pose = pose_of(flight).tipped_up()
+      wake.draw_shadow(pen, camera, pose)
+      wake.draw_trails(pen, camera, morning.swoop.path)
+      draw_flier(pen, camera, player, pose)
+    }
+    :aftermath => {
+      outcome = morning.visits.last()?.landing.outcome else return
+      debris.draw(pen, camera, outcome, morning.swoop.flight().position, @clock - @last_flew_at)
+    }
   }
 }
 
@@ -92,7 +104,7 @@ fn Scene.draw_bird(self, pen: Pen, camera: Camera, bird: Bird) {
   }
 
   // She turns round now and then, pecks in bursts, and waddles as she steps along.
-  own_clock = @clock + F64(bird) * 7.3
+  own_clock = @clock + F64(bird) * 12.9
   facing = if (own_clock * 0.3).sin() < 0.0 { -1.0 } else { 1.0 }
   appetite = if bird == player { 1.0 } else { (2.0 * (own_clock * 0.8).sin()).clamp(0.0, 1.0) }
   peck = appetite * (0.45 + 0.3 * (own_clock * 9.0).sin())
