@@ -1,6 +1,7 @@
 import ./controls { Pads }
 import ./game
 import ./hud { Cue, Gauges, Tally }
+import ./review { Review }
 import ./stage { Stage }
 import ./verdict { Verdict }
 
@@ -13,17 +14,21 @@ fn press_key(event: KeyEvent) {
 
 view Page() {
   <main class="game dark" on.keydown={press_key(event)} on.keyup={controls.release_key(event)}>
-    <Stage/>
-    if game.phase == :title { <Title/> } else { <Tally/> }
-    if game.guide is some(forecast) { <Cue forecast={forecast}/> }
-    if game.is_steering {
-      <Gauges/>
-      <Pads/>
-    }
-    <div aria-live="polite">
-      if game.landing is some(landing) { <Verdict landing={landing}/> }
-    </div>
+    if game.phase == :review { <Review/> } else { <Riverbank/> }
   </main>
+}
+
+view Riverbank() {
+  <Stage/>
+  if game.phase == :title { <Title/> } else { <Tally/> }
+  if game.guide is some(forecast) { <Cue forecast={forecast}/> }
+  if game.is_steering {
+    <Gauges/>
+    <Pads/>
+  }
+  <div aria-live="polite">
+    if game.landing is some(landing) { <Verdict landing={landing}/> }
+  </div>
 }
 
 view Title() {

@@ -5,7 +5,7 @@ import ./rules/landing { Landing }
 import ./rules/morning { Morning }
 import ./rules/swoop { tick_seconds, ticked }
 
-pub type Phase = title | playing
+pub type Phase = title | playing | review
 
 pub var phase = Phase.title
 pub var morning = new_morning()
@@ -35,8 +35,13 @@ fn new_morning() -> Morning { Morning(Random.below(1_000_000_000)) }
 
 pub fn start() { @phase = :playing }
 
+pub fn start_over() {
+  @morning = new_morning()
+  start()
+}
+
 pub fn go_on() {
-  if @morning.is_over() { @morning = new_morning() } else { @morning.come_round() }
+  if @morning.is_over() { @phase = :review } else { @morning.come_round() }
 }
 
 pub fn advance(seconds: F64) {

@@ -33,3 +33,20 @@ pub fn hold(tab: BrowserTab, key: Str, time: Duration) {
   wait(time)
   tab.key_up(key)
 }
+
+// Lands perfectly on red earth, for 12 g, and then dives into the river six times.
+pub fn fly_a_morning(tab: BrowserTab) {
+  hold(tab, "down", 1400ms)
+  flare_at(tab, "Flare now!")
+  tab.click("Come round again")
+  splash(tab, 6)
+}
+
+pub fn splash(tab: BrowserTab, times: Int) {
+  for _ in 0..times {
+    tab.key_down("down")
+    await_verdict(tab)
+    tab.key_up("down")
+    tab.press("enter")
+  }
+}

@@ -1,0 +1,19 @@
+.review {
+  display: grid;
+  grid-template-columns: minmax(0, 1fr);
+  grid-auto-rows: max-content;
+  gap: 1rem 1.5rem;
+  height: 100%;
+  padding: max(var(--edge), 0.8rem);
+  overflow-y: auto;
+}
+
+header { display: grid; gap: 0.7rem }
+h1, p { margin: 0 }
+h1 { font-size: 2.8rem; line-height: 1.1; outline: none }
+h1 small { display: block; color: var(--gold); font-size: 0.45em; font-style: italic; font-weight: 400; letter-spacing: 0 }
+
+@media (min-width: 60rem) {
+  .review { grid-template: auto 1fr / minmax(0, 1fr) 23rem }
+  .review > :global(.replay) { grid-area: 1 / 1 / 3 }
+}
