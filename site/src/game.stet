@@ -1,4 +1,5 @@
 // The state of the game, and the clock that moves it on.
+import ./best
 import ./controls
 import ./rules/forecast { Forecast, forecast }
 import ./rules/landing { Landing }
@@ -49,8 +50,11 @@ pub fn advance(seconds: F64) {
   while @spare_ticks >= 1.0 {
     @spare_ticks -= 1.0
     @morning.tick_flock()
-    if @phase == :playing and @morning.tick_player(controls.controls) is not none {
-      controls.release_all()
-    }
+    if @phase == :playing and @morning.tick_player(controls.controls) is not none { end_swoop() }
   }
+}
+
+fn end_swoop() {
+  controls.release_all()
+  if @morning.is_over() { best.record(@morning.grams()) }
 }

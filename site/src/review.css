@@ -13,7 +13,11 @@ h1, p { margin: 0 }
 h1 { font-size: 2.8rem; line-height: 1.1; outline: none }
 h1 small { display: block; color: var(--gold); font-size: 0.45em; font-style: italic; font-weight: 400; letter-spacing: 0 }
 
+section :global(tr) { --row-background: var(--night) }
+section p { margin-top: 0.6rem }
+section :global(:is(th, td)) { padding-inline: 0.4rem; background: var(--night); white-space: nowrap }
+
 @media (min-width: 60rem) {
-  .review { grid-template: auto 1fr / minmax(0, 1fr) 23rem }
+  .review { grid-template: auto 1fr / minmax(0, 1fr) 25rem }
   .review > :global(.replay) { grid-area: 1 / 1 / 3 }
 }

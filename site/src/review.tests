@@ -1,5 +1,5 @@
 import test_tabs { BrowserTab, TestColor, css, wait }
-import ./player { fly_a_morning, take_wing }
+import ./player { fly_a_morning, splash, take_wing }
 import ./replay/plate { Plate, shortened }
 import ./rules/vector { Vector }
 
@@ -14,19 +14,29 @@ fn color_at(tab: BrowserTab, place: Vector) -> TestColor {
   tab.color_at(css("#plate"), at.x, at.y)
 }
 
-// The first swoop sets out from here, and its shapes are red.
+// The first swoop ends here, where she's drawn in scarlet.
 fn shows_first_swoop(tab: BrowserTab) -> Bool {
-  color = color_at(tab, Vector { x: 1.5, y: 12.5, z: -52.0 })
-  color.r > 60 and color.r > color.g + 30
+  color = color_at(tab, Vector { x: 1.5, y: 8.8 })
+  color.r > 200 and color.g < 80
 }
 
-test "a morning ends in a replay that can be turned, rewound and saved, and then another begins" {
+test "a morning ends in a replay that can be filtered, turned and saved, and then another begins" {
   set_time_limit(120s)
   tab = take_wing()
   fly_a_morning(tab)
   tab.resize(1280, 800)
   expect tab.texts(css("h1")) == ["This morning she ate 12 g of clay"]
+  wait(2s)
+  expect shows_first_swoop(tab) and tab.is_visible("That’s your best morning yet.")
+  expect tab.stored(:local, "best") == `{"grams":12}`
+  rows = tab.texts(css("tbody tr"))
+  expect rows == ["1 Perfect 2.1 m/s 11° 12 g"] + [2, 3, 4, 5, 6, 7].map(n => "{n} Splash – – 0 g")
+
+  tab.click(css("tbody tr:last-child input"))
   wait(1s)
+  expect not shows_first_swoop(tab)
+  tab.click(css("tbody tr:first-child input"))
+  wait(2s)
   expect shows_first_swoop(tab)
 
   tab.point_at(css("#plate"), 300.0, 300.0)
@@ -43,4 +53,15 @@ test "a morning ends in a replay that can be turned, rewound and saved, and then
 
   tab.click("Fly another morning")
   expect tab.texts(css(".tally dd")) == ["0 g", "1 of 7", "38", "22"]
+}
+
+test "a poor morning leaves the best one standing, even if another tab flew it" {
+  set_time_limit(120s)
+  tab = take_wing()
+  tab.store(:local, "best", `{"grams":90}`)
+  splash(tab, 7)
+  expect tab.texts(css("h1")) == ["This morning she ate 0 g of clay"]
+  expect tab.is_visible("Your best is 90 g.")
+  expect tab.stored(:local, "best") == `{"grams":90}`
+  expect not tab.overflows_horizontally(css(".review, .review section > div"))
 }

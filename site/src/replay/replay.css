@@ -10,4 +10,5 @@ canvas {
   touch-action: pan-y;
 }
 
-label { display: flex; flex: 1 1 16rem; align-items: center; gap: 0.8rem; max-width: 24rem; margin: 0; white-space: nowrap }
+.row { align-items: center }
+label { display: flex; flex: 1 1 20rem; align-items: center; gap: 0.8rem; max-width: 24rem; margin: 0; white-space: nowrap }
