@@ -11,3 +11,9 @@ h1 small { display: block; color: var(--gold); font-size: 0.4em; font-style: ita
 @media (orientation: portrait) {
   .title { inset: auto 0 var(--edge); margin-inline: auto }
 }
+
+.title .primary { flex: 1 }
+.title .ghost { min-height: 2.9rem; border-radius: 2rem; font-size: 1rem }
+
+.tools { position: absolute; top: var(--edge); right: var(--edge); display: flex; gap: 0.4rem }
+.tools button { width: 2.9rem; height: 2.9rem; border: 0; border-radius: 50%; background: var(--glass) }

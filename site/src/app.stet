@@ -1,11 +1,18 @@
+import icons { Icon }
+import widgets/tooltips
+import ./best
+import ./commands
 import ./controls { Pads }
 import ./game
+import ./help { Help }
 import ./hud { Cue, Gauges, Tally }
 import ./review { Review }
 import ./stage { Stage }
 import ./verdict { Verdict }
 
 fn press_key(event: KeyEvent) {
+  if game.phase == :review { return }
+  commands.press_key(event)
   if game.is_steering { controls.press_key(event) }
 
   // Space may still be held for the flare when the verdict's button takes the focus.
@@ -29,6 +36,23 @@ view Riverbank() {
   <div aria-live="polite">
     if game.landing is some(landing) { <Verdict landing={landing}/> }
   </div>
+  <Tools/>
+  if game.is_paused { <Help/> }
+}
+
+view Tools() {
+  <div class="tools">
+    <button
+      class="icon"
+      aria-label="Pause and help"
+      data-tip="Pause and help"
+      data-tip-keys="Esc"
+      on.click={game.pause()}
+    >
+      <Icon name={icons.pause}/>
+    </button>
+  </div>
+  <tooltips.Tooltips/>
 }
 
 view Title() {
@@ -38,6 +62,11 @@ view Title() {
       "Macaws crowd this riverbank at dawn to eat clay, and there’s never enough room. "
       "Dive for speed, then flare, so that you run out of it just at a free foothold."
     </p>
-    <button class="primary" autofocus on.click={game.start()}>"Take wing"</button>
+    <p>"Steer the ring onto a gap with ← ↓ →. When it turns green, hold ↑."</p>
+    if best.grams > 0 { <p>"Your best morning is {best.grams} g of clay."</p> }
+    <div class="row">
+      <button class="primary" autofocus on.click={game.start()}>"Take wing"</button>
+      <button class="ghost" on.click={game.pause()}>"How to land"</button>
+    </div>
   </section>
 }

@@ -1,6 +1,7 @@
 // The state of the game, and the clock that moves it on.
 import ./best
 import ./controls
+import ./preferences
 import ./rules/forecast { Forecast, forecast }
 import ./rules/landing { Landing }
 import ./rules/morning { Morning }
@@ -9,6 +10,7 @@ import ./rules/swoop { tick_seconds, ticked }
 pub type Phase = title | playing | review
 
 pub var phase = Phase.title
+pub var is_paused = false
 pub var morning = new_morning()
 
 // Frames and ticks don't line up, so this much of a tick is carried over to the next frame.
@@ -23,7 +25,7 @@ pub live flight = if @morning.is_flying() {
   @morning.swoop.flight()
 }
 
-pub live guide: Forecast? = if @is_steering { forecast(@morning.swoop.flight()) } else { none }
+pub live guide: Forecast? = if @is_steering and preferences.shows_guide { forecast(@morning.swoop.flight()) } else { none }
 
 // How her swoop was judged, from when it ends until she comes round again.
 pub live landing: Landing? = if @morning.is_flying() {
@@ -43,6 +45,21 @@ pub fn start_over() {
 
 pub fn go_on() {
   if @morning.is_over() { @phase = :review } else { @morning.come_round() }
+}
+
+// A key that's let go behind a dialog or in another window is never reported.
+pub fn pause() {
+  @is_paused = true
+  controls.release_all()
+}
+
+pub fn resume() { @is_paused = false }
+
+task pause_when_away {
+  run while @is_steering and not @is_paused
+
+  await Window.wait_for(["blur", "visibilitychange"])
+  pause()
 }
 
 pub fn advance(seconds: F64) {

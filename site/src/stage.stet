@@ -11,7 +11,7 @@ fn animate(canvas: HTMLCanvasElement) {
     now = await Window.next_frame()
 
     // A hidden tab gets no frames, so a long gap counts as a short one.
-    seconds = min(now - last_frame, 100.0) / 1000.0
+    seconds = if game.is_paused { 0.0 } else { min(now - last_frame, 100.0) / 1000.0 }
     last_frame = now
     game.advance(seconds)
     scene.advance(game.morning, shot(), seconds)

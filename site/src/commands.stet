@@ -1,0 +1,21 @@
+// The keys that aren't for flying.
+import widgets/shortcuts { Command }
+import ./game
+import ./preferences
+
+pub type Action = pause | toggle_guide
+
+pub const all: List<Command<Action>> = [
+  Command { id: Action.pause, label: "Pause", keys: "escape" },
+  Command { id: Action.toggle_guide, label: "Ring and cues", keys: "g" },
+]
+
+var listener = shortcuts.Listener()
+
+pub fn press_key(event: KeyEvent) {
+  action = @listener.press(event, all) else return
+  match action {
+    :pause => game.pause()
+    :toggle_guide => preferences.toggle_guide()
+  }
+}

@@ -1,0 +1,65 @@
+// How to play. The game is paused for as long as this shows.
+import widgets/dialog
+import widgets/shortcuts
+import ./commands
+import ./game
+import ./preferences
+import ./rules/bank { Clay }
+import ./rules/judging { Contact, firm_limit, gentle_limit }
+import ./rules/landing { Outcome, perfect_speed }
+import ./words { speed_text }
+
+fn limit_text(limit: Contact) -> Text { "{speed_text(limit.speed)} and {limit.angle}°" }
+
+pub view Help() {
+  <dialog.Dialog class="help" aria-label="How to land" on.close={game.resume()}>
+    <header>
+      <h2>"How to land"</h2>
+      <button class="primary" autofocus on.click={game.resume()}>
+        if game.phase == :title { "Got it" } else { "Fly on" }
+      </button>
+    </header>
+    <ol>
+      <li>
+        <b>"Dive"</b>
+        " with ↓ or S, and "
+        <b>"bank"</b>
+        " with ← → or A D, until the ring is on a gap in a ledge. She can’t win height back, so dive a little at a time."
+      </li>
+      <li>
+        "Wait as the outer ring closes in. When the ring turns green, "
+        <b>"flare"</b>
+        " with ↑, W or Space, and hold it until she lands."
+      </li>
+    </ol>
+    <h3>"Her speed and angle at first contact decide the rest"</h3>
+    <ul>
+      <li>
+        <b class="gentle">"Gentle"</b>
+        " is up to {limit_text(gentle_limit)}. A free foothold gives {Outcome.gentle.bites} bites, or {Outcome.perfect.bites} at {speed_text(perfect_speed)} or less. If it’s taken, she squeezes in nearby for {Outcome.squeezed.bites}."
+      </li>
+      <li>
+        <b class="firm">"Firm"</b>
+        " is up to {limit_text(firm_limit)}. She takes any foothold, bumps the row along, and gets {Outcome.firm.bites} bites. Aim high, and flare on amber."
+      </li>
+      <li><b class="crash">"A crash"</b>" flushes the whole flock, and nobody eats."</li>
+    </ul>
+    <p>
+      "A bite of white clay is {Clay.white.grams_a_bite} g, ochre {Clay.ochre.grams_a_bite} g and red earth {Clay.red.grams_a_bite} g."
+    </p>
+    <div class="columns">
+      <div>
+        <label>
+          <input
+            type="checkbox"
+            role="switch"
+            checked={preferences.shows_guide}
+            on.change={preferences.toggle_guide()}
+          />
+          "Show the ring and cues"
+        </label>
+      </div>
+      <shortcuts.Sheet class="wide-only" commands={commands.all}/>
+    </div>
+  </dialog.Dialog>
+}

@@ -1,0 +1,47 @@
+import test_tabs { css, role, wait }
+import ./player { take_wing }
+
+with test_tabs
+
+test "a pause holds her still, and forgets a key that was down" {
+  tab = take_wing()
+  tab.key_down("down")
+  wait(500ms)
+  tab.press("escape")
+  gauges = tab.texts(css(".gauges dd"))
+  wait(2s)
+  expect tab.is_visible(role(:dialog, "How to land")) and tab.texts(css(".gauges dd")) == gauges
+
+  tab.click("Fly on")
+  wait(500ms)
+  expect tab.texts(css(".gauges dd")) != gauges
+  expect tab.attribute("Dive", "aria-pressed") == "false"
+}
+
+test "leaving the tab in the middle of a swoop pauses it" {
+  tab = take_wing()
+  tab.hide()
+  tab.show()
+  expect tab.is_visible("Fly on")
+}
+
+test "after the pause button has been used, Space still flares and doesn't press it again" {
+  tab = take_wing()
+  tab.click("Pause and help")
+  tab.press("escape")
+  tab.key_down("space")
+  expect tab.attribute("Flare", "aria-pressed") == "true"
+  tab.key_up("space")
+  expect tab.count(role(:dialog)) == 0
+}
+
+test "the guide can be turned off, and stays off after a reload" {
+  tab = take_wing()
+  tab.press("escape")
+  tab.click("Show the ring and cues")
+  tab.reload()
+  tab.click("Take wing")
+  expect tab.count(css(".cue")) == 0
+  tab.press("g")
+  expect tab.count(css(".cue")) == 1
+}

@@ -1,0 +1,12 @@
+// The player's choices, which last from one visit to the next.
+import json { Json }
+import storage
+
+data Preferences { shows_guide: Bool = true }
+Preferences is Json
+
+live saved = storage.slot("preferences", Preferences {})
+
+pub live shows_guide = @saved.value.shows_guide
+
+pub fn toggle_guide() { @saved.change(it => it.shows_guide = not it.shows_guide) }
