@@ -17,6 +17,7 @@ pub view Replay(exposures: List<Exposure>, caption: Str) {
   // How many exposures should show by now, and how many are on the canvas.
   var due = 0.0
   var drawn = 0
+  live is_complete = @drawn == exposures.size
 
   fn rewind() {
     @due = 0.0
@@ -73,7 +74,7 @@ pub view Replay(exposures: List<Exposure>, caption: Str) {
       <button class="ghost end" on.click={rewind()}><Icon name={icons.rotate_ccw}/>"Replay"</button>
       <button class="ghost" on.click={
         @due = F64(exposures.size)
-        await until @drawn == exposures.size
+        await until @is_complete
         await save_picture()
       }><Icon name={icons.download}/>"Save picture"</button>
     </div>
