@@ -6,6 +6,7 @@ import ./controls { Pads }
 import ./game
 import ./help { Help }
 import ./hud { Cue, Gauges, Tally }
+import ./preferences
 import ./review { Review }
 import ./stage { Stage }
 import ./verdict { Verdict }
@@ -42,6 +43,16 @@ view Riverbank() {
 
 view Tools() {
   <div class="tools">
+    <button
+      class="icon"
+      aria-label="Sound"
+      aria-pressed={preferences.has_sound}
+      data-tip="Sound"
+      data-tip-keys="M"
+      on.click={preferences.toggle_sound()}
+    >
+      <Icon name={if preferences.has_sound { icons.volume_2 } else { icons.volume_x }}/>
+    </button>
     <button
       class="icon"
       aria-label="Pause and help"

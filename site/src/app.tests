@@ -39,3 +39,12 @@ test "two fingers hold two pads, and an interrupted touch lets go of both" {
   tab.cancel_touch()
   expect tab.count(css(".pads [aria-pressed=true]")) == 0
 }
+
+test "the sound stays muted after a reload, until M is pressed" {
+  tab = open_tab("/")
+  tab.click("Sound")
+  tab.reload()
+  expect tab.attribute("Sound", "aria-pressed") == "false"
+  tab.press("m")
+  expect tab.attribute("Sound", "aria-pressed") == "true"
+}

@@ -3,11 +3,12 @@ import widgets/shortcuts { Command }
 import ./game
 import ./preferences
 
-pub type Action = pause | toggle_guide
+pub type Action = pause | toggle_guide | toggle_sound
 
 pub const all: List<Command<Action>> = [
   Command { id: Action.pause, label: "Pause", keys: "escape" },
   Command { id: Action.toggle_guide, label: "Ring and cues", keys: "g" },
+  Command { id: Action.toggle_sound, label: "Sound", keys: "m" },
 ]
 
 var listener = shortcuts.Listener()
@@ -17,5 +18,6 @@ pub fn press_key(event: KeyEvent) {
   match action {
     :pause => game.pause()
     :toggle_guide => preferences.toggle_guide()
+    :toggle_sound => preferences.toggle_sound()
   }
 }

@@ -6,6 +6,7 @@ import ./rules/forecast { Forecast, forecast }
 import ./rules/landing { Landing }
 import ./rules/morning { Morning }
 import ./rules/swoop { tick_seconds, ticked }
+import ./sound
 
 pub type Phase = title | playing | review
 
@@ -36,7 +37,10 @@ pub live landing: Landing? = if @morning.is_flying() {
 
 fn new_morning() -> Morning { Morning(Random.below(1_000_000_000)) }
 
-pub fn start() { @phase = :playing }
+pub fn start() {
+  sound.wake()
+  @phase = :playing
+}
 
 pub fn start_over() {
   @morning = new_morning()
@@ -62,16 +66,25 @@ task pause_when_away {
   pause()
 }
 
+live wind_speed = if @is_steering and not @is_paused { @flight.speed.round_to(1) } else { 0.0 }
+
+task blow_wind {
+  restart on @wind_speed
+
+  sound.blow(@wind_speed)
+}
+
 pub fn advance(seconds: F64) {
   @spare_ticks += seconds / tick_seconds
   while @spare_ticks >= 1.0 {
     @spare_ticks -= 1.0
     @morning.tick_flock()
-    if @phase == :playing and @morning.tick_player(controls.controls) is not none { end_swoop() }
+    if @phase == :playing and @morning.tick_player(controls.controls) is some(ended) { end_swoop(ended) }
   }
 }
 
-fn end_swoop() {
+fn end_swoop(ended: Landing) {
+  sound.play(ended)
   controls.release_all()
   if @morning.is_over() { best.record(@morning.grams()) }
 }
