@@ -17,7 +17,6 @@ pub view Replay(exposures: List<Exposure>, caption: Str) {
   // How many exposures should show by now, and how many are on the canvas.
   var due = 0.0
   var drawn = 0
-  live is_complete = @drawn == exposures.size
 
   fn rewind() {
     @due = 0.0
@@ -53,6 +52,14 @@ pub view Replay(exposures: List<Exposure>, caption: Str) {
     }
   }
 
+  fn finish_and_save() {
+    @due = F64(exposures.size)
+
+    // The next frame draws whatever is left, but it may wake this before it wakes `develop`.
+    for _ in 0..2 { _ = await Window.next_frame() }
+    await save_picture()
+  }
+
   fn drag(event: PointerEvent) {
     motion = @pointers.move(event) else return
     @degrees = (@degrees - motion.dx * 0.25).clamp(least_turn, most_turn)
@@ -72,11 +79,7 @@ pub view Replay(exposures: List<Exposure>, caption: Str) {
     <div class="row">
       <label>"Turn the view" <input type="range" min={least_turn} max={most_turn} value={edit @degrees}/></label>
       <button class="ghost end" on.click={rewind()}><Icon name={icons.rotate_ccw}/>"Replay"</button>
-      <button class="ghost" on.click={
-        @due = F64(exposures.size)
-        await until @is_complete
-        await save_picture()
-      }><Icon name={icons.download}/>"Save picture"</button>
+      <button class="ghost" on.click={await finish_and_save()}><Icon name={icons.download}/>"Save picture"</button>
     </div>
   </div>
 }
