@@ -4,7 +4,7 @@ import ./game
 import ./scene/scene { Scene, Shot }
 
 fn animate(canvas: HTMLCanvasElement) {
-  pen = canvas.get_context("2d") else return
+  pen = canvas.get_context("2d", alpha: false) else return
   var scene = Scene.new(game.morning) else return
   var last_frame = await Window.next_frame()
   loop {

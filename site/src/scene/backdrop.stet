@@ -16,10 +16,11 @@ pub type Backdrop { whole: Painting, close_up: Painting }
 
 const coarse_pixels = 32.0
 const fine_pixels = 120.0
+const close_up_width = 28.0
 
 pub fn Backdrop.new() -> Backdrop? {
   whole = try paint_bank(2.0 * cliff.half_width, 27.0, coarse_pixels)
-  Backdrop { whole, close_up: try paint_bank(28.0, 19.0, fine_pixels) }
+  Backdrop { whole, close_up: try paint_bank(close_up_width, 19.0, fine_pixels) }
 }
 
 fn paint_bank(width: F64, height: F64, pixels_a_meter: F64) -> Painting? {
@@ -41,6 +42,8 @@ fn Painting.draw(self, pen: Pen) { pen.draw_image(@canvas, -@width / 2.0, 0, @wi
 
 // `daylight` goes from 0 at dawn to 1 at the end of the morning.
 pub fn Backdrop.draw(self, pen: Pen, camera: Camera, seconds: F64, daylight: F64) {
+  if is_all_lick(camera) { return in_meters(pen, camera, Vector {}, () => @close_up.draw(pen)) }
+
   draw_sky(pen, camera, daylight)
   draw_hills(pen, camera, 260.0, 34.0, "#a3b5b4")
   draw_hills(pen, camera, 90.0, 19.0, "#6a9790")
@@ -55,6 +58,14 @@ pub fn Backdrop.draw(self, pen: Pen, camera: Camera, seconds: F64, daylight: F64
   })
 
   draw_river(pen, camera, seconds)
+}
+
+// Close in, the fine painting hides everything else, and that's when smooth frames matter most.
+fn is_all_lick(camera: Camera) -> Bool {
+  scale = camera.scale_at(0.0)
+  edge = camera.eye.x.abs() + camera.width / 2.0 / scale
+  top = camera.eye.y + camera.horizon() / scale
+  edge < close_up_width / 2.0 and top < cliff.rim(edge) and top > camera.height / scale
 }
 
 fn draw_sky(pen: Pen, camera: Camera, daylight: F64) {
