@@ -9,7 +9,7 @@ h1 { font-size: clamp(2.6rem, 9vmin, 4.4rem); line-height: 1 }
 h1 small { display: block; color: var(--gold); font-size: 0.4em; font-style: italic; font-weight: 400; letter-spacing: 0 }
 
 @media (orientation: portrait) {
-  .title { inset: auto 0 var(--edge); margin-inline: auto }
+  .title { inset: var(--edge) 0 auto; font-size: 0.9rem; margin-inline: auto }
 }
 
 .title .primary { flex: 1 }

@@ -19,34 +19,8 @@ pub view Help() {
         if game.phase == :title { "Got it" } else { "Fly on" }
       </button>
     </header>
-    <ol>
-      <li>
-        <b>"Dive"</b>
-        " with ↓ or S, and "
-        <b>"bank"</b>
-        " with ← → or A D, until the ring is on a gap in a ledge. She can’t win height back, so dive a little at a time."
-      </li>
-      <li>
-        "Wait as the outer ring closes in. When the ring turns green, "
-        <b>"flare"</b>
-        " with ↑, W or Space, and hold it until she lands."
-      </li>
-    </ol>
-    <h3>"Her speed and angle at first contact decide the rest"</h3>
-    <ul>
-      <li>
-        <b class="gentle">"Gentle"</b>
-        " is up to {limit_text(gentle_limit)}. A free foothold gives {Outcome.gentle.bites} bites, or {Outcome.perfect.bites} at {speed_text(perfect_speed)} or less. If it’s taken, she squeezes in nearby for {Outcome.squeezed.bites}."
-      </li>
-      <li>
-        <b class="firm">"Firm"</b>
-        " is up to {limit_text(firm_limit)}. She takes any foothold, bumps the row along, and gets {Outcome.firm.bites} bites. Aim high, and flare on amber."
-      </li>
-      <li><b class="crash">"A crash"</b>" flushes the whole flock, and nobody eats."</li>
-    </ul>
-    <p>
-      "A bite of white clay is {Clay.white.grams_a_bite} g, ochre {Clay.ochre.grams_a_bite} g and red earth {Clay.red.grams_a_bite} g."
-    </p>
+    <Steps/>
+    <Scoring/>
     <div class="columns">
       <div>
         <label>
@@ -62,4 +36,43 @@ pub view Help() {
       <shortcuts.Sheet class="wide-only" commands={commands.all}/>
     </div>
   </dialog.Dialog>
+}
+
+view Steps() {
+  <ol>
+    <li>
+      <b>"Dive"</b>
+      " with ↓ or S, and "
+      <b>"bank"</b>
+      " with ← → or A D, until the ring is on a gap in a ledge. "
+      "A dive lowers the ring for good, so take it a little at a time."
+    </li>
+    <li>
+      "Wait as the outer ring closes in. When the ring turns green, "
+      <b>"flare"</b>
+      " with ↑, W or Space, and hold it until she lands."
+    </li>
+  </ol>
+}
+
+view Scoring() {
+  <h3>"Her speed and angle at first contact decide the rest"</h3>
+  <ul>
+    <li>
+      <b class="gentle">"Gentle"</b>
+      " is up to {limit_text(gentle_limit)}. A free foothold gives {Outcome.gentle.bites} bites, "
+      "or {Outcome.perfect.bites} at {speed_text(perfect_speed)} or less. "
+      "If it’s taken, she squeezes in nearby for {Outcome.squeezed.bites}."
+    </li>
+    <li>
+      <b class="firm">"Firm"</b>
+      " is up to {limit_text(firm_limit)}. She takes any foothold, bumps the row along, "
+      "and gets {Outcome.firm.bites} bites. Aim high, and flare on amber."
+    </li>
+    <li><b class="crash">"A crash"</b>" flushes the whole flock, and nobody eats."</li>
+  </ul>
+  <p>
+    "A bite of white clay is {Clay.white.grams_a_bite} g, ochre {Clay.ochre.grams_a_bite} g "
+    "and red earth {Clay.red.grams_a_bite} g."
+  </p>
 }

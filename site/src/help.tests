@@ -18,6 +18,14 @@ test "a pause holds her still, and forgets a key that was down" {
   expect tab.attribute("Dive", "aria-pressed") == "false"
 }
 
+test "the help gives the limits that landings are judged by" {
+  tab = take_wing()
+  tab.press("escape")
+  expect tab.has_text(css(".help"), "Gentle is up to 3.5 m/s and 35°.")
+  expect tab.has_text(css(".help"), "Firm is up to 7.0 m/s and 60°.")
+  expect not tab.overflows_horizontally(css(".help"))
+}
+
 test "leaving the tab in the middle of a swoop pauses it" {
   tab = take_wing()
   tab.hide()

@@ -44,3 +44,9 @@ dd { margin: 0; font-size: clamp(0.95rem, 3vmin, 1.25rem); font-weight: 700; lin
 @media (max-width: 44rem) {
   .cue { bottom: calc(var(--edge) + 5rem) }
 }
+
+/* On a short screen the cue takes one line, so that it doesn't hide her. */
+@media (max-height: 34rem) {
+  .cue { display: flex; justify-content: center; gap: 0.6rem; padding-block: 0.2rem; font-size: 0.8rem }
+  .cue strong { font-size: inherit }
+}

@@ -40,3 +40,15 @@ test "she's told to let go of a flare that's too early" {
   tab.key_down("space")
   expect tab.is_visible("Too early. Let go!")
 }
+
+test "on a small phone, either way up, nothing covers anything else" {
+  tab = take_wing()
+  for (width, height) in [(340, 600), (720, 340)] {
+    tab.resize(width, height)
+    boxes = tab.bounding_boxes(css(".tally, .gauges, .cue, .tools, .pads button"))
+    for i, box in boxes {
+      expect box.x >= 0.0 and box.x + box.width <= F64(width)
+      expect not boxes[..i].any(other => other.overlaps(box))
+    }
+  }
+}
