@@ -26,7 +26,11 @@ pub live flight = if @morning.is_flying() {
   @morning.swoop.flight()
 }
 
-pub live guide: Forecast? = if @is_steering and preferences.shows_guide { forecast(@morning.swoop.flight()) } else { none }
+pub live guide: Forecast? = if @is_steering and preferences.shows_guide {
+  forecast(@morning.swoop.flight())
+} else {
+  none
+}
 
 // How her swoop was judged, from when it ends until she comes round again.
 pub live landing: Landing? = if @morning.is_flying() {
@@ -79,7 +83,9 @@ pub fn advance(seconds: F64) {
   while @spare_ticks >= 1.0 {
     @spare_ticks -= 1.0
     @morning.tick_flock()
-    if @phase == :playing and @morning.tick_player(controls.controls) is some(ended) { end_swoop(ended) }
+    if @phase == :playing and @morning.tick_player(controls.controls) is some(ended) {
+      end_swoop(ended)
+    }
   }
 }
 

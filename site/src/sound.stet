@@ -65,7 +65,12 @@ fn Rig.chime(self, notes: [F64]) {
 }
 
 fn Rig.thump(self, brightness: F64, seconds: F64) {
-  @fade_out(AudioBufferSourceNode(@context, buffer: @hiss), brightness, volume: 0.7, seconds: seconds)
+  @fade_out(
+    AudioBufferSourceNode(@context, buffer: @hiss),
+    brightness,
+    volume: 0.7,
+    seconds: seconds,
+  )
 }
 
 // A fast warble in the pitch gives a macaw's voice its rasp.
@@ -77,7 +82,14 @@ fn Rig.squawk(self, delay: F64, pitch: F64) {
 }
 
 // Plays a source as it dies away. `brightness` is the highest pitch that's let through.
-fn Rig.fade_out(self, source: AudioScheduledSourceNode, brightness: F64, volume: F64 = 1.0, delay: F64 = 0.0, seconds: F64 = 1.0) {
+fn Rig.fade_out(
+  self,
+  source: AudioScheduledSourceNode,
+  brightness: F64,
+  volume: F64 = 1.0,
+  delay: F64 = 0.0,
+  seconds: F64 = 1.0,
+) {
   start = @context.current_time + delay
   muffler = BiquadFilterNode(@context, frequency: brightness)
   fader = GainNode(@context)

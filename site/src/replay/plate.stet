@@ -1,4 +1,5 @@
-// Draws the replay: every exposure on one dark plate, where the wing shapes brighten as they overlap.
+// Draws the replay: every exposure on one dark plate, where the wing shapes brighten as they
+// overlap.
 import browser
 import ../rules/bank { footholds, spacing }
 import ../rules/vector { Vector }
@@ -17,12 +18,12 @@ const dip = 0.22
 const enlargement = 1.45
 
 pub table color_of(swoop: Int) -> Literal {
-  1 => "#ff4a36"
-  2 => "#ff8c2b"
-  3 => "#ffd23d"
-  4 => "#63d863"
-  5 => "#2bd0c8"
-  6 => "#3d8bff"
+  1    => "#ff4a36"
+  2    => "#ff8c2b"
+  3    => "#ffd23d"
+  4    => "#63d863"
+  5    => "#2bd0c8"
+  6    => "#3d8bff"
   else => "#a97bff"
 }
 
@@ -34,7 +35,11 @@ fn Plate.seen(self, place: Vector) -> Vector {
   off = place - pivot
   across = off.x * @turn.cos() + off.z * @turn.sin()
   away = off.z * @turn.cos() - off.x * @turn.sin()
-  Vector { x: across, y: off.y * dip.cos() + away * dip.sin(), z: distance + away * dip.cos() - off.y * dip.sin() }
+  Vector {
+    x: across,
+    y: off.y * dip.cos() + away * dip.sin(),
+    z: distance + away * dip.cos() - off.y * dip.sin(),
+  }
 }
 
 fn Plate.scale_at(self, place: Vector) -> F64 {
@@ -59,7 +64,10 @@ pub fn Plate.clear(self, pen: Pen, caption: Str) {
     @rule(pen, Vector { y: F64(i) + 0.5 }, 7.5, 0.02, "rgb(220 130 80 / 0.24)")
   }
 
-  for foothold in footholds { @rule(pen, foothold.position() - Vector { y: 0.3 }, spacing * 0.42, 0.1, "#a86a45") }
+  for foothold in footholds {
+    @rule(pen, foothold.position() - Vector { y: 0.3 }, spacing * 0.42, 0.1, "#a86a45")
+  }
+
   pen.font = "italic {(@width / 50.0).clamp(12.0, 20.0).round()}px Georgia, serif"
   pen.fill_style = "#d9cdb4"
   pen.fill_text(caption, 16, @height - 16.0)
@@ -77,7 +85,9 @@ fn Plate.rule(self, pen: Pen, middle: Vector, half: F64, thickness: F64, color: 
 }
 
 // The long glide over the river is shortened, to leave room for the flare.
-pub fn shortened(place: Vector) -> Vector { Vector { ..place, z: -12.0 * (1.0 - place.z / 12.0).ln() } }
+pub fn shortened(place: Vector) -> Vector {
+  Vector { ..place, z: -12.0 * (1.0 - place.z / 12.0).ln() }
+}
 
 // The last shape of a swoop is in her own colors, and the rest are ghosts in the swoop's.
 pub fn Plate.expose(self, pen: Pen, exposure: Exposure) {
@@ -86,7 +96,8 @@ pub fn Plate.expose(self, pen: Pen, exposure: Exposure) {
 
   // She leans toward the eye, which would otherwise see her level wings edge on.
   pose = Pose { ..flown, position: Vector {}, roll: flown.roll + 0.6 * @turn.sin() }
-  stance = Stance(pose, @scale_at(middle) * enlargement, point => @project(middle + point * enlargement))
+  stance =
+    Stance(pose, @scale_at(middle) * enlargement, point => @project(middle + point * enlargement))
   if exposure.is_last { return flier.draw(pen, stance, pose.feathers(14), :scarlet) }
   pen.save()
   pen.global_composite_operation = :screen

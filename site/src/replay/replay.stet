@@ -1,7 +1,7 @@
 // The replay's canvas and its controls.
 import browser
-import extra/gestures
 import icons { Icon }
+import extra/gestures
 import ../scene/brush
 import ./exposures { Exposure }
 import ./plate { Plate }
@@ -43,7 +43,9 @@ pub view Replay(exposures: List<Exposure>, caption: Str) {
       plate = Plate { width, height, turn: @degrees.to_radians() }
       if last_plate != plate { @drawn = 0 }
       if @drawn == 0 { plate.clear(pen, caption) }
-      for exposure in exposures[min(@drawn, exposures.size)..@due.to_int_clamped(0, exposures.size)] {
+      for exposure in exposures[
+        min(@drawn, exposures.size)..@due.to_int_clamped(0, exposures.size)
+      ] {
         plate.expose(pen, exposure)
         @drawn += 1
       }
@@ -77,9 +79,13 @@ pub view Replay(exposures: List<Exposure>, caption: Str) {
       on.pointercancel={@pointers.cancel(event)}
     ></canvas>
     <div class="row">
-      <label>"Turn the view" <input type="range" min={least_turn} max={most_turn} value={edit @degrees}/></label>
+      <label>
+        "Turn the view" <input type="range" min={least_turn} max={most_turn} value={edit @degrees}/>
+      </label>
       <button class="ghost end" on.click={rewind()}><Icon name={icons.rotate_ccw}/>"Replay"</button>
-      <button class="ghost" on.click={await finish_and_save()}><Icon name={icons.download}/>"Save picture"</button>
+      <button class="ghost" on.click={await finish_and_save()}>
+        <Icon name={icons.download}/>"Save picture"
+      </button>
     </div>
   </div>
 }

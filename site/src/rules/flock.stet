@@ -21,6 +21,10 @@ pub fn Flock.new() -> Flock { Flock { perches: List.filled(flock_size, none) } }
 pub fn Flock.perched_count(self) -> Int { @perches.count(perch => perch is not none) }
 pub fn Flock.flying_count(self) -> Int { @perches.count(perch => perch is none) }
 
+pub proof fn every_bird_is_counted_once(flock: Flock) {
+  claim flock.perched_count() + flock.flying_count() == 60
+}
+
 pub fn Flock.is_free(self, foothold: Foothold) -> Bool {
   claim result == (every bird in 0..flock_size { @perches[bird] != foothold })
 
@@ -118,7 +122,12 @@ fn bumped(perch: Foothold?, hit: Foothold, gap: Int) -> Foothold? {
 // The birds between the hit and the opening each move one step toward the opening, and the rest
 // stay put. With no opening, a bird on that ledge moves at most a step, or flies off from one of
 // its ends.
-spec fn is_fair_bump(before: Foothold?, after: Foothold?, hit: Foothold, opening: Step?) -> Bool {
+pub spec fn is_fair_bump(
+  before: Foothold?,
+  after: Foothold?,
+  hit: Foothold,
+  opening: Step?,
+) -> Bool {
   from = before else return after is none
   if from.ledge != hit.ledge { return after == from }
   to = after else return opening is none and (from.step == 0 or from.step == ledge_length - 1)

@@ -1,6 +1,6 @@
 // What comes of a swoop: where she ends up, what it does to the flock, and how much clay she eats.
 import ./bank { Foothold, foothold_near }
-import ./flock { Flock, flock_size, player }
+import ./flock { Flock, flock_size, is_fair_bump, player }
 import ./judging { Contact, judge }
 
 pub const perfect_speed = 22
@@ -45,6 +45,26 @@ pub fn land(edit flock: Flock, contact: Contact, hit: Foothold?) -> Landing {
 
   claim if result.outcome == :slipped { flock.perches == old flock.perches }
   claim if result.outcome is :perfect | :gentle | :firm { result.foothold == hit }
+
+  // Whatever she does short of a crash, each other bird stays put or is bumped by the rule.
+  claim if result.outcome != :crashed and hit is some(at) {
+    result.foothold?.ledge == at.ledge
+      and (every other in 1..flock_size {
+        flock.perches[other] == old flock.perches[other]
+          or is_fair_bump(
+            old flock.perches[other],
+            flock.perches[other],
+            at,
+            old flock.nearest_opening(at),
+          )
+      })
+  }
+
+  claim if judge(contact) == :gentle
+      and hit is some(at)
+      and old flock.nearest_opening(at) is not none {
+    every other in 1..flock_size { flock.perches[other] == old flock.perches[other] }
+  }
 
   before = copy flock
   outcome = arrive(edit flock, contact, hit)

@@ -4,6 +4,7 @@ import ./bank { foothold_near }
 import ./bustle
 import ./flight { Controls, Flight }
 import ./flock { Flock, player }
+import ./judging { judge }
 import ./landing { Landing, land }
 import ./swoop { Swoop }
 import ./vector { Vector }
@@ -74,6 +75,7 @@ pub fn Morning.tick_player(edit self, controls: Controls) -> Landing? {
   // What's judged is her speed and angle at first contact.
   claim if result is some(landing) and @swoop.ending() == :touched {
     landing.contact == @swoop.flight().contact()
+      and (landing.outcome == :crashed) == (judge(@swoop.flight().contact()) == :crash)
   }
 
   if not @is_flying() { return none }

@@ -42,7 +42,9 @@ fn Painting.draw(self, pen: Pen) { pen.draw_image(@canvas, -@width / 2.0, 0, @wi
 
 // `daylight` goes from 0 at dawn to 1 at the end of the morning.
 pub fn Backdrop.draw(self, pen: Pen, camera: Camera, seconds: F64, daylight: F64) {
-  if is_all_lick(camera) { return in_meters(pen, camera, Vector {}, () => @close_up.draw(pen)) }
+  if is_all_lick(camera) {
+    return in_meters(pen, camera, Vector {}, () => @close_up.draw(pen))
+  }
 
   draw_sky(pen, camera, daylight)
   draw_hills(pen, camera, 260.0, 34.0, "#a3b5b4")
