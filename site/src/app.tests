@@ -48,3 +48,27 @@ test "the sound stays muted after a reload, until M is pressed" {
   tab.press("m")
   expect tab.attribute("Sound", "aria-pressed") == "true"
 }
+
+test "each key that the help names holds its own move" {
+  tab = open_tab("/")
+  tab.click("Take wing")
+  for (label, names) in [
+    ("Bank left", "left a"), ("Bank right", "right d"), ("Dive", "down s"), ("Flare", "up w space"),
+  ] {
+    for name in names.words() {
+      tab.key_down(name)
+      expect tab.name_of(css(".pads [aria-pressed=true]")) == label
+      tab.key_up(name)
+    }
+  }
+}
+
+test "the title shows the best morning, and she waits there until the player is ready" {
+  tab = open_tab("/")
+  tab.set_frame_rate(10)
+  tab.store(:local, "best", `{"grams":90}`)
+  wait(2s)
+  expect tab.is_visible("Your best morning is 90 g of clay.")
+  tab.click("Take wing")
+  expect tab.texts(css(".gauges dd")) == ["9.0 m/s", "12.5 m"]
+}

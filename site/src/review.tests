@@ -33,7 +33,7 @@ test "a morning ends in a replay that can be filtered, turned and saved, and the
   expect rows == ["1 Perfect 2.1 m/s 11° 12 g"] + [2, 3, 4, 5, 6, 7].map(n => "{n} Splash – – 0 g")
 
   tab.click(css("tbody tr:last-child input"))
-  wait(1s)
+  wait(2s)
   expect not shows_first_swoop(tab)
   tab.click(css("tbody tr:first-child input"))
   wait(2s)

@@ -33,6 +33,8 @@ test "a flare just after she hits neither saves the crash nor skips its card" {
 
   // Her glide holds the speed that she set out with, and slopes down by three degrees.
   expect tab.texts(css(".verdict dd")) == ["9.0 m/s", "93°"]
+  expect tab.attribute(css(".verdict dl > :first-child circle"), "cx") == "90"
+  expect tab.attribute(css(".verdict dl > :last-child circle"), "cx") == "93"
   expect tab.has_text(css(".verdict p"), "38 birds fled the bank.")
 }
 
