@@ -41,6 +41,12 @@ pub fn Flock.nearest_opening(self, to: Foothold) -> Step? {
     }
   }
 
+  claim every step: Step {
+    if @is_free(Foothold { ledge: to.ledge, step }) and result is some(nearest) and step < nearest {
+      (nearest - to.step).abs() < (step - to.step).abs()
+    }
+  }
+
   var best: Step? = none
   for step in 0..ledge_length {
     if not @is_free(Foothold { ledge: to.ledge, step }) { continue }
@@ -120,8 +126,8 @@ fn bumped(perch: Foothold?, hit: Foothold, gap: Int) -> Foothold? {
 }
 
 // The birds between the hit and the opening each move one step toward the opening, and the rest
-// stay put. With no opening, a bird on that ledge moves at most a step, or flies off from one of
-// its ends.
+// stay put. With no opening they move toward the ledge's nearer end, or from its very middle toward
+// the left, and the bird at that end flies off.
 pub spec fn is_fair_bump(
   before: Foothold?,
   after: Foothold?,
@@ -130,12 +136,22 @@ pub spec fn is_fair_bump(
 ) -> Bool {
   from = before else return after is none
   if from.ledge != hit.ledge { return after == from }
-  to = after else return opening is none and (from.step == 0 or from.step == ledge_length - 1)
-  if to.ledge != from.ledge or (to.step - from.step).abs() > 1 { return false }
-  gap = opening else return true
-  if min(hit.step, gap) <= from.step <= max(hit.step, gap) {
-    (to.step - gap).abs() == (from.step - gap).abs() - 1
-  } else {
-    to == from
-  }
+  is_left_end_nearer = hit.step <= (ledge_length - 1) - hit.step
+  gap: Int = opening else (if is_left_end_nearer { -1 } else { ledge_length })
+  if not (min(hit.step, gap) <= from.step <= max(hit.step, gap)) { return after == from }
+  next = if gap < hit.step { from.step - 1 } else { from.step + 1 }
+  to = after else return next < 0 or next >= ledge_length
+  to.ledge == from.ledge and to.step == next
+}
+
+// The rule allows each bird just one place, so it leaves nothing for the code to choose.
+pub proof fn a_bump_has_one_outcome(
+  before: Foothold?,
+  one: Foothold?,
+  another: Foothold?,
+  hit: Foothold,
+  opening: Step?,
+) {
+  require is_fair_bump(before, one, hit, opening), is_fair_bump(before, another, hit, opening)
+  claim one == another
 }

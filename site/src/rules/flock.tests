@@ -45,7 +45,9 @@ test "a firm arrival bumps the row toward the nearest opening" {
 }
 
 test "on a full ledge, the bird at the nearer end flies off" {
+  expect barged("1234567", 0) == "0234567"
   expect barged("1234567", 1) == "2034567"
+  expect barged("1234567", 3) == "2340567"
   expect barged("1234567", 4) == "1234056"
   expect barged("1234567", 6) == "1234560"
   expect squeezed("1234567", 3) == "2340567"
