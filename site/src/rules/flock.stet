@@ -81,6 +81,10 @@ pub fn Flock.squeeze_in(edit self, bird: Bird, at: Foothold) {
     == Foothold { ledge: at.ledge, step: (old @nearest_opening(at)) else at.step }
   claim if old @nearest_opening(at) is not none {
     every other in 0..flock_size { other == bird or @perches[other] == old @perches[other] }
+  } else {
+    every other in 0..flock_size {
+      other == bird or is_fair_bump(old @perches[other], @perches[other], at, none)
+    }
   }
 
   if @nearest_opening(at) is some(step) {
@@ -154,4 +158,8 @@ pub proof fn a_bump_has_one_outcome(
 ) {
   require is_fair_bump(before, one, hit, opening), is_fair_bump(before, another, hit, opening)
   claim one == another
+}
+
+pub spec fn has_left(before: Flock, after: Flock, bird: Bird) -> Bool {
+  before.perches[bird] is not none and after.perches[bird] is none
 }

@@ -31,40 +31,40 @@ pub fn Landing.grams(self) -> Int {
   @outcome.bites * foothold.clay().grams_a_bite
 }
 
+// The outcome that a contact earns, given the foothold in her reach and the flock as she finds it.
+pub spec fn earned_outcome(flock: Flock, contact: Contact, hit: Foothold?) -> Outcome {
+  match (judge(contact), hit) {
+    (:crash, _) => :crashed
+    (_, none) => :slipped
+    (:firm, _) => :firm
+    (:gentle, some(at)) if not flock.is_free(at) => :squeezed
+    (:gentle, _) => if contact.speed <= 22 { :perfect } else { :gentle }
+  }
+}
+
+// Where a contact leaves each bird, including her.
+pub spec fn is_fair_arrival(before: Flock, after: Flock, contact: Contact, hit: Foothold?) -> Bool {
+  if judge(contact) == :crash { return every perch in after.perches { perch is none } }
+  at = hit else return after.perches == before.perches
+  opening = before.nearest_opening(at)
+  if judge(contact) == :gentle and opening is some(step) {
+    after.perches[player] == Foothold { ledge: at.ledge, step }
+      and (every other in 1..flock_size { after.perches[other] == before.perches[other] })
+  } else {
+    after.perches[player] == at
+      and (every other in 1..flock_size {
+        is_fair_bump(before.perches[other], after.perches[other], at, opening)
+      })
+  }
+}
+
 // She touches the cliff. `hit` is the foothold that's within her reach, if there is one.
 pub fn land(edit flock: Flock, contact: Contact, hit: Foothold?) -> Landing {
   require flock.perches[player] is none
   claim result.contact == contact and result.foothold == flock.perches[player]
-  claim (result.outcome == :crashed) == (judge(contact) == :crash)
-  claim (result.outcome == :firm) == (judge(contact) == :firm and hit is not none)
-  claim (result.outcome is :perfect | :gentle | :squeezed)
-    == (judge(contact) == :gentle and hit is not none)
-  claim if result.outcome == :crashed {
-    every perch in flock.perches { perch is none }
-  }
-
-  claim if result.outcome == :slipped { flock.perches == old flock.perches }
+  claim result.outcome == earned_outcome(old flock, contact, hit)
+  claim is_fair_arrival(old flock, flock, contact, hit)
   claim if result.outcome is :perfect | :gentle | :firm { result.foothold == hit }
-
-  // Whatever she does short of a crash, each other bird stays put or is bumped by the rule.
-  claim if result.outcome != :crashed and hit is some(at) {
-    result.foothold?.ledge == at.ledge
-      and (every other in 1..flock_size {
-        flock.perches[other] == old flock.perches[other]
-          or is_fair_bump(
-            old flock.perches[other],
-            flock.perches[other],
-            at,
-            old flock.nearest_opening(at),
-          )
-      })
-  }
-
-  claim if judge(contact) == :gentle
-      and hit is some(at)
-      and old flock.nearest_opening(at) is not none {
-    every other in 1..flock_size { flock.perches[other] == old flock.perches[other] }
-  }
 
   before = copy flock
   outcome = arrive(edit flock, contact, hit)

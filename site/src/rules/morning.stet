@@ -3,10 +3,9 @@ import random { Rng }
 import ./bank { foothold_near }
 import ./bustle
 import ./flight { Controls, Flight }
-import ./flock { Flock, player }
-import ./judging { judge }
-import ./landing { Landing, land }
-import ./swoop { Swoop }
+import ./flock { Flock, flock_size, has_left, player }
+import ./landing { Landing, earned_outcome, is_fair_arrival, land }
+import ./swoop { Swoop, ending_of }
 import ./vector { Vector }
 
 pub const swoops_a_morning = 7
@@ -72,10 +71,20 @@ pub fn Morning.tick_player(edit self, controls: Controls) -> Landing? {
   claim every i in 0..(old @visits.size) { @visits[i].landing == old @visits[i].landing }
   claim if result is some(landing) { @visits[@visits.size - 1].landing == landing }
 
-  // What's judged is her speed and angle at first contact.
-  claim if result is some(landing) and @swoop.ending() == :touched {
-    landing.contact == @swoop.flight().contact()
-      and (landing.outcome == :crashed) == (judge(@swoop.flight().contact()) == :crash)
+  // She disturbs nobody until then, and that tick's flight decides what comes of it.
+  claim if result is some(landing) {
+    is_fair_ending(old @flock, @flock, @swoop.flight(), landing)
+  } else {
+    @flock.perches == old @flock.perches
+  }
+
+  // Short of a crash, she never costs two birds their footholds.
+  claim if result?.outcome != :crashed {
+    every a in 0..flock_size {
+      every b in 0..a {
+        not (has_left(old @flock, @flock, a) and has_left(old @flock, @flock, b))
+      }
+    }
   }
 
   if not @is_flying() { return none }
@@ -90,6 +99,20 @@ pub fn Morning.tick_player(edit self, controls: Controls) -> Landing? {
   if landing.outcome == :crashed { @calm_at = @ticks + ticks_of_alarm }
   @visits.push(Visit { landing, path: @swoop.path })
   landing
+}
+
+// What a swoop's last flight earns her, and where it leaves every bird.
+pub spec fn is_fair_ending(before: Flock, after: Flock, flight: Flight, landing: Landing) -> Bool {
+  (contact, hit) = (flight.contact(), foothold_near(flight.position))
+  match ending_of(flight) {
+    some(:touched) => landing.contact == contact
+      and landing.outcome == earned_outcome(before, contact, hit)
+      and landing.foothold == after.perches[player]
+      and is_fair_arrival(before, after, contact, hit)
+    some(:splashed) => landing == Landing { outcome: :splashed } and after.perches == before.perches
+    some(:stalled) => landing == Landing { outcome: :stalled } and after.perches == before.perches
+    none => false
+  }
 }
 
 // She leaves the bank and comes round again, unless she's still flying or the morning is over.

@@ -1,4 +1,6 @@
 import ./bank { Foothold }
+import ./flight { Wings }
+import ./landing { Outcome }
 import ./pilot { steer }
 
 fn finish(edit morning: Morning, controls: fn(Flight) -> Controls) -> Landing {
@@ -31,6 +33,31 @@ test "after a crash the bank stays empty for four seconds, and then fills again"
   expect morning.flock.perched_count() == 0
   for _ in 0..240 { morning.tick_flock() }
   expect morning.flock.perched_count() >= 37
+}
+
+// Flies out the swoop while the other birds keep still, so that whatever moves them is her doing.
+fn finish_alone(edit morning: Morning, controls: fn(Flight) -> Controls) -> Landing {
+  loop {
+    if morning.tick_player(controls(morning.swoop.flight())) is some(landing) { return landing }
+  }
+}
+
+test "a stall or a splash disturbs nobody" {
+  (wings, outcome) = each((Wings.flaring, Outcome.stalled), (Wings.diving, Outcome.splashed))
+  var morning = Morning(5)
+  expect finish_alone(edit morning, _ => Controls { wings }) == Landing { outcome }
+  expect morning.flock == Morning(5).flock
+}
+
+test "a squeeze onto a crowded bank moves nobody but her" {
+  var morning = Morning(5)
+  taken = morning.flock.perches
+      .filter_map(perch => perch)
+      .first_where(perch => morning.flock.nearest_opening(perch) is not none)
+    else panic("every ledge is full")
+  landing = finish_alone(edit morning, flight => steer(flight, taken.position(), :gentle))
+  expect landing.outcome == :squeezed and landing.foothold?.ledge == taken.ledge
+  expect morning.flock.perches[1..] == Morning(5).flock.perches[1..]
 }
 
 test "a swoop can't be started over halfway" {
