@@ -65,7 +65,12 @@ pub fn Flock.settle(edit self, bird: Bird, foothold: Foothold) {
   if @is_free(foothold) { @perches[bird] = foothold }
 }
 
-pub fn Flock.take_off(edit self, bird: Bird) { @perches[bird] = none }
+pub fn Flock.take_off(edit self, bird: Bird) {
+  claim @perches[bird] is none
+  claim every other in 0..flock_size { other == bird or @perches[other] == old @perches[other] }
+
+  @perches[bird] = none
+}
 
 pub fn Flock.flush(edit self) {
   claim every perch in @perches { perch is none }

@@ -117,6 +117,16 @@ pub spec fn is_fair_ending(before: Flock, after: Flock, flight: Flight, landing:
 
 // She leaves the bank and comes round again, unless she's still flying or the morning is over.
 pub fn Morning.come_round(edit self) {
+  claim if old @is_flying() or old @visits.size == 7 {
+    identical(self, old self)
+  } else {
+    @flock.perches[player] is none and @is_flying() and @swoop.path.size == 1
+  }
+
+  // She takes nobody with her, and neither the score nor the flock's alarm changes.
+  claim every other in 1..flock_size { @flock.perches[other] == old @flock.perches[other] }
+  claim identical(@visits, old @visits) and @ticks == old @ticks and @calm_at == old @calm_at
+
   if @is_flying() or @is_over() { return }
   @flock.take_off(player)
   @swoop = set_out(@visits.size, edit @rng)

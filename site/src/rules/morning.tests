@@ -60,6 +60,16 @@ test "a squeeze onto a crowded bank moves nobody but her" {
   expect morning.flock.perches[1..] == Morning(5).flock.perches[1..]
 }
 
+test "when she comes round again, hers is the only foothold that's given up" {
+  var morning = Morning(5)
+  seam = Foothold { ledge: 5, step: 2 }
+  _ = finish(edit morning, flight => steer(flight, seam.position(), :gentle))
+  before = copy morning.flock.perches
+  morning.come_round()
+  expect before[player] is not none and morning.flock.perches[player] is none
+  expect morning.flock.perches[1..] == before[1..]
+}
+
 test "a swoop can't be started over halfway" {
   var morning = Morning(3)
   _ = morning.tick_player(Controls {})
