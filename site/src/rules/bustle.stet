@@ -2,11 +2,19 @@
 // held.
 import random { Rng }
 import ./bank { footholds }
-import ./flock { Bird, Flock, flock_size, player }
+import ./flock { Bird, Flock, flock_size, has_budged, player }
 
 // One bird, picked at random, may take a step along her ledge or leave it.
 pub fn shuffle(edit flock: Flock, edit rng: Rng) {
   claim flock.perches[player] == old flock.perches[player]
+  claim differs_by_one_at_most(old flock, flock)
+  claim every bird in 0..flock_size {
+    if flock.perches[bird] is some(to) {
+      old flock.perches[bird] is some(from)
+        and to.ledge == from.ledge
+        and (to.step - from.step).abs() <= 1
+    }
+  }
 
   bird = some_neighbor(edit rng)
   here = flock.perches[bird] else return
@@ -20,6 +28,8 @@ pub fn shuffle(edit flock: Flock, edit rng: Rng) {
 // One bird, picked at random, comes down if she's flying. She tries the better of two footholds.
 pub fn drop_in(edit flock: Flock, edit rng: Rng) {
   claim flock.perches[player] == old flock.perches[player]
+  claim differs_by_one_at_most(old flock, flock)
+  claim every bird in 0..flock_size { not has_budged(old flock, flock, bird) }
 
   bird = some_neighbor(edit rng)
   if flock.perches[bird] is not none { return }
@@ -28,3 +38,9 @@ pub fn drop_in(edit flock: Flock, edit rng: Rng) {
 }
 
 fn some_neighbor(edit rng: Rng) -> Bird { 1 + rng.below(flock_size - 1) }
+
+spec fn differs_by_one_at_most(before: Flock, after: Flock) -> Bool {
+  every a in 0..flock_size {
+    every b in 0..a { after.perches[a] == before.perches[a] or after.perches[b] == before.perches[b] }
+  }
+}

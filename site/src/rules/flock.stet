@@ -165,6 +165,11 @@ pub proof fn a_bump_has_one_outcome(
   claim one == another
 }
 
+// She had a foothold, and is now on another or on the wing.
+pub spec fn has_budged(before: Flock, after: Flock, bird: Bird) -> Bool {
+  before.perches[bird] is not none and after.perches[bird] != before.perches[bird]
+}
+
 pub spec fn has_left(before: Flock, after: Flock, bird: Bird) -> Bool {
   before.perches[bird] is not none and after.perches[bird] is none
 }

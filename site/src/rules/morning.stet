@@ -3,7 +3,7 @@ import random { Rng }
 import ./bank { foothold_near }
 import ./bustle
 import ./flight { Controls, Flight }
-import ./flock { Flock, flock_size, has_left, player }
+import ./flock { Flock, flock_size, has_budged, has_left, player }
 import ./landing { Landing, earned_outcome, is_fair_arrival, land }
 import ./swoop { Swoop, ending_of }
 import ./vector { Vector }
@@ -28,6 +28,14 @@ pub type Morning {
 }
   claim @visits.size + (if @swoop.ending() is none { 1 } else { 0 }) <= swoops_a_morning
   claim if @swoop.ending() is none { @flock.perches[player] is none }
+  // Between swoops, she's where her latest landing says that she is.
+  claim if @swoop.ending() is not none {
+    @visits.last() is some(visit) and visit.landing.foothold == @flock.perches[player]
+  }
+  // Nobody else comes down while the flock is alarmed.
+  claim if @ticks < @calm_at {
+    every other in 1..flock_size { @flock.perches[other] is none }
+  }
 
 pub fn Morning.new(seed: Int) -> Morning {
   var rng = random.new(seed), flock = Flock()
@@ -55,6 +63,16 @@ pub fn Morning.swoop_number(self) -> Int {
 
 // Moves the other birds on by a tick. After a crash, they keep away for a while.
 pub fn Morning.tick_flock(edit self) {
+  claim identical(self, Morning { ..old self, flock: @flock, rng: @rng, ticks: @ticks })
+  claim @ticks == old @ticks + 1
+
+  // Left to themselves, the birds never stir more than one at a time.
+  claim every a in 0..flock_size {
+    every b in 0..a {
+      not (has_budged(old @flock, @flock, a) and has_budged(old @flock, @flock, b))
+    }
+  }
+
   @ticks += 1
   if @ticks < @calm_at { return }
   if @ticks % ticks_between_shuffles == 0 { bustle.shuffle(edit @flock, edit @rng) }
@@ -77,6 +95,10 @@ pub fn Morning.tick_player(edit self, controls: Controls) -> Landing? {
   } else {
     @flock.perches == old @flock.perches
   }
+
+  // A crash alarms the flock for four seconds, and nothing else does.
+  claim @ticks == old @ticks
+  claim @calm_at == (if result?.outcome == :crashed { @ticks + 4 * 60 } else { old @calm_at })
 
   // Short of a crash, she never costs two birds their footholds.
   claim if result?.outcome != :crashed {

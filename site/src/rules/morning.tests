@@ -26,6 +26,23 @@ test "seven firm landings on white clay are 112 grams, and there's no eighth" {
   expect morning.flock.perched_count() >= 49
 }
 
+test "the bank holds 38 neighbors on the first swoop, and two more on each after it" {
+  var morning = Morning(6), crowds = List<Int>()
+  while not morning.is_over() {
+    var largest = 0
+    for _ in 0..600 {
+      morning.tick_flock()
+      largest = max(largest, morning.flock.perched_count())
+    }
+
+    crowds.push(largest)
+    _ = finish(edit morning, _ => Controls { wings: :diving })
+    morning.come_round()
+  }
+
+  expect crowds == [38, 40, 42, 44, 46, 48, 50]
+}
+
 test "after a crash the bank stays empty for four seconds, and then fills again" {
   var morning = Morning(2)
   expect finish(edit morning, _ => Controls {}).outcome == :crashed
