@@ -5,7 +5,7 @@ import ./bustle
 import ./flight { Controls, Flight }
 import ./flock { Flock, flock_size, has_budged, has_left, player }
 import ./landing { Landing, earned_outcome, is_fair_arrival, land }
-import ./swoop { Swoop, ending_of }
+import ./swoop { Swoop, ending_of, ticked }
 import ./vector { Vector }
 
 pub const swoops_a_morning = 7
@@ -86,8 +86,17 @@ pub fn Morning.tick_player(edit self, controls: Controls) -> Landing? {
   // Each swoop is scored once, at the tick when it ends.
   claim (result is not none) == (old @is_flying() and not @is_flying())
   claim @visits.size == old @visits.size + (if result is none { 0 } else { 1 })
-  claim every i in 0..(old @visits.size) { @visits[i].landing == old @visits[i].landing }
-  claim if result is some(landing) { @visits[@visits.size - 1].landing == landing }
+  claim every i in 0..(old @visits.size) { identical(@visits[i], old @visits[i]) }
+  claim if result is some(landing) {
+    identical(@visits[@visits.size - 1], Visit { landing, path: @swoop.path })
+  }
+
+  // She flies on by just one tick, as the player steers her.
+  claim if old @is_flying() {
+    identical(@swoop.path, old @swoop.path + [ticked(old @swoop.flight(), controls)])
+  } else {
+    identical(self, old self)
+  }
 
   // She disturbs nobody until then, and that tick's flight decides what comes of it.
   claim if result is some(landing) {

@@ -16,17 +16,27 @@ pub type Swoop { pub readonly path: List<Flight> }
 
 pub fn Swoop.new(start: Flight) -> Swoop { Swoop { path: [start] } }
 
-pub fn Swoop.flight(self) -> Flight { @path[@path.size - 1] }
+pub fn Swoop.flight(self) -> Flight {
+  claim @path.last() is some(latest) and identical(result, latest)
+
+  @path[@path.size - 1]
+}
+
 pub fn Swoop.ending(self) -> Ending? { ending_of(@flight()) }
 
 pub fn Swoop.tick(edit self, controls: Controls) {
   // Nothing that she does afterward can change how a swoop ended.
   claim if old @ending() is not none { identical(self, old self) }
+  claim if old @ending() is none { identical(@path, old @path + [ticked(old @flight(), controls)]) }
 
   if @ending() is none { @path.push(ticked(@flight(), controls)) }
 }
 
 pub fn ending_of(flight: Flight) -> Ending? {
+  // Reaching the cliff is always judged, even if she's stalling or at the water by then.
+  claim (result == :touched) == (flight.position.z >= 0.0)
+  claim (result == :splashed) == (result != :touched and flight.position.y <= 0.15)
+
   if flight.position.z >= 0.0 { return :touched }
   if flight.position.y <= skimming_height { return :splashed }
   if flight.has_stalled() { :stalled } else { none }
