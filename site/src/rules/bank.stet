@@ -65,6 +65,21 @@ pub fn Foothold.along(self, steps: Int) -> Foothold? {
 
 // The foothold that a bird who touches the cliff here would grab, if any is within her reach.
 pub fn foothold_near(point: Vector) -> Foothold? {
+  claim if result is some(grabbed) { meters_between(grabbed, point) <= 0.7 }
+  claim every foothold in footholds {
+    if meters_between(foothold, point) <= 0.7 {
+      result is some(grabbed) and meters_between(grabbed, point) <= meters_between(foothold, point)
+    }
+  }
+
   nearest = try footholds.min_by(foothold => (foothold.position() - point).length())
   if (nearest.position() - point).length() <= reach { nearest } else { none }
 }
+
+spec fn meters_between(foothold: Foothold, point: Vector) -> F64 {
+  at = foothold.position()
+  (x, y, z) = (at.x - point.x, at.y - point.y, at.z - point.z)
+  (x * x + y * y + z * z).sqrt()
+}
+
+pub proof fn every_foothold_is_listed(foothold: Foothold) { claim footholds.has(foothold) }

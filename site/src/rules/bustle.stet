@@ -41,6 +41,8 @@ fn some_neighbor(edit rng: Rng) -> Bird { 1 + rng.below(flock_size - 1) }
 
 spec fn differs_by_one_at_most(before: Flock, after: Flock) -> Bool {
   every a in 0..flock_size {
-    every b in 0..a { after.perches[a] == before.perches[a] or after.perches[b] == before.perches[b] }
+    every b in 0..a {
+      after.perches[a] == before.perches[a] or after.perches[b] == before.perches[b]
+    }
   }
 }

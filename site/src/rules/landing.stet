@@ -44,7 +44,10 @@ pub spec fn earned_outcome(flock: Flock, contact: Contact, hit: Foothold?) -> Ou
 
 // Where a contact leaves each bird, including her.
 pub spec fn is_fair_arrival(before: Flock, after: Flock, contact: Contact, hit: Foothold?) -> Bool {
-  if judge(contact) == :crash { return every perch in after.perches { perch is none } }
+  if judge(contact) == :crash {
+    return every perch in after.perches { perch is none }
+  }
+
   at = hit else return after.perches == before.perches
   opening = before.nearest_opening(at)
   if judge(contact) == :gentle and opening is some(step) {

@@ -27,7 +27,9 @@ pub fn Swoop.ending(self) -> Ending? { ending_of(@flight()) }
 pub fn Swoop.tick(edit self, controls: Controls) {
   // Nothing that she does afterward can change how a swoop ended.
   claim if old @ending() is not none { identical(self, old self) }
-  claim if old @ending() is none { identical(@path, old @path + [ticked(old @flight(), controls)]) }
+  claim if old @ending() is none {
+    identical(@path, old @path + [ticked(old @flight(), controls)])
+  }
 
   if @ending() is none { @path.push(ticked(@flight(), controls)) }
 }
