@@ -1,6 +1,6 @@
 // What comes of a swoop: where she ends up, what it does to the flock, and how much clay she eats.
 import ./bank { Foothold, foothold_near }
-import ./flock { Flock, flock_size, is_fair_bump, player }
+import ./flock { Flock, flock_size, has_budged, has_left, is_fair_bump, player }
 import ./judging { Contact, judge }
 
 pub const perfect_speed = 22
@@ -27,6 +27,23 @@ pub data Landing {
 }
 
 pub fn Landing.grams(self) -> Int {
+  spec bites = match @outcome {
+    :perfect => 12
+    :gentle => 9
+    :squeezed => 6
+    :firm => 4
+    else => 0
+  }
+
+  spec weight = match @foothold?.clay() {
+    some(:white) => 4
+    some(:ochre) => 2
+    some(:red) => 1
+    none => 0
+  }
+
+  claim result == bites * weight
+
   foothold = @foothold else return 0
   @outcome.bites * foothold.clay().grams_a_bite
 }
@@ -61,6 +78,12 @@ pub spec fn is_fair_arrival(before: Flock, after: Flock, contact: Contact, hit: 
   }
 }
 
+pub spec fn has_true_counts(landing: Landing, before: Flock, after: Flock) -> Bool {
+  birds = range_list(0, flock_size)
+  landing.flown == birds.count(bird => has_left(before, after, bird))
+    and landing.bumped + landing.flown == birds.count(bird => has_budged(before, after, bird))
+}
+
 // She touches the cliff. `hit` is the foothold that's within her reach, if there is one.
 pub fn land(edit flock: Flock, contact: Contact, hit: Foothold?) -> Landing {
   require flock.perches[player] is none
@@ -68,6 +91,12 @@ pub fn land(edit flock: Flock, contact: Contact, hit: Foothold?) -> Landing {
   claim result.outcome == earned_outcome(old flock, contact, hit)
   claim is_fair_arrival(old flock, flock, contact, hit)
   claim if result.outcome is :perfect | :gentle | :firm { result.foothold == hit }
+
+  // She's never left hungry on a foothold, and never eats without one.
+  claim (result.grams() > 0) == (flock.perches[player] is not none)
+
+  // The verdict's figures are those of the birds who really moved.
+  claim has_true_counts(result, old flock, flock)
 
   before = copy flock
   outcome = arrive(edit flock, contact, hit)

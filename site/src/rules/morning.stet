@@ -4,7 +4,7 @@ import ./bank { foothold_near }
 import ./bustle
 import ./flight { Controls, Flight }
 import ./flock { Flock, flock_size, has_budged, has_left, player }
-import ./landing { Landing, earned_outcome, is_fair_arrival, land }
+import ./landing { Landing, earned_outcome, has_true_counts, is_fair_arrival, land }
 import ./swoop { Swoop, ending_of, ticked }
 import ./vector { Vector }
 
@@ -38,6 +38,8 @@ pub type Morning {
   }
 
 pub fn Morning.new(seed: Int) -> Morning {
+  claim result.is_flying() and result.visits.is_empty() and result.grams() == 0
+
   var rng = random.new(seed), flock = Flock()
   while flock.perched_count() < first_crowd { bustle.drop_in(edit flock, edit rng) }
   swoop = set_out(0, edit rng)
@@ -91,6 +93,8 @@ pub fn Morning.tick_player(edit self, controls: Controls) -> Landing? {
     identical(@visits[@visits.size - 1], Visit { landing, path: @swoop.path })
   }
 
+  claim @grams() == old @grams() + (result?.grams() else 0)
+
   // She flies on by just one tick, as the player steers her.
   claim if old @is_flying() {
     identical(@swoop.path, old @swoop.path + [ticked(old @swoop.flight(), controls)])
@@ -140,6 +144,7 @@ pub spec fn is_fair_ending(before: Flock, after: Flock, flight: Flight, landing:
       and landing.outcome == earned_outcome(before, contact, hit)
       and landing.foothold == after.perches[player]
       and is_fair_arrival(before, after, contact, hit)
+      and has_true_counts(landing, before, after)
     some(:splashed) => landing == Landing { outcome: :splashed } and after.perches == before.perches
     some(:stalled) => landing == Landing { outcome: :stalled } and after.perches == before.perches
     none => false
