@@ -1,5 +1,6 @@
 import ./bank { foothold_near, footholds }
 import ./pilot { steer }
+import ./starts { real_starts }
 import ./swoop { Swoop }
 
 const start = Flight { position: Vector { y: 12.5, z: -50.0 }, speed: 9.0 }
@@ -19,16 +20,41 @@ test "as she glides in, a flare is too early, then gentle, then firm, and then t
   expect (ticks.get("gentle") else 0) >= 15
 }
 
-test "the guide leads to a gentle landing on either end of every ledge" {
-  for foothold in footholds.filter(foothold => foothold.step is 0 | 6) {
-    var swoop = Swoop(start)
-    while swoop.ending() is none {
-      swoop.tick(steer(swoop.flight(), foothold.position(), :gentle))
-    }
+test "the guide leads to a gentle landing on every foothold, from every start" {
+  set_time_limit(180s)
+  for from in [start] + real_starts() {
+    for foothold in footholds {
+      var swoop = Swoop(from)
+      while swoop.ending() is none {
+        swoop.tick(steer(swoop.flight(), foothold.position(), :gentle))
+      }
 
-    expect foothold_near(swoop.flight().position) == foothold
-    expect judge(swoop.flight().contact()) == :gentle
+      expect swoop.ending() == :touched
+      expect foothold_near(swoop.flight().position) == foothold
+      expect judge(swoop.flight().contact()) == :gentle
+    }
   }
+}
+
+test "once the ring has a color, a flare lands her right on it, as hard as the color says" {
+  var promised = Set<Arrival>()
+  for from in real_starts() {
+    var swoop = Swoop(from)
+    while swoop.ending() is none {
+      ahead = forecast(swoop.flight())
+      if ahead.prospect is :arrives(arrival) {
+        var flared = Swoop(swoop.flight())
+        while flared.ending() is none { flared.tick(Controls { wings: :flaring }) }
+        expect flared.ending() == :touched and judge(flared.flight().contact()) == arrival
+        expect Vector { ..flared.flight().position, z: 0.0 } == ahead.aim
+        _ = promised.add(arrival)
+      }
+
+      swoop.tick(Controls { bank: if swoop.path.size / 40 % 2 == 0 { :left } else { :right } })
+    }
+  }
+
+  expect promised.size == 3
 }
 
 test "a dive that's too deep to pull out of is forecast as a splash" {

@@ -1,28 +1,60 @@
-import ./vector { Vector }
+import ./starts { real_starts }
 
-fn held(controls: Controls) -> Swoop {
-  var swoop = Swoop(Flight { position: Vector { y: 12.5, z: -50.0 }, speed: 9.0 })
-  for _ in 0..1200 { swoop.tick(controls) }
+// Flies for half a minute, with the controls that are given for each tick.
+fn flown(start: Flight, controls: fn(Int) -> Controls) -> Swoop {
+  var swoop = Swoop(start)
+  for tick in 0..1800 { swoop.tick(controls(tick)) }
   swoop
 }
 
 test "she glides into the cliff, dives into the river, or flares to a stall" {
-  expect held(Controls {}).ending() == :touched
-  expect held(Controls { bank: :left }).ending() == :touched
-  expect held(Controls { wings: :diving }).ending() == :splashed
-  expect held(Controls { wings: :flaring }).ending() == :stalled
+  for start in real_starts() {
+    expect flown(start, _ => Controls {}).ending() == :touched
+    expect flown(start, _ => Controls { bank: :left }).ending() == :touched
+    expect flown(start, _ => Controls { wings: :diving }).ending() == :splashed
+    expect flown(start, _ => Controls { wings: :flaring }).ending() == :stalled
+  }
 }
 
 test "the path ends within a hand's width of the face" {
-  expect 0.0 <= held(Controls {}).flight().position.z < 0.1
+  for start in real_starts() {
+    expect 0.0 <= flown(start, _ => Controls {}).flight().position.z < 0.1
+  }
 }
 
-test "however she's flown, a swoop ends within half a minute" (
+test "time slows to about a third as she nears the cliff" {
+  for start in real_starts() {
+    distances = flown(start, _ => Controls {}).path.map(flight => flight.distance())
+    first_tick = distances[0] - distances[1]
+    last_tick = distances[distances.size - 2] - distances[distances.size - 1]
+    expect 0.25 < last_tick / first_tick < 0.35
+  }
+}
+
+test "however she's flown, she loses energy at every tick, and is done within half a minute" (
   first: Controls,
   rest: List<Controls>,
 ) {
+  set_time_limit(120s)
   moves = [first] + rest
-  var swoop = Swoop(Flight { position: Vector { y: 12.5, z: -50.0 }, speed: 9.0 })
-  for tick in 0..1800 { swoop.tick(moves[tick / 20 % moves.size]) }
-  expect swoop.ending() is not none
+  for start in real_starts() {
+    swoop = flown(start, tick => moves[tick / 20 % moves.size])
+    expect swoop.ending() is not none
+    energies = swoop.path.map(flight => flight.position.y + flight.speed * flight.speed / 19.6)
+    for tick in 1..energies.size { expect energies[tick] < energies[tick - 1] }
+  }
+}
+
+// Random moves soon stall or splash. A search found no way in much slower than these, at 26 s.
+test "hanging in the air on short flares can't stretch a swoop past half a minute" {
+  for start in real_starts() {
+    for ticks in [1, 5, 20, 50] {
+      swoop = flown(start, tick => Controls {
+        bank: :left,
+        wings: if tick / ticks % 3 == 0 { :flaring } else { :gliding },
+      })
+
+      expect swoop.ending() is not none
+    }
+  }
 }
