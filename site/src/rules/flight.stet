@@ -43,6 +43,8 @@ pub fn Flight.pitch(self) -> F64 { @slope + (flare_pitch - @slope) * @flare }
 
 // Her speed and angle as they'd be judged, if she touched the cliff right now.
 pub fn Flight.contact(self) -> Contact {
+  claim if 0.0 <= @speed <= 1000.0 { (F64(result.speed) / 10.0 - @speed).abs() <= 0.050001 }
+
   squareness = @pitch().sin() * @heading.cos()
   speed: Speed = (@speed * 10.0).round().to_int_clamped(0)
   angle: Angle = squareness.acos().to_degrees().round().to_int_clamped(0, 180)

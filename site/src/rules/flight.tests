@@ -36,6 +36,20 @@ test "her angle counts both how far she has flared and how far she has turned" {
   expect Flight { ..start, flare: 1.0, heading: 0.36 }.contact().angle == 23
 }
 
+test "her angle is rounded to the nearest degree, whichever way she's turned" {
+  for (degrees, judged) in [(35.4, 35), (35.6, 36), (60.4, 60), (60.6, 61), (124.0, 124)] {
+    off_square = degrees.to_radians()
+    expect Flight { ..start, slope: pi / 2.0 - off_square }.contact().angle == judged
+    expect Flight { ..start, slope: pi / 2.0, heading: off_square }.contact().angle == judged
+    expect Flight { ..start, slope: pi / 2.0, heading: -off_square }.contact().angle == judged
+  }
+}
+
+test "half a flare turns her feet halfway to where a whole one does" {
+  angles = [0.0, 0.5, 1.0].map(flare => Flight { ..start, flare }.contact().angle)
+  expect angles == [93, 52, 11]
+}
+
 test "no way of flying gains her energy" (moves: List<(Controls, u8)>) {
   var flight = start
   for (controls, hundredths) in moves {
