@@ -8,8 +8,14 @@ import ./help { Help }
 import ./hud { Cue, Gauges, Tally }
 import ./preferences
 import ./review { Review }
+import ./rules/flock { Flock }
+import ./rules/morning { Morning }
 import ./stage { Stage }
 import ./verdict { Verdict }
+
+// Whatever is added to the page, only her landings may flush or bump the flock.
+claim never uses Flock.flush except [Morning.tick_player]
+claim never uses Flock.barge_in except [Morning.tick_player]
 
 fn press_key(event: KeyEvent) {
   if game.phase == :review { return }
