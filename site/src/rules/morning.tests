@@ -109,3 +109,19 @@ test "the other birds shuffle along their ledges a step at a time" {
 
   expect steps > 50
 }
+
+test "the ledges keep stirring as the morning ticks by" {
+  var morning = Morning(4), steps = 0
+  for _ in 0..3600 {
+    before = copy morning.flock
+    morning.tick_flock()
+    for bird, perch in before.perches {
+      if perch is some(from) and morning.flock.perches[bird] is some(to) and from != to {
+        steps += 1
+      }
+    }
+  }
+
+  // That was a minute, in which 200 birds had a turn, and most of them were hemmed in or flying.
+  expect 10 < steps < 60
+}

@@ -1,0 +1,31 @@
+import ./bank { Foothold }
+
+test "a bird on ochre clay steps onto the white twice as often as the red, or now and then leaves" {
+  var rng = random.new(1), to_white = 0, to_red = 0, left = 0
+  for _ in 0..59_000 {
+    var flock = Flock()
+    flock.settle(1, Foothold { ledge: 0, step: 1 })
+    shuffle(edit flock, edit rng)
+    match flock.perches[1]?.clay() {
+      some(:white) => to_white += 1
+      some(:red) => to_red += 1
+      some(:ochre) => {}
+      none => left += 1
+    }
+  }
+
+  // She's picked about 1,000 times, which should give 450, 225 and 100.
+  expect 370 < to_white < 530 and 165 < to_red < 285 and 60 < left < 140
+}
+
+test "a seventh of the footholds are white, but a quarter of the birds come down on them" {
+  var rng = random.new(1), on_white = 0
+  for _ in 0..1000 {
+    var flock = Flock()
+    drop_in(edit flock, edit rng)
+    expect flock.perched_count() == 1
+    on_white += flock.perches.count(perch => perch?.clay() == :white)
+  }
+
+  expect 210 < on_white < 320
+}
