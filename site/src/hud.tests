@@ -1,5 +1,5 @@
 import test_tabs { becomes_true, css, wait }
-import ./player { cue_becomes, take_wing }
+import ./player { cue_becomes, hold, take_wing }
 
 with test_tabs
 
@@ -27,6 +27,17 @@ test "the cue counts down to the flare, and on past it" {
   ] {
     expect cue_becomes(tab, cue)
   }
+}
+
+// She starts right of the middle, where this dive puts the ring on red earth.
+test "a bank takes the ring across the bank or off its right side, and both ways at once cancel" {
+  (keys, place) =
+    each(("left", "ochre clay"), ("right", "No foothold"), ("left right", "red earth"))
+  tab = take_wing()
+  hold(tab, "down", 1400ms)
+  for key in keys.words() { tab.key_down(key) }
+  wait(1600ms)
+  expect tab.has_text(css(".cue span"), place)
 }
 
 test "a crash moves the whole flock from perched to flying" {

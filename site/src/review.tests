@@ -65,3 +65,10 @@ test "a poor morning leaves the best one standing, even if another tab flew it" 
   expect tab.stored(:local, "best") == `{"grams":90}`
   expect not tab.overflows_horizontally(css(".review, .review section > div"))
 }
+
+test "a first morning with no clay isn't called her best" {
+  set_time_limit(120s)
+  tab = take_wing()
+  splash(tab, 7)
+  expect tab.has_text(css(".review > header"), "She went hungry.")
+}
