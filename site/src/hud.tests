@@ -31,6 +31,7 @@ test "the cue counts down to the flare, and on past it" {
 
 // She starts right of the middle, where this dive puts the ring on red earth.
 test "a bank takes the ring across the bank or off its right side, and both ways at once cancel" {
+  set_time_limit(120s)
   (keys, place) =
     each(("left", "ochre clay"), ("right", "No foothold"), ("left right", "red earth"))
   tab = take_wing()

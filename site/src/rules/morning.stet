@@ -68,7 +68,7 @@ pub fn Morning.tick_flock(edit self) {
   claim identical(self, Morning { ..old self, flock: @flock, rng: @rng, ticks: @ticks })
   claim @ticks == old @ticks + 1
 
-  // Left to themselves, the birds never stir more than one at a time.
+  // Left to themselves, no two birds quit their footholds in the same tick.
   claim every a in 0..flock_size {
     every b in 0..a {
       not (has_budged(old @flock, @flock, a) and has_budged(old @flock, @flock, b))
@@ -102,7 +102,7 @@ pub fn Morning.tick_player(edit self, controls: Controls) -> Landing? {
     identical(self, old self)
   }
 
-  // She disturbs nobody until then, and that tick's flight decides what comes of it.
+  // She disturbs nobody until her swoop ends, and its last flight decides what comes of it.
   claim if result is some(landing) {
     is_fair_ending(old @flock, @flock, @swoop.flight(), landing)
   } else {
