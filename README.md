@@ -21,6 +21,8 @@ It's written in Stet, whose pages are experimental. It has only been tried in Ch
 
 The pads at the foot of the screen fly her by touch or mouse. Time slows as she nears the cliff.
 
+She grabs for the nearest foothold within 0.7 m of where she touches. With none, she's on bare clay.
+
 | At first contact | What happens | Bites |
 |-|-|-|
 | Gentle: up to 3.5 m/s and 35° | She takes a free foothold | 9, or 12 up to 2.2 m/s |
@@ -32,23 +34,50 @@ A bite of white clay is 4 g, ochre 2 g and red earth 1 g. The other birds like t
 
 ## The rules that it keeps
 
-These are proved, for every input, of the code in site/src/rules.
+### Proved
+
+These hold for every input. They're claimed of the flock itself, and of the three calls by which the
+game changes a morning: `tick_player`, `tick_flock` and `come_round`, in site/src/rules/morning.stet.
 
 - **No two birds ever hold the same foothold.**
 - **The flock's count never changes.** The perched and the flying add up to 60, including her.
 - **A bumped bird takes the nearest opening or flies off.** Each bird between the hit and the ledge's
-  nearest opening moves one step toward it, and nobody else moves. A bump only drives a bird off the
-  end of a full ledge, and never drives off two.
+  nearest opening moves one step toward it, and nobody else moves. Of two equal openings, the left
+  wins. On a full ledge the row moves toward the nearer end, and just the bird at that end flies off.
 - **A landing is judged from speed and angle at first contact.** A swoop stops at the first tick that
-  reaches the cliff, and is judged once, by the limits above. Coming in slower or squarer never turns
-  gentle into firm, or firm into a crash. Measuring that speed and angle is only tested.
-- A gentle arrival on a ledge that has room moves nobody, and a crash leaves nobody perched.
+  reaches the cliff, and is judged once, by the table above, with her speed to the nearest tenth.
+  Coming in slower or squarer never turns gentle into firm, or firm into a crash.
+- The foothold that she hits is the nearest within 0.7 m, and she hits one whenever one is that near.
+- A firm arrival gets that foothold. A gentle one gets the ledge's nearest opening and moves nobody,
+  unless the ledge is full, when it's like a firm one.
+- A crash leaves nobody perched, and no neighbor comes down for 240 ticks, which is four seconds.
+  Nothing else that she does costs two birds their footholds.
+- She disturbs nobody by flying, stalling, splashing, slipping off bare clay or coming round again.
+- She eats if and only if she gets a foothold. Her grams are the table's bites, of the clay where she
+  ends up, and are added to the morning's once. There's no eighth swoop.
+- A landing's counts of who moved along and who left are true. It's kept with the path that she flew,
+  and neither is changed afterward.
+- The other birds never move her, and by themselves no two quit their footholds in the same tick.
 
-These are only tested: the flight itself, including that she can't gain energy and that a swoop ends;
-which foothold is in her reach; that the ring can lead her to both ends of every ledge on a first
-swoop; the grams; and the controls, figures, drawings and saved scores of the page. The tests read
-drawings at just a few pixels. They run the sounds, trails and debris without checking them, and
-nobody has listened to the sounds.
+The compiler also checks that nothing on the page calls for a flush or a bump, except `tick_player`.
+
+### Where the proofs stop
+
+They're about calls that return, so they don't rule out a panic or a loop that never ends. They take
+these as given, and **these are only tested:**
+
+- How she flies, when she has stalled, and the measuring of her angle. From each of the 14 starts that
+  a swoop can have, the tests' ways of flying lose energy at every tick, and end within half a minute.
+- Where the footholds are, and which clay each has.
+- The ring. A scripted pilot follows it to a gentle landing on all 56 footholds from all 14 starts, and
+  once it has a color, a level flare lands where and how it says.
+- That the other birds do shuffle, favor white clay, come back after a crash, and crowd in by two more
+  each swoop.
+- The page: its clock, controls, figures, drawings, replay and saved scores. The tests read drawings at
+  just a few pixels. They run the sounds, trails and debris without checking them, and nobody has
+  listened to the sounds.
+
+No rule rests on a check at run time. Stet guards any index or sum that it hasn't proved safe.
 
 ## Where the brief was silent
 
@@ -57,6 +86,7 @@ nobody has listened to the sounds.
 - Openings are looked for on the same ledge, and of two that are equally near, the left one wins.
 - A firm arrival on a free foothold bumps nobody. A gentle one on a full ledge still gets in: the row
   makes room as for a firm one.
+- A full ledge loses the bird at the end that's nearer the hit, or the left end if she hits its middle.
 - Touching bare clay, stalling short or hitting the river uses up a swoop, and disturbs nobody. A crash
   on bare clay still flushes the flock.
 - The replay shortens the long glide and enlarges the birds, to leave room for the flare.
