@@ -1,4 +1,5 @@
 import ../rules/bank { Foothold }
+import ../rules/morning { Morning }
 
 fn follow_for(edit crowd: Crowd, flock: Flock, frames: Int, frames_a_second: Int) {
   seconds = 1.0 / F64(frames_a_second)
@@ -18,4 +19,16 @@ test "a figure flies to her foothold and leaves it with the flock, at any frame 
   flock.flush()
   follow_for(edit crowd, flock, 3 * rate, rate)
   expect not crowd.figures[7].has_landed and crowd.figures[7].position.y > 13.0
+}
+
+test "a neighbor who leaves and comes down on another ledge in one tick is seen to fly there" {
+  var morning = Morning(331)
+  for _ in 0..143 { morning.tick_flock() }
+  var crowd = Crowd(morning.flock)
+  expect morning.flock.perches[46]?.ledge == 7
+
+  morning.tick_flock()
+  crowd.follow(morning.flock, 0.0, 1.0 / 60.0)
+  expect morning.flock.perches[46]?.ledge == 6
+  expect not crowd.figures[46].has_landed
 }
