@@ -1,4 +1,4 @@
-import ../rules/bank { Foothold }
+import ../rules/bank { Foothold, footholds }
 import ../rules/morning { Morning }
 
 fn follow_for(edit crowd: Crowd, flock: Flock, frames: Int, frames_a_second: Int) {
@@ -31,4 +31,19 @@ test "a neighbor who leaves and comes down on another ledge in one tick is seen 
   crowd.follow(morning.flock, 0.0, 1.0 / 60.0)
   expect morning.flock.perches[46]?.ledge == 6
   expect not crowd.figures[46].has_landed
+}
+
+// A frame can span several ticks, so the figures may never see that a bird was on the wing.
+test "between any two footholds, a figure walks just if it's one step, and otherwise flies" {
+  for from in footholds {
+    for to in footholds {
+      var flock = Flock()
+      flock.settle(7, from)
+      var crowd = Crowd(flock)
+      flock.settle(7, to)
+      follow_for(edit crowd, flock, 1, 10)
+      is_a_step = to.ledge == from.ledge and (to.step - from.step).abs() <= 1
+      expect crowd.figures[7].has_landed == is_a_step
+    }
+  }
 }
