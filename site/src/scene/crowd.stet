@@ -1,4 +1,5 @@
 // Where each bird is drawn. The flock says where she belongs, and her figure hurries after that.
+import ../rules/bank { spacing }
 import ../rules/flight { Flight }
 import ../rules/flock { Bird, Flock, flock_size, player }
 import ../rules/vector { Vector }
@@ -6,7 +7,10 @@ import ./wings { Pose }
 
 const top_speed = 13.0
 
-// A figure `has_landed` from when it reaches its foothold, and it walks from there to any other.
+// In meters. This is a step, with some to spare for a figure that hasn't finished the last one.
+const longest_walk = 1.8 * spacing
+
+// A figure `has_landed` from when it reaches its foothold, until it has further to go than a walk.
 pub data Figure { position: Vector, velocity: Vector = Vector {}, has_landed: Bool }
 pub type Crowd { pub readonly figures: List<Figure> }
 
@@ -40,8 +44,8 @@ pub fn Crowd.follow(edit self, flock: Flock, clock: F64, seconds: F64) {
     agility = if way.length() < 4.0 { 16.0 } else { 2.0 }
     figure.velocity += (wanted - figure.velocity) * min(agility * seconds, 1.0)
     figure.position += figure.velocity * seconds
-    figure.has_landed =
-      flock.perches[bird] is not none and (figure.has_landed or way.length() < 0.12)
+    near_enough = if figure.has_landed { longest_walk } else { 0.12 }
+    figure.has_landed = flock.perches[bird] is not none and way.length() < near_enough
   }
 }
 
