@@ -1,3 +1,4 @@
+import ./flight { Wings }
 import ./starts { real_starts }
 
 // Flies for half a minute, with the controls that are given for each tick.
@@ -5,6 +6,11 @@ fn flown(start: Flight, controls: fn(Int) -> Controls) -> Swoop {
   var swoop = Swoop(start)
   for tick in 0..1800 { swoop.tick(controls(tick)) }
   swoop
+}
+
+fn expect_energy_to_fall(swoop: Swoop) {
+  energies = swoop.path.map(flight => flight.position.y + flight.speed * flight.speed / 19.6)
+  for tick in 1..energies.size { expect energies[tick] < energies[tick - 1] }
 }
 
 test "she glides into the cliff, dives into the river, or flares to a stall" {
@@ -40,8 +46,14 @@ test "however she's flown, she loses energy at every tick, and is done within ha
   for start in real_starts() {
     swoop = flown(start, tick => moves[tick / 20 % moves.size])
     expect swoop.ending() is not none
-    energies = swoop.path.map(flight => flight.position.y + flight.speed * flight.speed / 19.6)
-    for tick in 1..energies.size { expect energies[tick] < energies[tick - 1] }
+    expect_energy_to_fall(swoop)
+  }
+}
+
+test "diving out of a near stall gains her no energy" {
+  moves: List<Wings> = [:flaring, :flaring, :flaring, :flaring, :gliding, :diving]
+  for start in real_starts() {
+    expect_energy_to_fall(flown(start, tick => Controls { wings: moves[tick / 20 % moves.size] }))
   }
 }
 
