@@ -1,5 +1,6 @@
 import ./flight { Wings }
 import ./starts { real_starts }
+import ./vector { Vector }
 
 // Flies for half a minute, with the controls that are given for each tick.
 fn flown(start: Flight, controls: fn(Int) -> Controls) -> Swoop {
@@ -54,6 +55,20 @@ test "diving out of a near stall gains her no energy" {
   moves: List<Wings> = [:flaring, :flaring, :flaring, :flaring, :gliding, :diving]
   for start in real_starts() {
     expect_energy_to_fall(flown(start, tick => Controls { wings: moves[tick / 20 % moves.size] }))
+  }
+}
+
+// Few swoops pass through the slow, steep flights, so this tries them directly.
+test "a tick costs her energy at any speed and slope, however her wings are set" {
+  (flare, tuck) = each((0.0, 0.0), (1.0, 0.0), (0.0, 1.0))
+  position = Vector { y: 10.0, z: each(-50.0, -5.0) }
+  for tenths in 7..200 by 3 {
+    for degrees in -72..=42 by 6 {
+      (speed, slope) = (F64(tenths) / 10.0, F64(degrees).to_radians())
+      var swoop = Swoop(Flight { position, speed, slope, flare, tuck })
+      swoop.tick(Controls {})
+      expect_energy_to_fall(swoop)
+    }
   }
 }
 
