@@ -30,7 +30,7 @@ test "a morning ends in a replay that can be filtered, turned and saved, and the
   expect shows_first_swoop(tab) and tab.is_visible("That’s your best morning yet.")
   expect tab.stored(:local, "best") == `{"grams":12}`
   rows = tab.texts(css("tbody tr"))
-  expect rows == ["1 Perfect 2.1 m/s 11° 12 g"] + [2, 3, 4, 5, 6, 7].map(n => "{n} Splash – – 0 g")
+  expect rows == ["1 Perfect 2.2 m/s 11° 12 g"] + [2, 3, 4, 5, 6, 7].map(n => "{n} Splash – – 0 g")
 
   tab.click(css("tbody tr:last-child input"))
   wait(2s)

@@ -9,7 +9,7 @@ test "a flare on cue lands gently, and letting go of Space doesn't dismiss the c
   flare_at(tab, "Flare now!")
   expect tab.texts(css(".verdict header")) == ["Perfect +12 g"]
   expect tab.is_visible("12 bites of red earth, at 1 g each")
-  expect tab.texts(css(".verdict dd")) == ["2.1 m/s", "11°"]
+  expect tab.texts(css(".verdict dd")) == ["2.2 m/s", "11°"]
   expect tab.texts(css(".tally dd")) == ["12 g", "1 of 7", "39", "21"]
 
   tab.press("enter")

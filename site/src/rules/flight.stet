@@ -56,9 +56,11 @@ pub fn Flight.has_stalled(self) -> Bool { @flare > 0.9 and @speed < stall_speed 
 
 pub fn Flight.after(self, seconds: F64, controls: Controls) -> Flight {
   turn = side_of(controls.bank)
+  speed = max(@speed - (gravity * @slope.sin() + @drag()) * seconds, 0.5)
   Flight {
-    position: @position + @direction() * (@speed * seconds),
-    speed: max(@speed - (gravity * @slope.sin() + @drag()) * seconds, 0.5),
+    // Moving at her mean speed makes the trade between height and speed exact.
+    position: @position + @direction() * ((@speed + speed) / 2.0 * seconds),
+    speed,
     slope: (@slope + @slope_change(controls.wings) * seconds).clamp(-pi / 2.5, flare_slope),
     heading: eased(@heading, turn * widest_heading, 3.5 * seconds),
     roll: eased(@roll, turn * steepest_roll, 8.0 * seconds),

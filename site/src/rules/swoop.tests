@@ -72,7 +72,7 @@ test "a tick costs her energy at any speed and slope, however her wings are set"
   }
 }
 
-// Random moves soon stall or splash. A search found no way in much slower than these, at 26 s.
+// Random moves soon stall or splash. The slowest way in that a search found takes 29 s.
 test "hanging in the air on short flares can't stretch a swoop past half a minute" {
   for start in real_starts() {
     for ticks in [1, 5, 20, 50] {
