@@ -1,4 +1,5 @@
 import ./bank { foothold_near, footholds }
+import ./morning { Morning }
 import ./pilot { steer }
 import ./starts { real_starts }
 import ./swoop { Swoop }
@@ -55,6 +56,18 @@ test "once the ring has a color, a flare lands her right on it, as hard as the c
   }
 
   expect promised.size == 3
+}
+
+test "she gets the foothold that the ring marks, even at the very edge of her reach" {
+  var morning = Morning(1)
+  for tick in 0..411 {
+    _ = morning.tick_player(Controls { wings: if tick < 75 { :diving } else { :gliding } })
+  }
+
+  marked = foothold_near(forecast(morning.swoop.flight()).aim)
+  while morning.is_flying() { _ = morning.tick_player(Controls { wings: :flaring }) }
+  expect marked is not none and foothold_near(morning.swoop.flight().position) == marked
+  expect morning.grams() > 0
 }
 
 test "a dive that's too deep to pull out of is forecast as a splash" {
