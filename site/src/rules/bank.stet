@@ -76,10 +76,11 @@ pub fn foothold_near(point: Vector) -> Foothold? {
   if (nearest.position() - point).length() <= reach { nearest } else { none }
 }
 
+// Reach is measured across the face, however far into it her last tick has carried her.
 spec fn meters_between(foothold: Foothold, point: Vector) -> F64 {
   at = foothold.position()
-  (x, y, z) = (at.x - point.x, at.y - point.y, at.z - point.z)
-  (x * x + y * y + z * z).sqrt()
+  (x, y) = (at.x - point.x, at.y - point.y)
+  (x * x + y * y).sqrt()
 }
 
 pub proof fn every_foothold_is_listed(foothold: Foothold) { claim footholds.has(foothold) }
