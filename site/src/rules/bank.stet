@@ -72,8 +72,8 @@ pub fn foothold_near(point: Vector) -> Foothold? {
     }
   }
 
-  nearest = try footholds.min_by(foothold => (foothold.position() - point).length())
-  if (nearest.position() - point).length() <= reach { nearest } else { none }
+  nearest = try footholds.min_by(foothold => (foothold.position() - point).length_on_face())
+  if (nearest.position() - point).length_on_face() <= reach { nearest } else { none }
 }
 
 // Reach is measured across the face, however far into it her last tick has carried her.

@@ -4,3 +4,4 @@ pub data Vector { x: F64 = 0.0, y: F64 = 0.0, z: F64 = 0.0 }
 pub Vector is vector
 
 pub fn Vector.length(self) -> F64 { (@x * @x + @y * @y + @z * @z).sqrt() }
+pub fn Vector.length_on_face(self) -> F64 { (@x * @x + @y * @y).sqrt() }
