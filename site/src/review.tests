@@ -72,3 +72,15 @@ test "a first morning with no clay isn't called her best" {
   splash(tab, 7)
   expect tab.has_text(css(".review > header"), "She went hungry.")
 }
+
+test "the replay is still there after its window moves to a sharper screen" {
+  set_time_limit(120s)
+  tab = take_wing()
+  fly_a_morning(tab)
+  tab.resize(1280, 800)
+  wait(2s)
+  expect shows_first_swoop(tab)
+  tab.resize(1280, 800, pixel_ratio: 2.0)
+  wait(200ms)
+  expect shows_first_swoop(tab)
+}
