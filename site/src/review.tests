@@ -73,14 +73,18 @@ test "a first morning with no clay isn't called her best" {
   expect tab.has_text(css(".review > header"), "She went hungry.")
 }
 
-test "the replay is still there after its window moves to a sharper screen" {
+test "the replay is still there after any change to its window's size or sharpness" {
   set_time_limit(120s)
   tab = take_wing()
   fly_a_morning(tab)
   tab.resize(1280, 800)
   wait(2s)
   expect shows_first_swoop(tab)
-  tab.resize(1280, 800, pixel_ratio: 2.0)
-  wait(200ms)
-  expect shows_first_swoop(tab)
+  for (width, height) in [(1280, 800), (1280, 700), (1400, 700)] {
+    for ratio in [1.0, 2.0, 3.0, 1.25, 1.0] {
+      tab.resize(width, height, pixel_ratio: ratio)
+      wait(200ms)
+      expect shows_first_swoop(tab) and tab.color_at(css("#plate"), 30.0, 30.0).a == 255
+    }
+  }
 }
