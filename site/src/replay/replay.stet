@@ -29,10 +29,12 @@ pub view Replay(exposures: List<Exposure>, caption: Str) {
     rewind()
   }
 
-  // The paint builds up, so a frame only adds its new shapes, unless the plate has moved.
+  // The paint builds up, so a frame only adds its new shapes. They're all drawn again if the plate
+  // has moved, or if a change in the canvas's pixels has wiped it.
   fn develop(canvas: HTMLCanvasElement) {
     pen = canvas.get_context("2d") else return
     var last_plate: Plate? = none
+    var last_pixels = (canvas.width, canvas.height)
     var last_frame = await Window.next_frame()
     loop {
       now = await Window.next_frame()
@@ -41,7 +43,8 @@ pub view Replay(exposures: List<Exposure>, caption: Str) {
 
       (width, height) = brush.fit(pen)
       plate = Plate { width, height, turn: @degrees.to_radians() }
-      if last_plate != plate { @drawn = 0 }
+      pixels = (canvas.width, canvas.height)
+      if last_plate != plate or last_pixels != pixels { @drawn = 0 }
       if @drawn == 0 { plate.clear(pen, caption) }
       for exposure in exposures[
         min(@drawn, exposures.size)..@due.to_int_clamped(0, exposures.size)
@@ -51,6 +54,7 @@ pub view Replay(exposures: List<Exposure>, caption: Str) {
       }
 
       last_plate = plate
+      last_pixels = pixels
     }
   }
 
