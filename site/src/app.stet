@@ -10,8 +10,12 @@ import ./preferences
 import ./review { Review }
 import ./rules/flock { Flock }
 import ./rules/morning { Morning }
+import ./sound { Speakers }
 import ./stage { Stage }
+import ./synthesizer { Synthesizer }
 import ./verdict { Verdict }
+
+with Speakers = Synthesizer {}
 
 // Whatever is added to the page, only her landings may flush or bump the flock.
 claim never uses Flock.flush except [Morning.tick_player]
