@@ -26,3 +26,11 @@ test "the wind is heard until she hits the cliff, and then the crash is" {
   await_verdict(tab)
   expect hears_crash() and not hears_wind()
 }
+
+test "muting in a steady glide silences the wind" {
+  tab = take_wing()
+  wait(1s)
+  tab.press("m")
+  wait(1s)
+  expect not hears_wind()
+}
