@@ -1,5 +1,6 @@
+import random
 import test_tabs { wait }
-import ./player { await_verdict, take_wing }
+import ./player { await_verdict, hold, take_wing }
 
 type FakeSpeakers {}
 
@@ -33,4 +34,40 @@ test "muting in a steady glide silences the wind" {
   tab.press("m")
   wait(1s)
   expect not hears_wind()
+}
+
+test "whatever the player has done, the wind is heard just if she's flying with the sound on" {
+  set_time_limit(120s)
+  tab = take_wing()
+  var rng = random.new(each(1, 2, 3)), is_on = true
+  for _ in 0..15 {
+    match rng.below(4) {
+      0 => hold(tab, "down", 100ms)
+      1 => {
+        tab.press("escape")
+        expect not hears_wind()
+        tab.click("Fly on")
+      }
+      else => {
+        tab.press("m")
+        is_on = not is_on
+      }
+    }
+
+    expect hears_wind() == is_on
+  }
+}
+
+test "a crash isn't heard, whether the sound was muted on an earlier visit or after it began" {
+  set_time_limit(120s)
+  tab = take_wing()
+  await_verdict(tab)
+  tab.press("m")
+  expect not hears_crash()
+
+  tab.reload()
+  tab.click("Take wing")
+  expect not hears_wind()
+  await_verdict(tab)
+  expect not hears_crash()
 }
