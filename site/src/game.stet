@@ -6,7 +6,7 @@ import ./rules/forecast { Forecast, forecast }
 import ./rules/landing { Landing }
 import ./rules/morning { Morning }
 import ./rules/swoop { tick_seconds, ticked }
-import ./sound
+import ./sound { Speakers }
 
 pub type Phase = title | playing | review
 
@@ -42,7 +42,7 @@ pub live landing: Landing? = if @morning.is_flying() {
 fn new_morning() -> Morning { Morning(Random.below(1_000_000_000)) }
 
 pub fn start() {
-  sound.wake()
+  Speakers.wake()
   @phase = :playing
 }
 
@@ -75,7 +75,7 @@ live wind_speed = if @is_steering and not @is_paused { @flight.speed.round_to(1)
 task blow_wind {
   restart on @wind_speed
 
-  sound.blow(@wind_speed)
+  Speakers.blow(@wind_speed)
 }
 
 pub fn advance(seconds: F64) {
@@ -90,7 +90,7 @@ pub fn advance(seconds: F64) {
 }
 
 fn end_swoop(ended: Landing) {
-  sound.play(ended)
+  Speakers.play(ended)
   controls.release_all()
   if @morning.is_over() { best.record(@morning.grams()) }
 }

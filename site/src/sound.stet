@@ -7,17 +7,16 @@ pub port Speakers {
   // A browser allows sound only after a click or a key press, so call this from one.
   wake()
 
+  // This also silences whatever is already playing.
+  set_muted(is_muted: Bool)
+
   // The wind rises and falls with her speed, which is in meters a second.
   blow(speed: F64)
   play(landing: Landing)
 }
 
-pub fn wake() { Speakers.wake() }
+task follow_mute {
+  restart on preferences.has_sound
 
-pub fn blow(speed: F64) {
-  Speakers.blow(if preferences.has_sound { speed } else { 0.0 })
-}
-
-pub fn play(landing: Landing) {
-  if preferences.has_sound { Speakers.play(landing) }
+  Speakers.set_muted(not preferences.has_sound)
 }

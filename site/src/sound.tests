@@ -6,18 +6,23 @@ type FakeSpeakers {}
 
 FakeSpeakers is Speakers {
   fn wake(self) {}
+  fn set_muted(self, _is_muted: Bool) {}
   fn blow(self, _speed: F64) {}
   fn play(self, _landing: Landing) {}
 }
 
 with test_tabs, Speakers = FakeSpeakers {}
 
+fn is_muted() -> Bool { Speakers.set_muted.calls.last()?.args.is_muted else false }
+
 fn hears_wind() -> Bool {
-  Speakers.blow.calls.last() is some(call) and call.args.speed > 0.0
+  Speakers.blow.calls.last() is some(call) and call.args.speed > 0.0 and not is_muted()
 }
 
 fn hears_crash() -> Bool {
-  Speakers.play.calls.last() is some(call) and call.args.landing.outcome == :crashed
+  Speakers.play.calls.last() is some(call)
+    and call.args.landing.outcome == :crashed
+    and not is_muted()
 }
 
 test "the wind is heard until she hits the cliff, and then the crash is" {

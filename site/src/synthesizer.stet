@@ -8,26 +8,37 @@ pub data Synthesizer {}
 
 pub Synthesizer is Speakers {
   fn wake(self) { wake() }
+  fn set_muted(self, is_muted: Bool) { set_muted(is_muted) }
   fn blow(self, speed: F64) { blow(speed) }
   fn play(self, landing: Landing) { play(landing) }
 }
 
-data Rig { context: AudioContext, hiss: AudioBuffer, wind: GainNode, wind_tone: BiquadFilterNode }
+// Every sound goes out through `master`, where it can be muted.
+data Rig { context: AudioContext, master: GainNode, hiss: AudioBuffer, wind: GainNode, wind_tone: BiquadFilterNode }
 
 var rig: Rig? = none
+var master_volume = 1.0
 
 fn wake() {
   if @rig is not none or not window.supports("AudioContext") { return }
   context = AudioContext()
+  master = GainNode(context, gain: @master_volume)
   hiss = make_hiss()
   source = AudioBufferSourceNode(context, buffer: hiss, loop_value: true)
   wind_tone = BiquadFilterNode(context, type: :bandpass)
   wind = GainNode(context, gain: 0)
   source.connect(wind_tone)
   wind_tone.connect(wind)
-  wind.connect(context.destination)
+  wind.connect(master)
+  master.connect(context.destination)
   source.start()
-  @rig = Rig { context, hiss, wind, wind_tone }
+  @rig = Rig { context, master, hiss, wind, wind_tone }
+}
+
+fn set_muted(is_muted: Bool) {
+  @master_volume = if is_muted { 0.0 } else { 1.0 }
+  Rig { context, master, .. } = @rig else return
+  master.gain.set_target_at_time(@master_volume, context.current_time, 0.02)
 }
 
 fn make_hiss() -> AudioBuffer {
@@ -101,7 +112,7 @@ fn Rig.fade_out(
   fader.gain.exponential_ramp_to_value_at_time(0.002, start + seconds)
   source.connect(muffler)
   muffler.connect(fader)
-  fader.connect(@context.destination)
+  fader.connect(@master)
   source.start(start)
   source.stop(start + seconds)
 }
