@@ -53,3 +53,18 @@ test "the guide can be turned off, and stays off after a reload" {
   tab.press("g")
   expect tab.count(css(".cue")) == 1
 }
+
+test "Escape pauses her even if it's held a little too long" {
+  tab = take_wing()
+  tab.key_down("escape")
+  tab.key_repeat("escape")
+  tab.key_up("escape")
+  expect tab.count(role(:dialog)) == 1
+}
+
+test "G works in the help that lists it" {
+  tab = take_wing()
+  tab.press("escape")
+  tab.press("g")
+  expect not tab.is_checked("Show the ring and cues")
+}
