@@ -25,9 +25,6 @@ fn press_key(event: KeyEvent) {
   if game.phase == :review { return }
   commands.press_key(event)
   if game.is_steering { controls.press_key(event) }
-
-  // Space may still be held for the flare when the verdict's button takes the focus.
-  if event.repeat and event.code == "Space" { event.prevent_default() }
 }
 
 view Page() {

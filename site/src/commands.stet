@@ -13,10 +13,15 @@ pub const all: List<Command<Action>> = [
 
 var listener = shortcuts.Listener()
 
+// A key doesn't leave a dialog, so the help has to call this too.
 pub fn press_key(event: KeyEvent) {
+  // Space may still be held for the flare when a button takes the focus.
+  if event.code == "Space" and event.repeat { event.prevent_default() }
+
   action = @listener.press(event, all) else return
+  if event.repeat { return }
   match action {
-    :pause => game.pause()
+    :pause => if game.is_paused { game.resume() } else { game.pause() }
     :toggle_guide => preferences.toggle_guide()
     :toggle_sound => preferences.toggle_sound()
   }

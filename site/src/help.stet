@@ -12,7 +12,12 @@ import ./words { speed_text }
 fn limit_text(limit: Contact) -> Text { "{speed_text(limit.speed)} and {limit.angle}°" }
 
 pub view Help() {
-  <dialog.Dialog class="help" aria-label="How to land" on.close={game.resume()}>
+  <dialog.Dialog
+    class="help"
+    aria-label="How to land"
+    on.close={game.resume()}
+    on.keydown={commands.press_key(event)}
+  >
     <header>
       <h2>"How to land"</h2>
       <button class="primary" autofocus on.click={game.resume()}>
