@@ -1,4 +1,4 @@
-import test_tabs { becomes_true, css }
+import test_tabs { becomes_true, css, wait }
 import ./player { await_verdict, flare_at, hold, take_wing }
 
 with test_tabs
@@ -43,4 +43,22 @@ test "a swoop that never reaches the cliff has no speed or angle to show" {
   flare_at(tab, "Dive and bank to aim the ring")
   expect tab.texts(css(".verdict header")) == ["Fell short No clay"]
   expect tab.count(css(".verdict dd")) == 0
+}
+
+test "a flare just after she hits doesn't press the button that was last clicked" {
+  tab = take_wing()
+  tab.click("Sound")
+  expect becomes_true(20s, () => tab.count(css(".pads")) == 0)
+  tab.press("space")
+  expect tab.attribute("Sound", "aria-pressed") == "false"
+}
+
+test "after a pause just as she hits, the card still gets the focus" {
+  tab = take_wing()
+  expect becomes_true(20s, () => tab.count(css(".pads")) == 0)
+  tab.press("escape")
+  wait(2s)
+  tab.press("escape")
+  await_verdict(tab)
+  expect tab.is_focused("Come round again")
 }
