@@ -62,3 +62,28 @@ test "after a pause just as she hits, the card still gets the focus" {
   await_verdict(tab)
   expect tab.is_focused("Come round again")
 }
+
+test "wherever the focus was, late flares and pauses change nothing, and Enter then goes on" {
+  set_time_limit(120s)
+  tab = take_wing()
+  tab.focus(each("Sound", "Pause and help"))
+  does_pause = each(false, true)
+  tab.key_down("down")
+  expect becomes_true(20s, () => tab.count(css(".pads")) == 0)
+  tab.key_up("down")
+  for _ in 0..3 {
+    tab.press("space")
+    expect tab.count(css(".help")) == 0 and tab.attribute("Sound", "aria-pressed") == "true"
+    if does_pause {
+      tab.press("escape")
+      wait(1s)
+      tab.press("escape")
+    }
+
+    wait(200ms)
+  }
+
+  await_verdict(tab)
+  tab.press("enter")
+  expect tab.is_visible("2 of 7")
+}
