@@ -25,6 +25,9 @@ fn press_key(event: KeyEvent) {
   if game.phase == :review { return }
   commands.press_key(event)
   if game.is_steering { controls.press_key(event) }
+
+  // This is a flare that came too late, and isn't meant for the button that has the focus.
+  if game.awaits_verdict and event.code == "Space" { event.prevent_default() }
 }
 
 view Page() {

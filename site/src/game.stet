@@ -8,6 +8,9 @@ import ./rules/morning { Morning }
 import ./rules/swoop { tick_seconds, ticked }
 import ./sound { Speakers }
 
+// Without this wait, a flare that came a moment too late would press the verdict's button.
+const ticks_before_verdict = 42
+
 pub type Phase = title | playing | review
 
 pub var phase = Phase.title
@@ -16,6 +19,7 @@ pub var morning = new_morning()
 
 // Frames and ticks don't line up, so this much of a tick is carried over to the next frame.
 var spare_ticks = 0.0
+var ticks_since_landing = 0
 
 pub live is_steering = @phase == :playing and @morning.is_flying()
 
@@ -32,8 +36,10 @@ pub live guide: Forecast? = if @is_steering and preferences.shows_guide {
   none
 }
 
-// How her swoop was judged, from when it ends until she comes round again.
-pub live landing: Landing? = if @morning.is_flying() {
+pub live awaits_verdict = not @morning.is_flying() and @ticks_since_landing < ticks_before_verdict
+
+// How her swoop was judged, from a moment after it ends until she comes round again.
+pub live landing: Landing? = if @morning.is_flying() or @awaits_verdict {
   none
 } else {
   @morning.visits.last()?.landing
@@ -82,6 +88,7 @@ pub fn advance(seconds: F64) {
   @spare_ticks += seconds / tick_seconds
   while @spare_ticks >= 1.0 {
     @spare_ticks -= 1.0
+    @ticks_since_landing += 1
     @morning.tick_flock()
     if @phase == :playing and @morning.tick_player(controls.controls) is some(ended) {
       end_swoop(ended)
@@ -90,6 +97,7 @@ pub fn advance(seconds: F64) {
 }
 
 fn end_swoop(ended: Landing) {
+  @ticks_since_landing = 0
   Speakers.play(ended)
   controls.release_all()
   if @morning.is_over() { best.record(@morning.grams()) }

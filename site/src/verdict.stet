@@ -5,47 +5,37 @@ import ./rules/landing { Landing }
 import ./words
 
 pub view Verdict(landing: Landing) {
-  var is_shown = false
-
-  // Without this wait, a flare that came a moment too late would press the card's button.
-  task appear {
-    await sleep(700ms)
-    @is_shown = true
-  }
-
-  if @is_shown {
-    <section class="verdict panel">
-      <header>
-        <h2>{landing.outcome.title}</h2>
-        <strong>
-          if landing.grams() > 0 { "+{landing.grams()} g" } else { "No clay" }
-        </strong>
-      </header>
-      <p>{words.story(landing)}</p>
-      if words.meal(landing) is some(meal) { <small>{meal}</small> }
-      if landing.contact is some(contact) {
-        <dl>
-          <Scale
-            label="Speed at contact"
-            reading={words.speed_text(contact.speed)}
-            amount={contact.speed}
-            gentle={gentle_limit.speed}
-            firm={firm_limit.speed}
-          />
-          <Scale
-            label="Angle off square"
-            reading="{contact.angle}°"
-            amount={contact.angle}
-            gentle={gentle_limit.angle}
-            firm={firm_limit.angle}
-          />
-        </dl>
-      }
-      <button class="primary" autofocus on.click={game.go_on()}>
-        if game.morning.is_over() { "See the morning" } else { "Come round again" }
-      </button>
-    </section>
-  }
+  <section class="verdict panel">
+    <header>
+      <h2>{landing.outcome.title}</h2>
+      <strong>
+        if landing.grams() > 0 { "+{landing.grams()} g" } else { "No clay" }
+      </strong>
+    </header>
+    <p>{words.story(landing)}</p>
+    if words.meal(landing) is some(meal) { <small>{meal}</small> }
+    if landing.contact is some(contact) {
+      <dl>
+        <Scale
+          label="Speed at contact"
+          reading={words.speed_text(contact.speed)}
+          amount={contact.speed}
+          gentle={gentle_limit.speed}
+          firm={firm_limit.speed}
+        />
+        <Scale
+          label="Angle off square"
+          reading="{contact.angle}°"
+          amount={contact.angle}
+          gentle={gentle_limit.angle}
+          firm={firm_limit.angle}
+        />
+      </dl>
+    }
+    <button class="primary" autofocus on.click={game.go_on()}>
+      if game.morning.is_over() { "See the morning" } else { "Come round again" }
+    </button>
+  </section>
 }
 
 // A bar of the gentle, firm and crashing ranges, with a mark where she came in.
