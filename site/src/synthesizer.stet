@@ -14,7 +14,13 @@ pub Synthesizer is Speakers {
 }
 
 // Every sound goes out through `master`, where it can be muted.
-data Rig { context: AudioContext, master: GainNode, hiss: AudioBuffer, wind: GainNode, wind_tone: BiquadFilterNode }
+data Rig {
+  context: AudioContext,
+  master: GainNode,
+  hiss: AudioBuffer,
+  wind: GainNode,
+  wind_tone: BiquadFilterNode,
+}
 
 var rig: Rig? = none
 var master_volume = 1.0
