@@ -1,5 +1,8 @@
-import ../rules/flight { Controls }
+import ../rules/flight { Bank, Controls }
+import ../rules/forecast { forecast }
 import ../rules/morning { Morning }
+import ../rules/starts { real_starts }
+import ../rules/swoop { Swoop }
 import ../rules/vector { Vector }
 
 // The bushes on the rim are solid for at least three meters.
@@ -9,4 +12,20 @@ test "banking right all the way in takes her into the cliff, and not the sky bes
   var morning = Morning(0)
   while morning.is_flying() { _ = morning.tick_player(Controls { bank: :right }) }
   expect is_solid(morning.swoop.flight().position)
+}
+
+// A flare takes her higher than any glide or dive does.
+test "from every start, after a bank of any length, a flare at any moment finds something solid" {
+  set_time_limit(120s)
+  bank = each(Bank.left, Bank.right)
+  for start in real_starts() {
+    for banked_ticks in 0..=600 by 40 {
+      var swoop = Swoop(start)
+      while swoop.ending() is none {
+        ahead = forecast(swoop.flight())
+        if ahead.prospect is :arrives(_) { expect is_solid(ahead.aim) }
+        swoop.tick(Controls { bank: if swoop.path.size <= banked_ticks { bank } else { :level } })
+      }
+    }
+  }
 }
