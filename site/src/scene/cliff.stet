@@ -7,9 +7,10 @@ import ./brush { Pen, between, hsl, oval, wobble }
 
 pub const half_width = 56.0
 
-// The river has cut furthest into the middle of the hill, so the bare face is tallest there.
+// The river has cut furthest into the middle of the hill, so the bare face is tallest there. The
+// rules' cliff has no edge, so the hill has to be wider than she can bank.
 pub fn rim(x: F64) -> F64 {
-  1.6 + 12.9 * (-(x / 17.0).powi(4)).exp() + 0.45 * wobble(x * 0.5)
+  1.6 + 12.9 * (-(x / 26.0).powi(6)).exp() + 0.45 * wobble(x * 0.5)
 }
 
 pub fn paint(pen: Pen, edit rng: Rng) {
@@ -52,7 +53,7 @@ fn paint_beds(pen: Pen, edit rng: Rng) {
 // Rain has run down the face, and each of its gullies has a side in shadow and a side in the sun.
 fn paint_gullies(pen: Pen, edit rng: Rng) {
   for _ in 0..260 {
-    (x, y) = (between(edit rng, -24.0, 24.0), between(edit rng, 0.0, 15.0))
+    (x, y) = (between(edit rng, -30.0, 30.0), between(edit rng, 0.0, 15.0))
     (across, up) = (between(edit rng, 0.03, 0.3), between(edit rng, 0.6, 3.2))
     pen.fill_style = "rgb(70 25 18 / 0.1)"
     oval(pen, x, y, across, up)

@@ -24,7 +24,7 @@ pub fn paint_trees(pen: Pen, edit rng: Rng) {
 // Bushes and vines spill over the rim, in front of the clay.
 pub fn paint_fringe(pen: Pen, edit rng: Rng) {
   for _ in 0..70 {
-    x = between(edit rng, -21.0, 21.0)
+    x = between(edit rng, -28.0, 28.0)
     longest = if x.abs() < 7.5 { 1.9 } else { min(6.0, rim(x) - 0.5) }
     paint_vine(pen, x, longest * between(edit rng, 0.4, 1.0), edit rng)
   }
