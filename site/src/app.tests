@@ -72,3 +72,10 @@ test "the title shows the best morning, and she waits there until the player is 
   tab.click("Take wing")
   expect tab.texts(css(".gauges dd")) == ["9.0 m/s", "12.5 m"]
 }
+
+test "on a phone that's on its side, the title isn't cut off" {
+  tab = open_tab("/")
+  tab.store(:local, "best", `{"grams":90}`)
+  tab.resize(720, 340)
+  expect tab.bounding_box(css("h1")).y >= 0.0
+}
