@@ -1,4 +1,5 @@
-import test_tabs { css, open_tab, wait }
+import test_tabs { BrowserTab, css, open_tab, wait }
+import ./player { flare_at, hold, take_wing }
 
 with test_tabs
 
@@ -73,9 +74,28 @@ test "the title shows the best morning, and she waits there until the player is 
   expect tab.texts(css(".gauges dd")) == ["9.0 m/s", "12.5 m"]
 }
 
-test "on a phone that's on its side, the title isn't cut off" {
+fn expect_panel_to_fit_phones(tab: BrowserTab) {
+  for (width, height) in [(720, 340), (568, 280), (780, 280), (844, 390), (320, 568)] {
+    tab.resize(width, height)
+    others = tab.bounding_boxes(css(".tools, .tally"))
+    for box in tab.bounding_boxes(css(".panel :is(h1, h2, p, strong, dl, button)")) {
+      expect box.x >= 0.0 and box.x + box.width <= F64(width)
+      expect box.y >= 0.0 and box.y + box.height <= F64(height)
+      expect not others.any(other => other.overlaps(box))
+    }
+  }
+}
+
+test "on a phone, either way up, all of the title shows" {
   tab = open_tab("/")
   tab.store(:local, "best", `{"grams":90}`)
-  tab.resize(720, 340)
-  expect tab.bounding_box(css("h1")).y >= 0.0
+  expect_panel_to_fit_phones(tab)
+}
+
+test "on a phone, either way up, all of a verdict shows" {
+  set_time_limit(120s)
+  tab = take_wing()
+  hold(tab, "down", 1400ms)
+  flare_at(tab, "Flare now!")
+  expect_panel_to_fit_phones(tab)
 }
