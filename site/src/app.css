@@ -5,7 +5,7 @@
   font-size: 1rem;
 }
 
-h1 { font-size: clamp(2.6rem, 9vmin, 4.4rem); line-height: 1 }
+h1 { justify-self: start; font-size: clamp(2.6rem, 9vmin, 4.4rem); line-height: 1 }
 h1 small { display: block; color: var(--gold); font-size: 0.4em; font-style: italic; font-weight: 400; letter-spacing: 0 }
 
 @media (orientation: portrait) {
@@ -17,3 +17,8 @@ h1 small { display: block; color: var(--gold); font-size: 0.4em; font-style: ita
 
 .tools { position: absolute; top: var(--edge); right: var(--edge); display: flex; gap: 0.4rem }
 .tools button { width: 2.9rem; height: 2.9rem; border: 0; border-radius: 50%; background: var(--glass) }
+
+/* On a phone that's on its side, the title spreads out. */
+@media (max-height: 26rem) and (orientation: landscape) {
+  .title { bottom: var(--edge); left: var(--edge); gap: 0.4rem; width: 28rem; font-size: 0.85rem }
+}

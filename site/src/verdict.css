@@ -20,3 +20,10 @@ svg { display: block; width: 100% }
 @media (max-height: 40rem) and (orientation: landscape) {
   .verdict { width: 19rem; margin-right: var(--edge) }
 }
+
+/* On a shorter one it closes up, to keep its grams out from under the tools. */
+@media (max-height: 22rem) and (orientation: landscape) {
+  .verdict { gap: 0.35rem; padding-block: 0.6rem }
+  header { justify-content: start; gap: 0.7rem }
+  h2, strong { font-size: 1.2rem }
+}
