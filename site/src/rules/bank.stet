@@ -1,6 +1,8 @@
 // The riverbank: where its footholds are, and how good the clay is at each.
 import ./vector { Vector }
 
+must only panic explicitly
+
 pub const ledge_count = 8
 pub const ledge_length = 7
 
@@ -60,7 +62,7 @@ pub fn Foothold.clay(self) -> Clay {
 
 // The foothold that many steps to the right, unless that's past an end of the ledge.
 pub fn Foothold.along(self, steps: Int) -> Foothold? {
-  Foothold { ledge: @ledge, step: try Step.of(@step + steps) }
+  Foothold { ledge: @ledge, step: try Step.of(try steps.checked_add(@step)) }
 }
 
 // The foothold that a bird who touches the cliff here would grab, if any is within her reach.

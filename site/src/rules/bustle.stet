@@ -4,6 +4,8 @@ import random { Rng }
 import ./bank { footholds }
 import ./flock { Bird, Flock, flock_size, has_budged, player }
 
+must only panic explicitly
+
 // One bird, picked at random, may take a step along her ledge or leave it.
 pub fn shuffle(edit flock: Flock, edit rng: Rng) {
   claim flock.perches[player] == old flock.perches[player]

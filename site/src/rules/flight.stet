@@ -4,6 +4,8 @@ import math { pi }
 import ./judging { Angle, Contact, Speed }
 import ./vector { Vector }
 
+must only panic explicitly
+
 const gravity = 9.8
 
 // These slopes and angles are in radians.

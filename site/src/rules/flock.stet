@@ -1,6 +1,8 @@
 // Who holds which foothold, and what an arrival does to the birds who are already there.
 import ./bank { Foothold, Step, ledge_length }
 
+must only panic explicitly
+
 // There are more birds than footholds, so there's never room for everyone.
 pub const flock_size = 60
 

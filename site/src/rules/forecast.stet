@@ -4,6 +4,8 @@ import ./judging { Arrival, judge }
 import ./swoop { ending_of, ticked }
 import ./vector { Vector }
 
+must only panic explicitly
+
 // The best moment to flare is about this many meters after the first one that reaches the cliff.
 const leeway = 0.5
 

@@ -1,5 +1,7 @@
 // How a landing is judged. Nothing counts but her speed and her angle as she first touches.
 
+must only panic explicitly
+
 // A speed is in tenths of a meter a second, so the figure that's judged is the one that's shown.
 pub type Speed = Int where 0 <= it
 

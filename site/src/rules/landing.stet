@@ -3,6 +3,8 @@ import ./bank { Foothold, foothold_near }
 import ./flock { Flock, flock_size, has_budged, has_left, is_fair_bump, player }
 import ./judging { Contact, judge }
 
+must only panic explicitly
+
 pub const perfect_speed = 22
 
 pub table Outcome | bites: Int | title: Str {
@@ -110,6 +112,8 @@ pub fn land(edit flock: Flock, contact: Contact, hit: Foothold?) -> Landing {
 }
 
 fn arrive(edit flock: Flock, contact: Contact, hit: Foothold?) -> Outcome {
+  require flock.perches[player] is none
+
   arrival = judge(contact)
   if arrival == :crash {
     flock.flush()

@@ -8,6 +8,8 @@ import ./landing { Landing, earned_outcome, has_true_counts, is_fair_arrival, la
 import ./swoop { Swoop, ending_of, ticked }
 import ./vector { Vector }
 
+must only panic explicitly
+
 pub const swoops_a_morning = 7
 
 const ticks_between_shuffles = 18
@@ -65,6 +67,7 @@ pub fn Morning.swoop_number(self) -> Int {
 
 // Moves the other birds on by a tick. After a crash, they keep away for a while.
 pub fn Morning.tick_flock(edit self) {
+  claim terminates
   claim identical(self, Morning { ..old self, flock: @flock, rng: @rng, ticks: @ticks })
   claim @ticks == old @ticks + 1
 
@@ -85,6 +88,8 @@ pub fn Morning.tick_flock(edit self) {
 
 // Moves her on by a tick, and returns the landing if that ended her swoop.
 pub fn Morning.tick_player(edit self, controls: Controls) -> Landing? {
+  claim terminates
+
   // Each swoop is scored once, at the tick when it ends.
   claim (result is not none) == (old @is_flying() and not @is_flying())
   claim @visits.size == old @visits.size + (if result is none { 0 } else { 1 })
@@ -131,7 +136,10 @@ pub fn Morning.tick_player(edit self, controls: Controls) -> Landing? {
     :stalled => Landing { outcome: :stalled }
   }
 
-  if landing.outcome == :crashed { @calm_at = @ticks + ticks_of_alarm }
+  if landing.outcome == :crashed {
+    @calm_at = @ticks.checked_add(ticks_of_alarm) else panic("no morning lasts 2^63 ticks")
+  }
+
   @visits.push(Visit { landing, path: @swoop.path })
   landing
 }
@@ -153,6 +161,7 @@ pub spec fn is_fair_ending(before: Flock, after: Flock, flight: Flight, landing:
 
 // She leaves the bank and comes round again, unless she's still flying or the morning is over.
 pub fn Morning.come_round(edit self) {
+  claim terminates
   claim if old @is_flying() or old @visits.size == 7 {
     identical(self, old self)
   } else {

@@ -1,6 +1,8 @@
 // One approach to the cliff, from the far side of the river until she first touches something.
 import ./flight { Controls, Flight }
 
+must only panic explicitly
+
 // A swoop moves in ticks of the player's time, so it plays out the same on every screen.
 pub const tick_seconds = 1.0 / 60.0
 
