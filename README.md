@@ -10,6 +10,23 @@ It's written in Stet, whose pages are experimental. It has only been tried in Ch
     stet prove
     stet test           # the page tests need Chromium
 
+## Questions for the owner
+
+The brief leaves these open, and the proofs allow each of them.
+
+- **Should a neighbor hold a foothold before she gets there?** She holds it from when she picks it, and
+  takes up to three seconds to fly in. So 2% of the gaps that show on the first swoop are taken, and 8%
+  on the last. Only the cue says so. The player could have the right of way until the neighbor arrives.
+- **Should a gentle landing ever earn less than a firm one?** On white clay that's taken, a firm one
+  earns 16 g, and a gentle one 6 g if the nearest opening is red earth. A squeeze could be paid by the
+  clay that she hit.
+- **Should a gentle landing drive a bird off a full ledge?** It does. She could be turned away instead,
+  or go to another ledge.
+- **May the nearest opening be on another ledge?** It never is, so a squeeze can take her 4.5 m along
+  when there's a gap 1.7 m above.
+- **Should a morning outlast a reload?** Its landings and its replay are lost without a warning. They
+  could be saved after each swoop.
+
 ## How to play
 
 | Keys | |
@@ -58,26 +75,28 @@ game changes a morning: `tick_player`, `tick_flock` and `come_round`, in site/sr
 - A landing's counts of who moved along and who left are true. It's kept with the path that she flew,
   and neither is changed afterward.
 - The other birds never move her, and by themselves no two quit their footholds in the same tick.
+- Each of the three calls comes to an end. No index, sum or requirement in the rules' own code can
+  fail, short of the count of ticks overflowing.
 
 The compiler also checks that nothing on the page calls for a flush or a bump, except `tick_player`.
 
 ### Where the proofs stop
 
-They're about calls that return, so they don't rule out a panic or a loop that never ends. They take
-these as given, and **these are only tested:**
+They don't rule out a panic on the page, or an endless loop in seating the first crowd or in looking
+ahead for the ring. They take these as given, and **these are only tested:**
 
 - How she flies, when she has stalled, and the measuring of her angle. From each of the 14 starts that
   a swoop can have, the tests' ways of flying lose energy at every tick, and end within half a minute.
-- Where the footholds are, and which clay each has.
+- Where the footholds are, which clay each has, and that the painted cliff is wherever she can touch.
 - The ring. A scripted pilot follows it to a gentle landing on all 56 footholds from all 14 starts, and
   once it has a color, a level flare lands where and how it says.
 - That the other birds do shuffle, favor white clay, come back after a crash, and crowd in by two more
   each swoop.
 - The page: its clock, controls, figures, drawings, replay and saved scores. The tests read drawings at
-  just a few pixels. They run the sounds, trails and debris without checking them, and nobody has
-  listened to the sounds.
+  just a few pixels. They check when the wind and a crash are played or muted, but not how anything
+  sounds, and nobody has listened. They run the trails and debris without checking them.
 
-No rule rests on a check at run time. Stet guards any index or sum that it hasn't proved safe.
+No rule rests on a check at run time. On the page, Stet guards any index or sum that it hasn't proved.
 
 ## Where the brief was silent
 

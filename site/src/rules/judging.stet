@@ -26,8 +26,9 @@ fn Contact.is_within(self, limit: Contact) -> Bool {
   @speed <= limit.speed and @angle <= limit.angle
 }
 
-// Nobody is ever marked down for coming in slower or squarer.
-pub proof fn care_is_never_punished(careful: Contact, careless: Contact) {
+// Coming in slower or squarer never makes an arrival harder. It can still earn less clay, since a
+// gentle bird gives way to whoever holds the foothold.
+pub proof fn care_never_hardens_an_arrival(careful: Contact, careless: Contact) {
   require careful.speed <= careless.speed, careful.angle <= careless.angle
   claim Int(judge(careful)) <= Int(judge(careless))
 }
