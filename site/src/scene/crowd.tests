@@ -1,5 +1,7 @@
 import ../rules/bank { Foothold, footholds }
+import ../rules/flight { Controls }
 import ../rules/morning { Morning }
+import ../rules/pilot { steer }
 
 fn follow_for(edit crowd: Crowd, flock: Flock, frames: Int, frames_a_second: Int) {
   seconds = 1.0 / F64(frames_a_second)
@@ -46,4 +48,24 @@ test "between any two footholds, a figure walks just if it's one step, and other
       expect crowd.figures[7].has_landed == is_a_step
     }
   }
+}
+
+test "a soft landing on a gap isn't called a squeeze, though a newcomer is heading for it" {
+  gap = Foothold { ledge: 7, step: 5 }
+  var morning = Morning(4)
+  var crowd = Crowd(morning.flock)
+  while morning.is_flying() { _ = morning.tick_player(Controls { wings: :diving }) }
+  morning.come_round()
+  for _ in 0..30 {
+    morning.tick_flock()
+    follow_for(edit crowd, morning.flock, 1, 60)
+  }
+
+  expect crowd.figures.all(figure => (figure.position - gap.position()).length() > 0.7)
+  while morning.is_flying() {
+    _ = morning.tick_player(steer(morning.swoop.flight(), gap.position(), :gentle))
+  }
+
+  landing = morning.visits[1].landing
+  expect (landing.outcome, landing.foothold) == (:perfect, gap)
 }
