@@ -69,3 +69,69 @@ test "a soft landing on a gap isn't called a squeeze, though a newcomer is headi
   landing = morning.visits[1].landing
   expect (landing.outcome, landing.foothold) == (:perfect, gap)
 }
+
+// A frame can span several ticks, and a tick several frames.
+fn watch_a_frame(
+  edit morning: Morning,
+  edit crowd: Crowd,
+  controls: Controls,
+  frame: Int,
+  rate: Int,
+) {
+  var reached = Map<Int, Foothold>()
+  for _ in frame * 60 / rate..(frame + 1) * 60 / rate {
+    before = copy morning.flock.perches
+    morning.tick_flock()
+    for bird, perch in morning.flock.perches {
+      if before[bird] is none and perch is some(foothold) { reached[bird] = foothold }
+    }
+
+    _ = morning.tick_player(controls)
+  }
+
+  earlier = copy crowd.figures
+  crowd.follow(morning.flock, F64(frame) / F64(rate), 1.0 / F64(rate))
+  if morning.is_flying() { crowd.pin_player(morning.swoop.flight()) }
+  for bird, foothold in reached {
+    expect (crowd.figures[bird].position - foothold.position()).length() < 0.2
+  }
+
+  for bird, figure in crowd.figures {
+    expect figure.has_landed == (morning.flock.perches[bird] is not none)
+
+    // No neighbor jumps to get there in time.
+    expect bird == player or (figure.position - earlier[bird].position).length() * F64(rate) < 25.0
+  }
+}
+
+type Plan = crash | splash | barge | flare_on_cue
+
+fn controls_for(plan: Plan, flight: Flight, target: Foothold) -> Controls {
+  match plan {
+    :crash => Controls {}
+    :splash => Controls { wings: :diving }
+    :barge => steer(flight, target.position() + Vector { y: 0.4 }, :firm)
+    :flare_on_cue => steer(flight, target.position(), :gentle)
+  }
+}
+
+test "in every frame of a morning, a bird holds a foothold just if she's seen to have reached it" (
+  seed: u16,
+  target: Foothold,
+) {
+  set_time_limit(120s)
+  rate = [10, 60, 144][seed % 3]
+  var morning = Morning(seed), frame = 0
+  var crowd = Crowd(morning.flock)
+  for plan in Plan.all {
+    var frames_since_landing = 0
+    while frames_since_landing < rate {
+      controls = controls_for(plan, morning.swoop.flight(), target)
+      watch_a_frame(edit morning, edit crowd, controls, frame, rate)
+      frame += 1
+      if not morning.is_flying() { frames_since_landing += 1 }
+    }
+
+    morning.come_round()
+  }
+}
