@@ -14,9 +14,6 @@ It's written in Stet, whose pages are experimental. It has only been tried in Ch
 
 The brief leaves these open, and the proofs allow each of them.
 
-- **Should a neighbor hold a foothold before she gets there?** She holds it from when she picks it, and
-  takes up to three seconds to fly in. So 2% of the gaps that show on the first swoop are taken, and 8%
-  on the last. Only the cue says so. The player could have the right of way until the neighbor arrives.
 - **Should a gentle landing ever earn less than a firm one?** On white clay that's taken, a firm one
   earns 16 g, and a gentle one 6 g if the nearest opening is red earth. A squeeze could be paid by the
   clay that she hit.
@@ -49,6 +46,11 @@ She grabs for the nearest foothold within 0.7 m of where she touches. With none,
 
 A bite of white clay is 4 g, ochre 2 g and red earth 1 g. The other birds like the white clay too.
 
+A morning opens with 38 neighbors perched, and two more crowd in each swoop. A neighbor takes three
+seconds to fly in. Until she gets there she counts as flying, and her foothold is free: for the cue,
+for a landing, and as the nearest opening. If it's held by then, she turns away, and isn't counted as
+bumped or driven off. One who shuffles a step, or is bumped, holds her new foothold at once.
+
 ## The rules that it keeps
 
 ### Proved
@@ -58,6 +60,10 @@ game changes a morning: `tick_player`, `tick_flock` and `come_round`, in site/sr
 
 - **No two birds ever hold the same foothold.**
 - **The flock's count never changes.** The perched and the flying add up to 60, including her.
+- **No bird holds a foothold that she's still flying to.** A neighbor comes down only at the end of her
+  180 ticks on the way, on the foothold that she made for, and does unless another bird holds it.
+- A morning opens with 38 perched. The neighbors who are perched or on the way never outnumber that,
+  plus two for each swoop after the first.
 - **A bumped bird takes the nearest opening or flies off.** Each bird between the hit and the ledge's
   nearest opening moves one step toward it, and nobody else moves. Of two equal openings, the left
   wins. On a full ledge the row moves toward the nearer end, and just the bird at that end flies off.
@@ -67,8 +73,8 @@ game changes a morning: `tick_player`, `tick_flock` and `come_round`, in site/sr
 - The foothold that she hits is the nearest within 0.7 m, and she hits one whenever one is that near.
 - A firm arrival gets that foothold. A gentle one gets the ledge's nearest opening and moves nobody,
   unless the ledge is full, when it's like a firm one.
-- A crash leaves nobody perched, and no neighbor comes down for 240 ticks, which is four seconds.
-  Nothing else that she does costs two birds their footholds.
+- A crash leaves nobody perched or on the way, and no neighbor sets out for 240 ticks, which is four
+  seconds. Nothing else that she does costs two birds their footholds.
 - She disturbs nobody by flying, stalling, splashing, slipping off bare clay or coming round again.
 - She eats if and only if she gets a foothold. Her grams are the table's bites, of the clay where she
   ends up, and are added to the morning's once. There's no eighth swoop.
@@ -92,7 +98,9 @@ ahead for the ring. They take these as given, and **these are only tested:**
   once it has a color, a level flare lands where and how it says.
 - That the other birds do shuffle, favor white clay, come back after a crash, and crowd in by two more
   each swoop.
-- The page: its clock, controls, figures, drawings, replay and saved scores. The tests read drawings at
+- That a bird is drawn perched just while she holds a foothold, and that a neighbor is drawn reaching
+  hers as she gets it, or turning away.
+: its clock, controls, figures, drawings, replay and saved scores. The tests read drawings at
   just a few pixels. They check when the wind and a crash are played or muted, but not how anything
   sounds, and nobody has listened. They run the trails and debris without checking them.
 
@@ -108,6 +116,8 @@ No rule rests on a check at run time. On the page, Stet guards any index or sum 
 - A full ledge loses the bird at the end that's nearer the hit, or the left end if she hits its middle.
 - Touching bare clay, stalling short or hitting the river uses up a swoop, and disturbs nobody. A crash
   on bare clay still flushes the flock.
+- She holds her foothold from first contact, so she folds her wings there, and walks to an opening.
+- No two neighbors make for the same foothold. While she's perched, she fills a place in the crowd.
 - The replay shortens the long glide and enlarges the birds, to leave room for the flare.
 - The best score and the two settings are kept in the browser. A morning in progress isn't.
 

@@ -25,7 +25,7 @@ test "she squeezes in beside a taken foothold, and the camera finds the yellow o
   set_time_limit(120s)
   tab = take_wing()
   hold(tab, "down", 1400ms)
-  hold(tab, "left", 500ms)
+  hold(tab, "left", 200ms)
   expect cue_becomes(tab, "Flare now!") and tab.is_visible("Taken: red earth")
   flare_at(tab, "Flare now!")
   wait(2s)

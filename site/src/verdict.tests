@@ -1,16 +1,19 @@
 import test_tabs { becomes_true, css, wait }
-import ./player { await_verdict, flare_at, hold, take_wing }
+import ./player { await_verdict, cue_becomes, flare_at, hold, take_wing }
 
 with test_tabs
 
 test "a flare on cue lands gently, and letting go of Space doesn't dismiss the card" {
   tab = take_wing()
   hold(tab, "down", 1400ms)
+
+  // One of the 38 neighbors has left by now, and nobody has yet flown in to replace her.
+  expect cue_becomes(tab, "Flare now!") and tab.texts(css(".tally dd"))[2..] == ["37", "23"]
   flare_at(tab, "Flare now!")
   expect tab.texts(css(".verdict header")) == ["Perfect +12 g"]
   expect tab.is_visible("12 bites of red earth, at 1 g each")
   expect tab.texts(css(".verdict dd")) == ["2.2 m/s", "11°"]
-  expect tab.texts(css(".tally dd")) == ["12 g", "1 of 7", "39", "21"]
+  expect tab.texts(css(".tally dd")) == ["12 g", "1 of 7", "38", "22"]
 
   tab.press("enter")
   expect tab.count(css(".verdict")) == 0 and tab.is_visible("2 of 7")
@@ -26,6 +29,7 @@ test "a later flare is firm" {
 
 test "a flare just after she hits neither saves the crash nor skips its card" {
   tab = take_wing()
+  expect cue_becomes(tab, "Too late!") and tab.texts(css(".tally dd"))[2..] == ["37", "23"]
   expect becomes_true(20s, () => tab.count(css(".pads")) == 0)
   tab.press("space")
   await_verdict(tab)
@@ -35,7 +39,7 @@ test "a flare just after she hits neither saves the crash nor skips its card" {
   expect tab.texts(css(".verdict dd")) == ["9.0 m/s", "93°"]
   expect tab.attribute(css(".verdict dl > :first-child circle"), "cx") == "90"
   expect tab.attribute(css(".verdict dl > :last-child circle"), "cx") == "93"
-  expect tab.has_text(css(".verdict p"), "38 birds fled the bank.")
+  expect tab.has_text(css(".verdict p"), "37 birds fled the bank.")
 }
 
 test "a swoop that never reaches the cliff has no speed or angle to show" {

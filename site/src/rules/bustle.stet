@@ -2,7 +2,7 @@
 // held.
 import random { Rng }
 import ./bank { footholds }
-import ./flock { Bird, Flock, flock_size, has_budged, player }
+import ./flock { Bird, Flock, flock_size, player }
 
 must only panic explicitly
 
@@ -27,16 +27,18 @@ pub fn shuffle(edit flock: Flock, edit rng: Rng) {
   if not is_worse or rng.chance(0.5) { flock.settle(bird, next) }
 }
 
-// One bird, picked at random, comes down if she's flying. She tries the better of two footholds.
+// One bird, picked at random, sets out for the bank if she's circling. She tries the better of two
+// footholds, unless it's held or another neighbor is heading for it.
 pub fn drop_in(edit flock: Flock, edit rng: Rng) {
-  claim flock.perches[player] == old flock.perches[player]
-  claim differs_by_one_at_most(old flock, flock)
-  claim every bird in 0..flock_size { not has_budged(old flock, flock, bird) }
+  claim flock.perches == old flock.perches
+  claim flock.approaches[player] == old flock.approaches[player]
 
   bird = some_neighbor(edit rng)
-  if flock.perches[bird] is not none { return }
+  if flock.perches[bird] is not none or flock.approaches[bird] is not none { return }
   wanted = rng.sample(footholds, 2).max_by(foothold => foothold.clay().grams_a_bite) else return
-  flock.settle(bird, wanted)
+  if flock.is_free(wanted) and not flock.approaches.any(approach => approach?.foothold == wanted) {
+    flock.head_for(bird, wanted)
+  }
 }
 
 fn some_neighbor(edit rng: Rng) -> Bird { 1 + rng.below(flock_size - 1) }

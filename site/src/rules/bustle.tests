@@ -23,6 +23,7 @@ test "a seventh of the footholds are white, but a quarter of the birds come down
   for _ in 0..1000 {
     var flock = Flock()
     drop_in(edit flock, edit rng)
+    for _ in 0..180 { flock.fly_in() }
     expect flock.perched_count() == 1
     on_white += flock.perches.count(perch => perch?.clay() == :white)
   }

@@ -9,19 +9,34 @@ pub const flock_size = 60
 pub type Bird = Int where 0 <= it < flock_size
 pub const player: Bird = 0
 
-// Each bird has an entry in `perches`, which is none while she's on the wing.
-pub type Flock { pub readonly perches: List<Foothold?> }
+pub const ticks_to_fly_in = 180
+
+// A bird's way in to a foothold, which is anyone's until she gets there.
+pub data Approach { foothold: Foothold, ticks_left: Int } where ticks_left > 0
+
+// Each bird has an entry in `perches`, which is none while she's on the wing, and one in
+// `approaches`, which is none unless she's flying in.
+pub type Flock { pub readonly perches: List<Foothold?>, pub readonly approaches: List<Approach?> }
   // The flock's count never changes.
-  claim @perches.size == flock_size
+  claim @perches.size == flock_size and @approaches.size == flock_size
+  // No bird holds a foothold while she's still flying in.
+  claim every bird in 0..flock_size { @perches[bird] is none or @approaches[bird] is none }
   // No two birds ever hold the same foothold.
   claim every a in 0..flock_size {
     every b in 0..flock_size { a == b or @perches[a] is none or @perches[a] != @perches[b] }
   }
 
-pub fn Flock.new() -> Flock { Flock { perches: List.filled(flock_size, none) } }
+pub fn Flock.new() -> Flock {
+  Flock { perches: List.filled(flock_size, none), approaches: List.filled(flock_size, none) }
+}
 
 pub fn Flock.perched_count(self) -> Int { @perches.count(perch => perch is not none) }
 pub fn Flock.flying_count(self) -> Int { @perches.count(perch => perch is none) }
+
+// How many would be perched, if everyone who's on the way got in.
+pub fn Flock.expected_count(self) -> Int {
+  @perched_count() + @approaches.count(approach => approach is not none)
+}
 
 pub proof fn every_bird_is_counted_once(flock: Flock) {
   claim flock.perched_count() + flock.flying_count() == 60
@@ -61,10 +76,51 @@ pub fn Flock.nearest_opening(self, to: Foothold) -> Step? {
 
 // A bird lands on a foothold, or shuffles to it. If it's held, she stays where she was.
 pub fn Flock.settle(edit self, bird: Bird, foothold: Foothold) {
+  require @approaches[bird] is none
   claim @perches[bird] == (if old @is_free(foothold) { some(foothold) } else { old @perches[bird] })
   claim every other in 0..flock_size { other == bird or @perches[other] == old @perches[other] }
 
   if @is_free(foothold) { @perches[bird] = foothold }
+}
+
+pub fn Flock.head_for(edit self, bird: Bird, foothold: Foothold) {
+  require @perches[bird] is none
+
+  @approaches[bird] = Approach { foothold, ticks_left: ticks_to_fly_in }
+}
+
+// Brings everyone who's on the way a tick nearer. One who gets there settles, or else turns away.
+pub fn Flock.fly_in(edit self) {
+  claim every bird in 0..flock_size { is_fair_approach(old self, self, bird) }
+  claim every bird in 0..flock_size { not has_budged(old self, self, bird) }
+  claim every bird in 0..flock_size {
+    if @approaches[bird] is not none { old @approaches[bird] is some(way) and way.ticks_left > 1 }
+  }
+
+  for bird in 0..flock_size {
+    Approach { foothold, ticks_left } = @approaches[bird] else continue
+    if ticks_left > 1 {
+      @approaches[bird] = Approach { foothold, ticks_left: ticks_left - 1 }
+    } else {
+      @approaches[bird] = none
+      @settle(bird, foothold)
+    }
+  }
+}
+
+// What a tick does for a bird on the wing. She gets a foothold only at the end of her way in, and
+// then goes without it only if another bird has it.
+pub spec fn is_fair_approach(before: Flock, after: Flock, bird: Bird) -> Bool {
+  perch = after.perches[bird]
+  way = before.approaches[bird] else return before.perches[bird] is not none or perch is none
+  if way.ticks_left == 1 {
+    return perch == way.foothold or (perch is none and not after.is_free(way.foothold))
+  }
+
+  perch is none
+    and after.approaches[bird] is some(rest)
+    and rest.foothold == way.foothold
+    and rest.ticks_left == way.ticks_left - 1
 }
 
 pub fn Flock.take_off(edit self, bird: Bird) {
@@ -76,14 +132,15 @@ pub fn Flock.take_off(edit self, bird: Bird) {
 
 pub fn Flock.flush(edit self) {
   claim every perch in @perches { perch is none }
+  claim every approach in @approaches { approach is none }
 
-  @perches = List.filled(flock_size, none)
+  self = Flock()
 }
 
 // A gentle arrival takes the nearest opening herself, and disturbs nobody. Only on a full ledge
 // does the row have to make room for her.
 pub fn Flock.squeeze_in(edit self, bird: Bird, at: Foothold) {
-  require @perches[bird] is none
+  require @perches[bird] is none, @approaches[bird] is none
   claim @perches[bird]
     == Foothold { ledge: at.ledge, step: (old @nearest_opening(at)) else at.step }
   claim if old @nearest_opening(at) is not none {
@@ -104,7 +161,7 @@ pub fn Flock.squeeze_in(edit self, bird: Bird, at: Foothold) {
 // A firm arrival takes the foothold that she hits, and bumps the row along to the nearest opening.
 // A full ledge is bumped toward its nearer end, where the last bird flies off.
 pub fn Flock.barge_in(edit self, bird: Bird, at: Foothold) {
-  require @perches[bird] is none
+  require @perches[bird] is none, @approaches[bird] is none
   claim @perches[bird] == at
   claim every other in 0..flock_size {
     other == bird

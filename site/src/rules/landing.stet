@@ -64,9 +64,12 @@ pub spec fn earned_outcome(flock: Flock, contact: Contact, hit: Foothold?) -> Ou
 // Where a contact leaves each bird, including her.
 pub spec fn is_fair_arrival(before: Flock, after: Flock, contact: Contact, hit: Foothold?) -> Bool {
   if judge(contact) == :crash {
-    return every perch in after.perches { perch is none }
+    return every bird in 0..flock_size {
+      after.perches[bird] is none and after.approaches[bird] is none
+    }
   }
 
+  if after.approaches != before.approaches { return false }
   at = hit else return after.perches == before.perches
   opening = before.nearest_opening(at)
   if judge(contact) == :gentle and opening is some(step) {
@@ -88,7 +91,7 @@ pub spec fn has_true_counts(landing: Landing, before: Flock, after: Flock) -> Bo
 
 // She touches the cliff. `hit` is the foothold that's within her reach, if there is one.
 pub fn land(edit flock: Flock, contact: Contact, hit: Foothold?) -> Landing {
-  require flock.perches[player] is none
+  require flock.perches[player] is none, flock.approaches[player] is none
   claim result.contact == contact and result.foothold == flock.perches[player]
   claim result.outcome == earned_outcome(old flock, contact, hit)
   claim is_fair_arrival(old flock, flock, contact, hit)
@@ -112,7 +115,7 @@ pub fn land(edit flock: Flock, contact: Contact, hit: Foothold?) -> Landing {
 }
 
 fn arrive(edit flock: Flock, contact: Contact, hit: Foothold?) -> Outcome {
-  require flock.perches[player] is none
+  require flock.perches[player] is none, flock.approaches[player] is none
 
   arrival = judge(contact)
   if arrival == :crash {

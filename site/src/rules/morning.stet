@@ -3,7 +3,7 @@ import random { Rng }
 import ./bank { foothold_near }
 import ./bustle
 import ./flight { Controls, Flight }
-import ./flock { Flock, flock_size, has_budged, has_left, player }
+import ./flock { Flock, flock_size, has_budged, has_left, is_fair_approach, player }
 import ./landing { Landing, earned_outcome, has_true_counts, is_fair_arrival, land }
 import ./swoop { Swoop, ending_of, ticked }
 import ./vector { Vector }
@@ -34,16 +34,31 @@ pub type Morning {
   claim if @swoop.ending() is not none {
     @visits.last() is some(visit) and visit.landing.foothold == @flock.perches[player]
   }
-  // Nobody else comes down while the flock is alarmed.
+  // She only ever comes in by a swoop.
+  claim @flock.approaches[player] is none
+  // Nobody else comes down, or sets out to, while the flock is alarmed.
   claim if @ticks < @calm_at {
-    every other in 1..flock_size { @flock.perches[other] is none }
+    every other in 1..flock_size {
+      @flock.perches[other] is none and @flock.approaches[other] is none
+    }
   }
+  // Even if all who are on the way get in, the bank has no more than this swoop's neighbors.
+  claim @flock.expected_count() - (if @flock.perches[player] is none { 0 } else { 1 })
+    <= 38 + 2 * (@visits.size - (if @swoop.ending() is none { 0 } else { 1 }))
 
 pub fn Morning.new(seed: Int) -> Morning {
   claim result.is_flying() and result.visits.is_empty() and result.grams() == 0
+  claim result.flock.perched_count() == 38
 
   var rng = random.new(seed), flock = Flock()
-  while flock.perched_count() < first_crowd { bustle.drop_in(edit flock, edit rng) }
+  while flock.perched_count() < first_crowd {
+    invariant flock.expected_count() <= first_crowd
+    invariant flock.perches[player] is none and flock.approaches[player] is none
+
+    flock.fly_in()
+    if flock.expected_count() < first_crowd { bustle.drop_in(edit flock, edit rng) }
+  }
+
   swoop = set_out(0, edit rng)
   Morning { flock, swoop, rng }
 }
@@ -78,10 +93,19 @@ pub fn Morning.tick_flock(edit self) {
     }
   }
 
+  // A neighbor comes down only by flying in, which takes her three seconds.
+  claim every bird in 0..flock_size { is_fair_approach(old @flock, @flock, bird) }
+  claim every bird in 0..flock_size {
+    if old @flock.approaches[bird] is none and @flock.approaches[bird] is some(way) {
+      way.ticks_left == 3 * 60
+    }
+  }
+
   @ticks += 1
   if @ticks < @calm_at { return }
   if @ticks % ticks_between_shuffles == 0 { bustle.shuffle(edit @flock, edit @rng) }
-  if @flock.perched_count() < first_crowd + newcomers_a_swoop * (@swoop_number() - 1) {
+  @flock.fly_in()
+  if @flock.expected_count() < first_crowd + newcomers_a_swoop * (@swoop_number() - 1) {
     bustle.drop_in(edit @flock, edit @rng)
   }
 }
@@ -111,7 +135,7 @@ pub fn Morning.tick_player(edit self, controls: Controls) -> Landing? {
   claim if result is some(landing) {
     is_fair_ending(old @flock, @flock, @swoop.flight(), landing)
   } else {
-    @flock.perches == old @flock.perches
+    @flock == old @flock
   }
 
   // A crash alarms the flock for four seconds, and nothing else does.
@@ -153,8 +177,8 @@ pub spec fn is_fair_ending(before: Flock, after: Flock, flight: Flight, landing:
       and landing.foothold == after.perches[player]
       and is_fair_arrival(before, after, contact, hit)
       and has_true_counts(landing, before, after)
-    some(:splashed) => landing == Landing { outcome: :splashed } and after.perches == before.perches
-    some(:stalled) => landing == Landing { outcome: :stalled } and after.perches == before.perches
+    some(:splashed) => landing == Landing { outcome: :splashed } and after == before
+    some(:stalled) => landing == Landing { outcome: :stalled } and after == before
     none => false
   }
 }
@@ -170,6 +194,7 @@ pub fn Morning.come_round(edit self) {
 
   // She takes nobody with her, and neither the score nor the flock's alarm changes.
   claim every other in 1..flock_size { @flock.perches[other] == old @flock.perches[other] }
+  claim @flock.approaches == old @flock.approaches
   claim identical(@visits, old @visits) and @ticks == old @ticks and @calm_at == old @calm_at
 
   if @is_flying() or @is_over() { return }

@@ -1,5 +1,6 @@
 import ./bank { Foothold }
 import ./flight { Wings }
+import ./flock { ticks_to_fly_in }
 import ./landing { Outcome }
 import ./pilot { steer }
 
@@ -30,7 +31,7 @@ test "the bank holds 38 neighbors on the first swoop, and two more on each after
   var morning = Morning(6), crowds = List<Int>()
   while not morning.is_over() {
     var largest = 0
-    for _ in 0..600 {
+    for _ in 0..1800 {
       morning.tick_flock()
       largest = max(largest, morning.flock.perched_count())
     }
@@ -48,7 +49,7 @@ test "after a crash the bank stays empty for four seconds, and then fills again"
   expect finish(edit morning, _ => Controls {}).outcome == :crashed
   for _ in 0..239 { morning.tick_flock() }
   expect morning.flock.perched_count() == 0
-  for _ in 0..240 { morning.tick_flock() }
+  for _ in 0..240 + ticks_to_fly_in { morning.tick_flock() }
   expect morning.flock.perched_count() >= 37
 }
 

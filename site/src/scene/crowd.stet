@@ -1,16 +1,15 @@
 // Where each bird is drawn. The flock says where she belongs, and her figure hurries after that.
-import ../rules/bank { spacing }
 import ../rules/flight { Flight }
-import ../rules/flock { Bird, Flock, flock_size, player }
+import ../rules/flock { Approach, Bird, Flock, flock_size, player, ticks_to_fly_in }
+import ../rules/swoop { tick_seconds }
 import ../rules/vector { Vector }
 import ./wings { Pose }
 
+// These are in meters a second.
 const top_speed = 13.0
+const walking_speed = 3.5
 
-// In meters. This is a step, with some to spare for a figure that hasn't finished the last one.
-const longest_walk = 1.8 * spacing
-
-// A figure `has_landed` from when it reaches its foothold, until it has further to go than a walk.
+// A figure `has_landed` for just as long as her bird holds a foothold.
 pub data Figure { position: Vector, velocity: Vector = Vector {}, has_landed: Bool }
 pub type Crowd { pub readonly figures: List<Figure> }
 
@@ -39,14 +38,37 @@ fn goal(flock: Flock, bird: Bird, clock: F64) -> Vector {
 pub fn Crowd.follow(edit self, flock: Flock, clock: F64, seconds: F64) {
   for bird in 0..flock_size {
     edit figure = @figures[bird]
-    way = goal(flock, bird, clock) - figure.position
-    wanted = way * min(4.5, top_speed / max(way.length(), 0.01))
-    agility = if way.length() < 4.0 { 16.0 } else { 2.0 }
-    figure.velocity += (wanted - figure.velocity) * min(agility * seconds, 1.0)
-    figure.position += figure.velocity * seconds
-    near_enough = if figure.has_landed { longest_walk } else { 0.12 }
-    figure.has_landed = flock.perches[bird] is not none and way.length() < near_enough
+    figure.has_landed = flock.perches[bird] is not none
+    if flock.approaches[bird] is some(approach) and not figure.is_still_leaving(approach) {
+      figure.close_in(approach, seconds)
+    } else {
+      figure.chase(goal(flock, bird, clock), seconds)
+    }
   }
+}
+
+fn Figure.chase(edit self, place: Vector, seconds: F64) {
+  way = place - @position
+  speed = if @has_landed { walking_speed } else { top_speed }
+  wanted = way * min(4.5, speed / max(way.length(), 0.01))
+  agility = if @has_landed or way.length() < 4.0 { 16.0 } else { 2.0 }
+  @velocity += (wanted - @velocity) * min(agility * seconds, 1.0)
+  @position += @velocity * seconds
+}
+
+// A bird who has only just left the bank flies clear of it, before she turns for her next foothold.
+fn Figure.is_still_leaving(self, approach: Approach) -> Bool {
+  approach.ticks_left > ticks_to_fly_in * 2 / 3
+    and (approach.foothold.position() - @position).length() < 8.0
+}
+
+// Follows the cubic curve that brings her to rest on the foothold, at the tick when she's due.
+fn Figure.close_in(edit self, approach: Approach, seconds: F64) {
+  way = approach.foothold.position() - @position
+  time = seconds + F64(approach.ticks_left) * tick_seconds
+  (done, left) = (seconds / time, 1.0 - seconds / time)
+  @position += way * (done * done * (3.0 - 2.0 * done)) + @velocity * (seconds * left * left)
+  @velocity = way * (6.0 * done * left / time) + @velocity * (left * (1.0 - 3.0 * done))
 }
 
 // While the player flies, her figure is exactly where her flight is.

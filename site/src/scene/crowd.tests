@@ -8,13 +8,20 @@ fn follow_for(edit crowd: Crowd, flock: Flock, frames: Int, frames_a_second: Int
   for frame in 0..frames { crowd.follow(flock, F64(frame) * seconds, seconds) }
 }
 
+fn fly_in_for(edit crowd: Crowd, edit flock: Flock, frames: Int, rate: Int) {
+  for frame in 0..frames {
+    for _ in frame * 60 / rate..(frame + 1) * 60 / rate { flock.fly_in() }
+    follow_for(edit crowd, flock, 1, rate)
+  }
+}
+
 test "a figure flies to her foothold and leaves it with the flock, at any frame rate" {
   rate = each(10, 60, 144)
   foothold = Foothold { ledge: 0, step: 3 }
   var flock = Flock()
   var crowd = Crowd(flock)
-  flock.settle(7, foothold)
-  follow_for(edit crowd, flock, 4 * rate, rate)
+  flock.head_for(7, foothold)
+  fly_in_for(edit crowd, edit flock, 4 * rate, rate)
   expect crowd.figures.count(figure => figure.has_landed) == 1
   expect (crowd.figures[7].position - foothold.position()).length() < 0.01
 
@@ -31,20 +38,25 @@ test "a neighbor who leaves and comes down on another ledge in one tick is seen 
 
   morning.tick_flock()
   crowd.follow(morning.flock, 0.0, 1.0 / 60.0)
-  expect morning.flock.perches[46]?.ledge == 6
+  expect morning.flock.approaches[46]?.foothold.ledge == 6
   expect not crowd.figures[46].has_landed
 }
 
-// A frame can span several ticks, so the figures may never see that a bird was on the wing.
 test "between any two footholds, a figure walks just if it's one step, and otherwise flies" {
   for from in footholds {
     for to in footholds {
       var flock = Flock()
       flock.settle(7, from)
       var crowd = Crowd(flock)
-      flock.settle(7, to)
-      follow_for(edit crowd, flock, 1, 10)
       is_a_step = to.ledge == from.ledge and (to.step - from.step).abs() <= 1
+      if is_a_step {
+        flock.settle(7, to)
+      } else {
+        flock.take_off(7)
+        flock.head_for(7, to)
+      }
+
+      follow_for(edit crowd, flock, 1, 10)
       expect crowd.figures[7].has_landed == is_a_step
     }
   }
@@ -67,7 +79,7 @@ test "a soft landing on a gap isn't called a squeeze, though a newcomer is headi
   }
 
   landing = morning.visits[1].landing
-  expect (landing.outcome, landing.foothold) == (:perfect, gap)
+  expect (landing.outcome, landing.foothold) == (:gentle, gap)
 }
 
 // A frame can span several ticks, and a tick several frames.
@@ -93,6 +105,8 @@ fn watch_a_frame(
   crowd.follow(morning.flock, F64(frame) / F64(rate), 1.0 / F64(rate))
   if morning.is_flying() { crowd.pin_player(morning.swoop.flight()) }
   for bird, foothold in reached {
+    // She may have begun a step from there, in the same frame.
+    if morning.flock.perches[bird] != foothold { continue }
     expect (crowd.figures[bird].position - foothold.position()).length() < 0.2
   }
 
