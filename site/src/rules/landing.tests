@@ -1,9 +1,14 @@
 import ./bank { Step }
 
 // The first ledge has white clay at step 2, and ochre at steps 1 and 3.
-fn on_ledge(held: [Step], step: Step?, speed: Size, angle: u8 = 11) -> Landing {
+fn flock_on(held: [Step]) -> Flock {
   var flock = Flock()
   for taken in held { flock.settle(taken + 1, Foothold { ledge: 0, step: taken }) }
+  flock
+}
+
+fn on_ledge(held: [Step], step: Step?, speed: Size, angle: u8 = 11) -> Landing {
+  var flock = flock_on(held)
   land(edit flock, Contact { speed, angle: Int(angle) }, step.map(hit => Foothold {
     ledge: 0,
     step: hit,
@@ -37,4 +42,40 @@ test "a crash flushes everyone, even if it's on bare clay" {
 
 test "with nothing to grip, she slips off and nobody minds" {
   expect summed_up(on_ledge([0, 5], none, 20)) == (:slipped, 0, 0, 0)
+}
+
+const seam = Foothold { ledge: 0, step: 2 }
+const newcomer = 20
+
+// The newcomer is one tick away from her step.
+fn with_newcomer(held: [Step], step: Step) -> Flock {
+  var flock = flock_on(held)
+  flock.head_for(newcomer, Foothold { ledge: 0, step })
+  for _ in 0..179 { flock.fly_in() }
+  flock
+}
+
+test "a foothold is hers if she touches it just before a neighbor, who then turns away" {
+  var flock = with_newcomer([0, 1, 3, 4], 2)
+  expect summed_up(land(edit flock, Contact { speed: 20, angle: 11 }, seam)) == (:perfect, 48, 0, 0)
+  flock.fly_in()
+  expect flock.perches[player] == seam
+  expect flock.perches[newcomer] is none and flock.approaches[newcomer] is none
+  expect (flock.perched_count(), flock.flying_count()) == (5, 55)
+}
+
+test "if the neighbor gets there just before her, she has to squeeze in" {
+  var flock = with_newcomer([0, 1, 3, 4], 2)
+  flock.fly_in()
+  landing = land(edit flock, Contact { speed: 20, angle: 11 }, seam)
+  expect summed_up(landing) == (:squeezed, 6, 0, 0) and landing.foothold == seam.along(3)
+  expect flock.perches[newcomer] == seam
+}
+
+test "a row is bumped into an opening that a neighbor is still flying to" {
+  var flock = with_newcomer([0, 1, 2, 3, 4, 5], 6)
+  expect summed_up(land(edit flock, Contact { speed: 50, angle: 11 }, seam)) == (:firm, 16, 4, 0)
+  flock.fly_in()
+  expect flock.perches[..7].filter_map(perch => perch?.step) == [2, 0, 1, 3, 4, 5, 6]
+  expect flock.perches[newcomer] is none and flock.approaches[newcomer] is none
 }

@@ -60,6 +60,29 @@ fn finish_alone(edit morning: Morning, controls: fn(Flight) -> Controls) -> Land
   }
 }
 
+test "a crash turns back the two who are on the way, and the bank then fills to 42 and no further" {
+  var morning = Morning(6)
+  for crowd in [38, 40] {
+    while morning.flock.perched_count() < crowd { morning.tick_flock() }
+    _ = finish_alone(edit morning, _ => Controls { wings: :diving })
+    morning.come_round()
+  }
+
+  while morning.flock.expected_count() < 42 { morning.tick_flock() }
+  expect morning.flock.perched_count() == 40
+  landing = finish_alone(edit morning, _ => Controls {})
+  expect (landing.outcome, landing.bumped, landing.flown) == (:crashed, 0, 40)
+
+  var counts = List<(Int, Int)>()
+  for _ in 0..3600 {
+    morning.tick_flock()
+    counts.push((morning.flock.perched_count(), morning.flock.flying_count()))
+  }
+
+  expect counts[..240].all(count => count == (0, 60))
+  expect counts.max() == some((42, 18))
+}
+
 test "a stall or a splash disturbs nobody" {
   (wings, outcome) = each((Wings.flaring, Outcome.stalled), (Wings.diving, Outcome.splashed))
   var morning = Morning(5)

@@ -30,6 +30,40 @@ test "a figure flies to her foothold and leaves it with the flock, at any frame 
   expect not crowd.figures[7].has_landed and crowd.figures[7].position.y > 13.0
 }
 
+test "a neighbor flies right up to a foothold that's been taken, and then well away from it" {
+  rate = each(10, 60, 144)
+  foothold = Foothold { ledge: 0, step: 2 }
+  for bird in 1..flock_size {
+    var flock = Flock()
+    var crowd = Crowd(flock)
+    flock.head_for(bird, foothold)
+    flock.settle(player, foothold)
+    fly_in_for(edit crowd, edit flock, 3 * rate - 1, rate)
+    expect (crowd.figures[bird].position - foothold.position()).length() < 0.2
+
+    // Half of them make for the very next step, as soon as they've turned away.
+    fly_in_for(edit crowd, edit flock, 1, rate)
+    if bird % 2 == 0 { flock.head_for(bird, Foothold { ledge: 0, step: 3 }) }
+    fly_in_for(edit crowd, edit flock, rate, rate)
+    figure = crowd.figures[bird]
+    expect not figure.has_landed and (figure.position - foothold.position()).length() > 5.0
+  }
+}
+
+test "after a squeeze she walks to her opening, even from the far end of the ledge" {
+  rate = each(10, 60, 144)
+  opening = Foothold { ledge: 0, step: 6 }
+  var flock = Flock()
+  var crowd = Crowd(flock)
+  crowd.pin_player(Flight { position: Foothold { ledge: 0, step: 0 }.position(), speed: 2.0 })
+  flock.settle(player, opening)
+  follow_for(edit crowd, flock, rate / 2, rate)
+  expect crowd.figures[player].has_landed
+  expect 2.5 < (crowd.figures[player].position - opening.position()).length() < 3.5
+  follow_for(edit crowd, flock, 2 * rate, rate)
+  expect (crowd.figures[player].position - opening.position()).length() < 0.01
+}
+
 test "a neighbor who leaves and comes down on another ledge in one tick is seen to fly there" {
   var morning = Morning(331)
   for _ in 0..143 { morning.tick_flock() }
