@@ -1,5 +1,5 @@
 import test_tabs { BrowserTab, css, open_tab, wait }
-import ./player { flare_at, hold, take_wing }
+import ./player { await_verdict, flare_at, hold, take_wing }
 
 with test_tabs
 
@@ -98,4 +98,33 @@ test "on a phone, either way up, all of a verdict shows" {
   hold(tab, "down", 1400ms)
   flare_at(tab, "Flare now!")
   expect_panel_to_fit_phones(tab)
+}
+
+const unsaved = "Your changes couldn't be saved on this device."
+
+test "with storage full, she can mute the sound, fly and come round again under its notice" {
+  set_time_limit(120s)
+  (width, height) = each((390, 700), (740, 360))
+  tab = take_wing()
+  tab.resize(width, height)
+  tab.set_storage_full(true)
+  tab.tap("Sound")
+  for pad in ["Bank left", "Bank right", "Dive", "Flare"] {
+    expect tab.is_visible(unsaved)
+    tab.finger_down(pad, 80.0, 35.0)
+    expect tab.attribute(pad, "aria-pressed") == "true"
+    tab.finger_up()
+  }
+
+  for is_on in [true, false] {
+    tab.tap("Sound")
+    expect tab.attribute("Sound", "aria-pressed") == "{is_on}"
+  }
+
+  tab.tap("Pause and help")
+  tab.tap("Fly on")
+  await_verdict(tab)
+  expect tab.is_visible(unsaved)
+  tab.tap("Come round again")
+  expect tab.is_visible("2 of 7")
 }
