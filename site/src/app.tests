@@ -1,5 +1,5 @@
-import test_tabs { BrowserTab, css, open_tab, wait }
-import ./player { await_verdict, flare_at, hold, take_wing }
+import test_tabs { BrowserTab, css, open_tab, role, wait }
+import ./player { await_verdict, flare_at, hold, phones, splash, take_wing }
 
 with test_tabs
 
@@ -75,7 +75,7 @@ test "the title shows the best morning, and she waits there until the player is 
 }
 
 fn expect_panel_to_fit_phones(tab: BrowserTab) {
-  for (width, height) in [(720, 340), (568, 280), (780, 280), (844, 390), (320, 568)] {
+  for (width, height) in phones {
     tab.resize(width, height)
     others = tab.bounding_boxes(css(".tools, .tally"))
     for box in tab.bounding_boxes(css(".panel :is(h1, h2, p, strong, dl, button)")) {
@@ -127,4 +127,40 @@ test "with storage full, she can mute the sound, fly and come round again under 
   expect tab.is_visible(unsaved)
   tab.tap("Come round again")
   expect tab.is_visible("2 of 7")
+}
+
+fn expect_notice_to_cover_none(tab: BrowserTab, parts: Str) {
+  for (width, height) in phones {
+    tab.resize(width, height)
+    expect tab.is_visible(unsaved)
+    notice = tab.bounding_box(role(:alert))
+    expect notice.x >= 0.0 and notice.x + notice.width <= F64(width)
+    expect notice.y >= 0.0 and notice.y + notice.height <= F64(height)
+    covered = tab.bounding_boxes(css(":is({parts}):not([role=alert] *)"))
+      .filter(box => box.overlaps(notice))
+    expect (width, covered) == (width, [])
+  }
+}
+
+test "on a phone, either way up, a notice covers no control, cue or figure on any screen" {
+  set_time_limit(180s)
+  tab = open_tab("/")
+  tab.set_frame_rate(10)
+  tab.store(:local, "best", `{"grams":90}`)
+  tab.set_storage_full(true)
+  tab.press("m")
+  expect_notice_to_cover_none(tab, "button, h1, p")
+  tab.click("Take wing")
+  expect_notice_to_cover_none(tab, "button, .cue, .tally, .gauges")
+  tab.click("Pause and help")
+  expect_notice_to_cover_none(tab, ".help :is(button, label, li)")
+  tab.click("Fly on")
+  hold(tab, "down", 1400ms)
+  flare_at(tab, "Flare now!")
+  expect_notice_to_cover_none(tab, "button, .tally, .verdict > *")
+  tab.click("Come round again")
+  splash(tab, 6)
+  expect_notice_to_cover_none(tab, "button, input, h1, #plate")
+  tab.click("Dismiss")
+  expect not tab.is_visible(unsaved)
 }

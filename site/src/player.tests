@@ -1,6 +1,9 @@
 // What a player does at the page, for the page tests to share.
 import test_tabs { BrowserTab, becomes_true, css, open_blank_tab, wait }
 
+pub const phones =
+  [(720, 340), (568, 280), (780, 280), (844, 390), (740, 360), (667, 375), (320, 568), (390, 700)]
+
 // A small window and a low frame rate keep the tests quick.
 pub fn take_wing() -> BrowserTab {
   tab = open_blank_tab()
