@@ -34,6 +34,7 @@ The brief leaves these open, and the proofs allow each of them.
 | Esc, G, M | Pause for help, fly without the ring, mute |
 
 The pads at the foot of the screen fly her by touch or mouse. Time slows as she nears the cliff.
+If the browser can't save a setting or a score, a notice says so, clear of the controls and the cue.
 
 She grabs for the nearest foothold within 0.7 m of where she touches. With none, she's on bare clay.
 
@@ -126,6 +127,6 @@ No rule rests on a check at run time. On the page, Stet guards any index or sum 
 In site/src, rules/ knows nothing about the page, scene/ draws the game, and replay/ draws the replay.
 game.stet has the state and the clock, and the files beside it are the views and their input.
 
-It uses Stet's look, data table, dialog, shortcuts, tooltips, gestures and icons. The flying keys don't
-use shortcuts, which hears a press but not a release. Verdicts aren't toasts, since they have to stay
+It uses Stet's look, data table, dialog, shortcuts, tooltips, notices, gestures and icons. The flying
+keys don't use shortcuts, which hears a press but not a release. Verdicts aren't toasts, since they have to stay
 until the player goes on. The replay isn't a zoomable, since a drag turns it in three dimensions.

@@ -46,3 +46,28 @@ button.primary {
   font-size: 1.05rem;
   font-weight: 700;
 }
+
+.notices > * {
+  display: flex;
+  align-items: center;
+  justify-content: space-between;
+  gap: 0 0.4rem;
+  margin: 0;
+  padding: 0.35rem 0.6rem;
+  border-radius: 0.9rem;
+  background: var(--cream);
+  color: var(--night);
+  font-size: 0.75rem;
+  line-height: 1.2;
+}
+
+.notices button {
+  min-height: 2rem;
+  padding: 0;
+  border: 0;
+  background: none;
+  box-shadow: none;
+  color: inherit;
+  font-size: inherit;
+  text-decoration: underline;
+}

@@ -1,4 +1,5 @@
 import icons { Icon }
+import notices { Notices }
 import widgets/tooltips
 import ./best
 import ./commands
@@ -48,7 +49,9 @@ view Riverbank() {
     if game.landing is some(landing) { <Verdict landing={landing}/> }
   </div>
   <Tools/>
-  if game.is_paused { <Help/> }
+
+  // Each screen has a place for notices, or Stet would lay them over the foot of the window.
+  if game.is_paused { <Help/> } else { <Notices status class="notices"/> }
 }
 
 view Tools() {

@@ -1,4 +1,5 @@
 // How to play. The game is paused for as long as this shows.
+import notices { Notices }
 import widgets/dialog
 import widgets/shortcuts
 import ./commands
@@ -24,6 +25,7 @@ pub view Help() {
         if game.phase == :title { "Got it" } else { "Fly on" }
       </button>
     </header>
+    <Notices status class="notices"/>
     <Steps/>
     <Scoring/>
     <div class="columns">

@@ -1,5 +1,6 @@
 // The end of a morning: its score, a table of its landings, and their replay.
 import fields
+import notices { Notices }
 import extra/data_table
 import ./best
 import ./game
@@ -51,6 +52,7 @@ pub view Review() {
         <p>"She went hungry. Aim at a ledge, and hold the flare until she lands."</p>
       }
       <button class="primary" on.click={game.start_over()}>"Fly another morning"</button>
+      <Notices status class="notices"/>
     </header>
     <Replay exposures={@exposures} caption="Landing at the Clay Lick · {@grams} g of clay"/>
     <section>
