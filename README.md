@@ -10,20 +10,6 @@ It's written in Stet, whose pages are experimental. It has only been tried in Ch
     stet prove
     stet test           # the page tests need Chromium
 
-## Questions for the owner
-
-The brief leaves these open, and the proofs allow each of them.
-
-- **Should a gentle landing ever earn less than a firm one?** On white clay that's taken, a firm one
-  earns 16 g, and a gentle one 6 g if the nearest opening is red earth. A squeeze could be paid by the
-  clay that she hit.
-- **Should a gentle landing drive a bird off a full ledge?** It does. She could be turned away instead,
-  or go to another ledge.
-- **May the nearest opening be on another ledge?** It never is, so a squeeze can take her 4.5 m along
-  when there's a gap 1.7 m above.
-- **Should a morning outlast a reload?** Its landings and its replay are lost without a warning. They
-  could be saved after each swoop.
-
 ## How to play
 
 | Keys | |
@@ -47,10 +33,20 @@ She grabs for the nearest foothold within 0.7 m of where she touches. With none,
 
 A bite of white clay is 4 g, ochre 2 g and red earth 1 g. The other birds like the white clay too.
 
+She eats the clay where she ends up, so on a taken foothold a gentle landing can pay less than a firm
+one. Barging in is the player's choice. While the ring is on a taken foothold, the cue gives the grams
+for both, as the flock stands, and a pink arrow marks the opening where she'd squeeze in. On a full
+ledge there's no arrow, and the cue says that it's full. With the ring turned off, none of this shows.
+
+Openings are sought on the same ledge alone. A gentle landing on a full ledge still gets in: the row
+makes room as for a firm one, and the end bird flies off.
+
 A morning opens with 38 neighbors perched, and two more crowd in each swoop. A neighbor takes three
 seconds to fly in. Until she gets there she counts as flying, and her foothold is free: for the cue,
 for a landing, and as the nearest opening. If it's held by then, she turns away, and isn't counted as
 bumped or driven off. One who shuffles a step, or is bumped, holds her new foothold at once.
+
+A reload starts a new morning. The best score and the two settings are kept in the browser.
 
 ## The rules that it keeps
 
@@ -111,16 +107,14 @@ No rule rests on a check at run time. On the page, Stet guards any index or sum 
 
 - Her angle is how far her feet are from facing the clay squarely, so both a late flare and a bank add
   to it. Speed is judged to a tenth and angle to a degree, just as they're shown.
-- Openings are looked for on the same ledge, and of two that are equally near, the left one wins.
-- A firm arrival on a free foothold bumps nobody. A gentle one on a full ledge still gets in: the row
-  makes room as for a firm one.
+- Of two openings that are equally near, the left one wins.
+- A firm arrival on a free foothold bumps nobody.
 - A full ledge loses the bird at the end that's nearer the hit, or the left end if she hits its middle.
 - Touching bare clay, stalling short or hitting the river uses up a swoop, and disturbs nobody. A crash
   on bare clay still flushes the flock.
 - She holds her foothold from first contact, so she folds her wings there, and walks to an opening.
 - No two neighbors make for the same foothold. While she's perched, she fills a place in the crowd.
 - The replay shortens the long glide and enlarges the birds, to leave room for the flare.
-- The best score and the two settings are kept in the browser. A morning in progress isn't.
 
 ## The code
 
