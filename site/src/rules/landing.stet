@@ -1,5 +1,5 @@
 // What comes of a swoop: where she ends up, what it does to the flock, and how much clay she eats.
-import ./bank { Foothold, foothold_near }
+import ./bank { Foothold, Step }
 import ./flock { Flock, flock_size, has_budged, has_left, is_fair_bump, player }
 import ./judging { Contact, judge }
 
@@ -89,6 +89,37 @@ pub spec fn has_true_counts(landing: Landing, before: Flock, after: Flock) -> Bo
     and landing.bumped + landing.flown == birds.count(bird => has_budged(before, after, bird))
 }
 
+// What a taken foothold would pay. `opening` is where she'd squeeze in, or none on a full ledge.
+pub data Offer { gentle_grams: Int, firm_grams: Int, opening: Foothold? }
+
+pub fn offer_for(flock: Flock, hit: Foothold?) -> Offer? {
+  claim (result is not none) == (hit is some(at) and not flock.is_free(at))
+  claim if result is some(offer) and hit is some(at) {
+    (offer.opening is none) == (every step: Step { not flock.is_free(Foothold { ..at, step }) })
+  }
+
+  taken = try hit
+  if flock.is_free(taken) { return none }
+  opening = flock.nearest_opening(taken).map(step => Foothold { ..taken, step })
+  Offer {
+    gentle_grams: Landing { outcome: :squeezed, foothold: opening else taken }.grams(),
+    firm_grams: Landing { outcome: :firm, foothold: taken }.grams(),
+    opening,
+  }
+}
+
+// A landing pays what was offered for it, and a squeeze ends at the opening that was offered.
+pub spec fn is_as_offered(landing: Landing, offered: Offer?) -> Bool {
+  offer = offered else return true
+  contact = landing.contact else return true
+  match judge(contact) {
+    :gentle => landing.grams() == offer.gentle_grams
+      and (offer.opening is none or landing.foothold == offer.opening)
+    :firm => landing.grams() == offer.firm_grams
+    :crash => true
+  }
+}
+
 // She touches the cliff. `hit` is the foothold that's within her reach, if there is one.
 pub fn land(edit flock: Flock, contact: Contact, hit: Foothold?) -> Landing {
   require flock.perches[player] is none, flock.approaches[player] is none
@@ -96,6 +127,7 @@ pub fn land(edit flock: Flock, contact: Contact, hit: Foothold?) -> Landing {
   claim result.outcome == earned_outcome(old flock, contact, hit)
   claim is_fair_arrival(old flock, flock, contact, hit)
   claim if result.outcome is :perfect | :gentle | :firm { result.foothold == hit }
+  claim is_as_offered(result, offer_for(old flock, hit))
 
   // She's never left hungry on a foothold, and never eats without one.
   claim (result.grams() > 0) == (flock.perches[player] is not none)

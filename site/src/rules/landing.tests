@@ -79,3 +79,20 @@ test "a row is bumped into an opening that a neighbor is still flying to" {
   expect flock.perches[..7].filter_map(perch => perch?.step) == [2, 0, 1, 3, 4, 5, 6]
   expect flock.perches[newcomer] is none and flock.approaches[newcomer] is none
 }
+
+test "a taken foothold offers the nearest opening's clay for a squeeze, and its own for a barge" {
+  expect offer_for(flock_on([0, 1, 2, 3, 4, 6]), seam)
+    == Offer { gentle_grams: 6, firm_grams: 16, opening: Foothold { ledge: 0, step: 5 } }
+  expect offer_for(flock_on([0, 2, 4, 5, 6]), seam)
+    == Offer { gentle_grams: 12, firm_grams: 16, opening: Foothold { ledge: 0, step: 1 } }
+}
+
+test "a full ledge offers its own clay either way, and no opening" {
+  expect offer_for(flock_on([0, 1, 2, 3, 4, 5, 6]), seam)
+    == Offer { gentle_grams: 24, firm_grams: 16, opening: none }
+}
+
+test "a neighbor on the way neither takes a foothold nor fills a ledge" {
+  expect offer_for(with_newcomer([0, 1, 3, 4], 2), seam) is none
+  expect offer_for(with_newcomer([0, 1, 2, 3, 4, 5], 6), seam)?.opening == seam.along(4)
+}

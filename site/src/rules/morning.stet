@@ -4,7 +4,7 @@ import ./bank { foothold_near }
 import ./bustle
 import ./flight { Controls, Flight }
 import ./flock { Flock, flock_size, has_budged, has_left, is_fair_approach, player }
-import ./landing { Landing, earned_outcome, has_true_counts, is_fair_arrival, land }
+import ./landing { Landing, earned_outcome, has_true_counts, is_as_offered, is_fair_arrival, land, offer_for }
 import ./swoop { Swoop, ending_of, ticked }
 import ./vector { Vector }
 
@@ -177,6 +177,7 @@ pub spec fn is_fair_ending(before: Flock, after: Flock, flight: Flight, landing:
       and landing.foothold == after.perches[player]
       and is_fair_arrival(before, after, contact, hit)
       and has_true_counts(landing, before, after)
+      and is_as_offered(landing, offer_for(before, hit))
     some(:splashed) => landing == Landing { outcome: :splashed } and after == before
     some(:stalled) => landing == Landing { outcome: :stalled } and after == before
     none => false
