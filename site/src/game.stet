@@ -2,8 +2,9 @@
 import ./best
 import ./controls
 import ./preferences
+import ./rules/bank { foothold_near }
 import ./rules/forecast { Forecast, forecast }
-import ./rules/landing { Landing }
+import ./rules/landing { Landing, Offer, offer_for }
 import ./rules/morning { Morning }
 import ./rules/swoop { tick_seconds, ticked }
 import ./sound { Speakers }
@@ -32,6 +33,13 @@ pub live flight = if @morning.is_flying() {
 
 pub live guide: Forecast? = if @is_steering and preferences.shows_guide {
   forecast(@morning.swoop.flight())
+} else {
+  none
+}
+
+// The cue's grams and the arrow on the cliff both come from this.
+pub live offer: Offer? = if @guide is some(ahead) {
+  offer_for(@morning.flock, foothold_near(ahead.aim))
 } else {
   none
 }

@@ -30,23 +30,34 @@ dd { margin: 0; font-size: clamp(0.95rem, 3vmin, 1.25rem); font-weight: 700; lin
 .cue {
   bottom: var(--edge);
   left: 50%;
-  display: grid;
-  min-width: 18rem;
+  display: flex;
+  flex-wrap: wrap;
+  justify-content: center;
+  column-gap: 0.6rem;
+  width: 21rem;
+  max-width: calc(100% - 2 * var(--edge) - 23.6rem);
+  padding-inline: 0.4rem;
+  font-size: min(1em, 4vw);
   text-align: center;
   translate: -50%;
 }
 
-.cue strong { font-size: 1.15rem }
+.cue strong { width: 100%; font-size: 1.15rem }
 .cue[data-arrival="gentle"] { background: #6dff9c; color: var(--night) }
 .cue[data-arrival="firm"] { background: #ffc233; color: var(--night) }
 .cue[data-arrival="crash"] { background: #ff7a70; color: var(--night) }
 
 @media (max-width: 44rem) {
-  .cue { bottom: calc(var(--edge) + 5rem) }
+  .cue { bottom: calc(var(--edge) + 5rem); max-width: calc(100% - 2 * var(--edge)) }
 }
 
-/* On a short screen the cue takes one line, so that it doesn't hide her. */
+/* On a short screen the cue is small, so that it doesn't hide her. Over the pads, it takes one line. */
 @media (max-height: 34rem) {
-  .cue { display: flex; justify-content: center; gap: 0.6rem; padding-block: 0.2rem; font-size: 0.8rem }
+  .cue { padding-block: 0.2rem; font-size: 0.8rem; line-height: 1.25 }
   .cue strong { font-size: inherit }
+}
+
+@media (max-height: 34rem) and (max-width: 44rem) and (orientation: landscape) {
+  .cue { width: max-content; padding-inline: 0.9rem }
+  .cue strong { width: auto }
 }

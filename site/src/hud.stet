@@ -47,5 +47,6 @@ pub view Cue(forecast: Forecast) {
   >
     <strong>{words.cue(forecast.prospect, controls.controls.wings)}</strong>
     <span>{words.target(forecast.aim, game.morning.flock)}</span>
+    if game.offer is some(offer) { <b>{words.pay(offer)}</b> }
   </div>
 }

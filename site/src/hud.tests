@@ -1,5 +1,7 @@
-import test_tabs { becomes_true, css, wait }
-import ./player { cue_becomes, hold, take_wing }
+import test_tabs { BrowserTab, becomes_true, css, wait }
+import ./player {
+  aim_at_a_full_ledge, aim_at_taken_white_clay, cue_becomes, flare_at, hold, phones, take_wing,
+}
 
 with test_tabs
 
@@ -53,14 +55,51 @@ test "she's told to let go of a flare that's too early" {
   expect tab.is_visible("Too early. Let go!")
 }
 
-test "on a small phone, either way up, nothing covers anything else" {
-  tab = take_wing()
-  for (width, height) in [(340, 600), (720, 340)] {
+fn expect_to_fit_phones(tab: BrowserTab) {
+  for (width, height) in phones {
     tab.resize(width, height)
-    boxes = tab.bounding_boxes(css(".tally, .gauges, .cue, .tools, .pads button"))
+    boxes = tab.bounding_boxes(css(".tally, .gauges, .cue, .tools, .pads button, .notices"))
     for i, box in boxes {
       expect box.x >= 0.0 and box.x + box.width <= F64(width)
       expect not boxes[..i].any(other => other.overlaps(box))
     }
+
+    // The cue takes two lines at most.
+    expect not tab.overflows_horizontally(css(".cue"))
+      and tab.bounding_box(css(".cue")).height < 65.0
   }
+}
+
+test "on a small phone, either way up, nothing covers anything else" {
+  expect_to_fit_phones(take_wing())
+}
+
+test "the cue gives the grams for a taken foothold, and a squeeze then pays them" {
+  set_time_limit(120s)
+  tab = take_wing()
+  aim_at_taken_white_clay(tab)
+  expect cue_becomes(tab, "Flare now!")
+  expect tab.texts(css(".cue")) == ["Flare now! Taken: white clay Gentle 6 g · Firm 16 g"]
+  flare_at(tab, "Flare now!")
+  expect tab.texts(css(".verdict header")) == ["Squeezed in +6 g"]
+}
+
+test "the cue gives no grams for bare clay or a free foothold" {
+  tab = take_wing()
+  expect tab.texts(css(".cue")) == ["Dive and bank to aim the ring No foothold there"]
+  hold(tab, "down", 1400ms)
+  expect cue_becomes(tab, "Flare now!")
+  expect tab.texts(css(".cue")) == ["Flare now! Free: red earth"]
+}
+
+test "the longest cue is for a full ledge, and it fits a phone, even with a notice showing" {
+  set_time_limit(120s)
+  tab = take_wing()
+  tab.set_storage_full(true)
+  tab.press("m")
+  aim_at_a_full_ledge(tab)
+  expect tab.texts(css(".cue > *"))
+    == ["Dive and bank to aim the ring", "Ledge full: white clay", "Gentle 24 g · Firm 16 g"]
+  expect tab.is_visible(css(".notices"))
+  expect_to_fit_phones(tab)
 }

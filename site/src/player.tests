@@ -1,8 +1,9 @@
 // What a player does at the page, for the page tests to share.
 import test_tabs { BrowserTab, becomes_true, css, open_blank_tab, wait }
 
-pub const phones =
-  [(720, 340), (568, 280), (780, 280), (844, 390), (740, 360), (667, 375), (320, 568), (390, 700)]
+pub const phones = [
+  (720, 340), (568, 280), (780, 280), (844, 390), (740, 360), (667, 375), (320, 568), (340, 600), (390, 700),
+]
 
 // A small window and a low frame rate keep the tests quick.
 pub fn take_wing() -> BrowserTab {
@@ -52,4 +53,17 @@ pub fn splash(tab: BrowserTab, times: Int) {
     tab.key_up("down")
     tab.press("enter")
   }
+}
+
+// The nearest opening to this foothold is red earth.
+pub fn aim_at_taken_white_clay(tab: BrowserTab) {
+  hold(tab, "down", 1000ms)
+  hold(tab, "right", 600ms)
+}
+
+// It takes until the fifth swoop for a ledge to fill. This leaves the ring on its white clay.
+pub fn aim_at_a_full_ledge(tab: BrowserTab) {
+  splash(tab, 4)
+  hold(tab, "down", 500ms)
+  hold(tab, "left", 2600ms)
 }

@@ -4,7 +4,7 @@ import ./rules/flight { Wings }
 import ./rules/flock { Flock }
 import ./rules/forecast { Prospect }
 import ./rules/judging { Speed }
-import ./rules/landing { Landing }
+import ./rules/landing { Landing, Offer }
 import ./rules/vector { Vector }
 
 pub fn speed_text(speed: Speed) -> Text { "{speed / 10}.{speed % 10} m/s" }
@@ -27,8 +27,11 @@ pub fn cue(prospect: Prospect, wings: Wings) -> Str {
 
 pub fn target(aim: Vector, flock: Flock) -> Text {
   foothold = foothold_near(aim) else return "No foothold there"
+  if flock.nearest_opening(foothold) is none { return "Ledge full: {foothold.clay().label}" }
   "{if flock.is_free(foothold) { "Free" } else { "Taken" }}: {foothold.clay().label}"
 }
+
+pub fn pay(offer: Offer) -> Text { "Gentle {offer.gentle_grams} g · Firm {offer.firm_grams} g" }
 
 // What happened, and what to do about it if it went wrong.
 pub fn story(landing: Landing) -> Text {

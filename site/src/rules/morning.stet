@@ -4,7 +4,9 @@ import ./bank { foothold_near }
 import ./bustle
 import ./flight { Controls, Flight }
 import ./flock { Flock, flock_size, has_budged, has_left, is_fair_approach, player }
-import ./landing { Landing, earned_outcome, has_true_counts, is_as_offered, is_fair_arrival, land, offer_for }
+import ./landing {
+  Landing, earned_outcome, has_true_counts, is_as_offered, is_fair_arrival, land, offer_for,
+}
 import ./swoop { Swoop, ending_of, ticked }
 import ./vector { Vector }
 
