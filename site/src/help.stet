@@ -69,7 +69,7 @@ view Scoring() {
       <b class="gentle">"Gentle"</b>
       " is up to {limit_text(gentle_limit)}. A free foothold gives {Outcome.gentle.bites} bites, "
       "or {Outcome.perfect.bites} at {speed_text(perfect_speed)} or less. "
-      "If it’s taken, she squeezes in nearby for {Outcome.squeezed.bites}."
+      "If it’s taken, she squeezes in nearby for {Outcome.squeezed.bites}. A pink arrow shows where."
     </li>
     <li>
       <b class="firm">"Firm"</b>

@@ -2,7 +2,8 @@
 import test_tabs { BrowserTab, becomes_true, css, open_blank_tab, wait }
 
 pub const phones = [
-  (720, 340), (568, 280), (780, 280), (844, 390), (740, 360), (667, 375), (320, 568), (340, 600), (390, 700),
+  (720, 340), (568, 280), (780, 280), (844, 390), (740, 360), (667, 375), (320, 568), (340, 600),
+  (390, 700),
 ]
 
 // A small window and a low frame rate keep the tests quick.

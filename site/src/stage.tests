@@ -1,5 +1,8 @@
 import test_tabs { BrowserTab, css, wait }
-import ./player { await_verdict, cue_becomes, flare_at, hold, take_wing }
+import ./player {
+  aim_at_a_full_ledge, aim_at_taken_white_clay, await_verdict, cue_becomes, flare_at, hold,
+  take_wing,
+}
 
 with test_tabs
 
@@ -31,6 +34,35 @@ test "she squeezes in beside a taken foothold, and the camera finds the yellow o
   wait(2s)
   expect tab.texts(css(".verdict header")) == ["Squeezed in +6 g"]
   expect middle_has(tab, 255, 203, 31)
+}
+
+// The steps that show the arrow's pink, of a ledge whose first step is at `left` and `y`, in
+// pixels.
+fn marked_steps(tab: BrowserTab, left: F64, y: F64, spacing: F64) -> List<Int> {
+  [0, 1, 2, 3, 4, 5, 6].filter(step => {
+    color = tab.color_at(css(".stage"), left + F64(step) * spacing, y)
+    (color.r, color.g, color.b) == (255, 110, 240)
+  })
+}
+
+// The ring is on step 2, in the middle of the picture, and steps 1 to 3 are held.
+test "an arrow marks the opening where she'd squeeze in, unless the ring is turned off" {
+  set_time_limit(120s)
+  tab = take_wing()
+  aim_at_taken_white_clay(tab)
+  shows_ring = each(true, false)
+  wait(3800ms)
+  if not shows_ring { tab.press("g") }
+  wait(100ms)
+  expect marked_steps(tab, 135.0, 248.0, 30.0) == if shows_ring { [0] } else { [] }
+  expect tab.count(css(".cue b")) == if shows_ring { 1 } else { 0 }
+}
+
+test "no arrow marks a full ledge" {
+  set_time_limit(120s)
+  tab = take_wing()
+  aim_at_a_full_ledge(tab)
+  expect tab.is_visible("Ledge full: white clay") and marked_steps(tab, 96.0, 291.0, 20.3) == []
 }
 
 test "a finger that's still on a pad as the swoop ends holds nothing in the next" {

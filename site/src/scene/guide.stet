@@ -1,12 +1,16 @@
 // Draws the ring on the cliff that shows where a flare would take her, and how hard she'd arrive.
 import browser
 import math { tau }
-import ../rules/bank { foothold_near }
+import ../rules/bank { Foothold, foothold_near }
 import ../rules/forecast { Forecast, Prospect }
 import ./brush { Pen, in_meters, oval }
 import ./camera { Camera }
 
 const ring_radius = 0.48
+
+const arrow = [
+  (0.0, -0.2), (0.3, 0.2), (0.12, 0.2), (0.12, 0.55), (-0.12, 0.55), (-0.12, 0.2), (-0.3, 0.2),
+]
 
 fn color_of(prospect: Prospect) -> Str {
   match prospect {
@@ -35,6 +39,20 @@ pub fn draw(pen: Pen, camera: Camera, forecast: Forecast) {
     } else {
       stroke_ring(pen, ring_radius, 7.0 * pixel, color)
     }
+  })
+}
+
+// Points at the opening where she'd squeeze in. No bird or other mark has its shape or its color.
+pub fn draw_arrow(pen: Pen, camera: Camera, opening: Foothold) {
+  in_meters(pen, camera, opening.position(), () => {
+    pen.begin_path()
+    for (x, y) in arrow { pen.line_to(x, y) }
+    pen.close_path()
+    pen.stroke_style = "#0e1c1e"
+    pen.line_width = 3.0 / camera.scale_at(0.0)
+    pen.stroke()
+    pen.fill_style = "#ff6ef0"
+    pen.fill()
   })
 }
 

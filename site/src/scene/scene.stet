@@ -1,5 +1,6 @@
 // The whole picture of a morning, and the parts of it that move between the rules' ticks.
 import browser
+import ../rules/bank { Foothold }
 import ../rules/flight { Flight }
 import ../rules/flock { Bird, flock_size, player }
 import ../rules/forecast { Forecast }
@@ -61,7 +62,7 @@ fn eye_afterward(morning: Morning) -> Vector {
   foothold.position() + Vector { z: -8.5 }
 }
 
-pub fn Scene.draw(self, pen: Pen, morning: Morning, forecast: Forecast?) {
+pub fn Scene.draw(self, pen: Pen, morning: Morning, forecast: Forecast?, opening: Foothold?) {
   (width, height) = brush.fit(pen)
   camera = Camera { eye: @eye, width, height }
   @backdrop.draw(pen, camera, @clock, F64(morning.swoop_number() - 1) / F64(swoops_a_morning))
@@ -71,6 +72,7 @@ pub fn Scene.draw(self, pen: Pen, morning: Morning, forecast: Forecast?) {
   }
 
   if forecast is some(ahead) { guide.draw(pen, camera, ahead) }
+  if opening is some(foothold) { guide.draw_arrow(pen, camera, foothold) }
   match @shot {
     :portrait => draw_flier(pen, camera, player, @hovering())
     :chase(flight) => {
