@@ -8,7 +8,7 @@ It's written in Stet, whose pages are experimental. It has only been tried in Ch
 
     stet run --watch    # serves the page, and needs Node 22.15 or later
     stet prove
-    stet test           # the page tests need Chromium
+    stet test --scripts # the page tests and the script need Chromium
 
 ## How to play
 
@@ -97,9 +97,12 @@ ahead for the ring. They take these as given, and **these are only tested:**
   each swoop.
 - That a bird is drawn perched just while she holds a foothold, and that a neighbor is drawn reaching
   hers as she gets it, or turning away.
-: its clock, controls, figures, drawings, replay and saved scores. The tests read drawings at
-  just a few pixels. They check when the wind and a crash are played or muted, but not how anything
-  sounds, and nobody has listened. They run the trails and debris without checking them.
+- The page: its clock, controls, figures, drawings, replay and saved scores, and that the cue and a
+  notice fit nine sizes of phone. The tests read drawings at just a few pixels. They run the trails and
+  debris without checking them.
+- That nothing is heard while the sound is muted. test/mute.mjs plays the built site in Chromium, and
+  measures what would reach the speakers from the wind, a chime, a splash, a stall and a crash. Nothing
+  checks how they sound, and nobody has listened.
 
 No rule rests on a check at run time. On the page, Stet guards any index or sum that it hasn't proved.
 
