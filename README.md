@@ -70,7 +70,10 @@ game changes a morning: `tick_player`, `tick_flock` and `come_round`, in site/sr
 - The foothold that she hits is the nearest within 0.7 m, and she hits one whenever one is that near.
 - A firm arrival gets that foothold. A gentle one gets the ledge's nearest opening and moves nobody,
   unless the ledge is full, when it's like a firm one.
-- A crash leaves nobody perched or on the way, and no neighbor sets out for 240 ticks, which is four
+- **A landing on a taken foothold pays the grams that were worked out for the cue,** and a squeeze ends
+  at the opening that was found for the arrow, if the flock is as it was. There are grams for every
+  taken foothold, and an opening unless its ledge is full. Showing them is only tested.
+ perched or on the way, and no neighbor sets out for 240 ticks, which is four
   seconds. Nothing else that she does costs two birds their footholds.
 - She disturbs nobody by flying, stalling, splashing, slipping off bare clay or coming round again.
 - She eats if and only if she gets a foothold. Her grams are the table's bites, of the clay where she
@@ -125,5 +128,5 @@ In site/src, rules/ knows nothing about the page, scene/ draws the game, and rep
 game.stet has the state and the clock, and the files beside it are the views and their input.
 
 It uses Stet's look, data table, dialog, shortcuts, tooltips, notices, gestures and icons. The flying
-keys don't use shortcuts, which hears a press but not a release. Verdicts aren't toasts, since they have to stay
-until the player goes on. The replay isn't a zoomable, since a drag turns it in three dimensions.
+keys don't use shortcuts, which hears a press but not a release. Verdicts aren't toasts, since they have
+to stay until the player goes on. The replay isn't a zoomable, since a drag turns it in three dimensions.

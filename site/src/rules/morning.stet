@@ -45,7 +45,9 @@ pub type Morning {
     }
   }
   // Even if all who are on the way get in, the bank has no more than this swoop's neighbors.
-  claim @flock.expected_count() - (if @flock.perches[player] is none { 0 } else { 1 })
+  claim @flock.perches.count(perch => perch is not none)
+      + @flock.approaches.count(approach => approach is not none)
+      - (if @flock.perches[player] is none { 0 } else { 1 })
     <= 38 + 2 * (@visits.size - (if @swoop.ending() is none { 0 } else { 1 }))
 
 pub fn Morning.new(seed: Int) -> Morning {
@@ -98,8 +100,8 @@ pub fn Morning.tick_flock(edit self) {
   // A neighbor comes down only by flying in, which takes her three seconds.
   claim every bird in 0..flock_size { is_fair_approach(old @flock, @flock, bird) }
   claim every bird in 0..flock_size {
-    if old @flock.approaches[bird] is none and @flock.approaches[bird] is some(way) {
-      way.ticks_left == 3 * 60
+    if @flock.approaches[bird] is some(way) {
+      way.ticks_left == 3 * 60 or (old @flock.approaches[bird] is some(was) and was.ticks_left > 1)
     }
   }
 
