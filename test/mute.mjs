@@ -51,8 +51,11 @@ const chromium = spawn(program, [
   `--user-data-dir=${profile}`,
   ...(process.env.STET_NO_BROWSER_SANDBOX ? ["--no-sandbox"] : []),
   `http://${address}:${port}/`,
-], { stdio: "ignore" })
-const exited = once(chromium, "exit").then(() => report.resolve({ error: "Chromium quit early." }))
+], { stdio: ["ignore", "ignore", "pipe"] })
+
+// Its helpers outlive it and go on writing to the profile. The pipe closes once they've all ended.
+chromium.stderr.resume()
+const exited = once(chromium, "close").then(() => report.resolve({ error: "Chromium quit early." }))
 setTimeout(() => report.resolve({ error: "The page didn't report in time." }), 180_000)
 
 const { error, stretches = [] } = await report.promise
