@@ -1,8 +1,9 @@
 # Landing at the Clay Lick
 
 A game on a 2D canvas. Swoop a scarlet macaw up to a crowded riverbank, trading speed for height so
-that she runs out of both just at a free foothold. A morning is seven swoops. It's scored by the clay
-that she eats, and then replayed as overlapping wing shapes, which you can turn and save as a picture.
+that she runs out of both just at a free foothold. A season is five mornings of seven swoops. Each
+morning is scored by the clay that she eats, and then replayed as overlapping wing shapes, which you
+can turn and save as a picture.
 
 It's written in Stet, whose pages are experimental. It has only been tried in Chromium.
 
@@ -20,7 +21,7 @@ It's written in Stet, whose pages are experimental. It has only been tried in Ch
 | Esc, G, M | Pause for help, fly without the ring, mute |
 
 The pads at the foot of the screen fly her by touch or mouse. Time slows as she nears the cliff.
-If the browser can't save a setting or a score, a notice says so, clear of the controls and the cue.
+If the browser can't save something, a notice says so, clear of the controls and the cue.
 
 She grabs for the nearest foothold within 0.7 m of where she touches. With none, she's on bare clay.
 
@@ -36,7 +37,8 @@ A bite of white clay is 4 g, ochre 2 g and red earth 1 g. The other birds like t
 She eats the clay where she ends up, so on a taken foothold a gentle landing can pay less than a firm
 one. Barging in is the player's choice. While the ring is on a taken foothold, the cue gives the grams
 for both, as the flock stands, and a pink arrow marks the opening where she'd squeeze in. On a full
-ledge there's no arrow, and the cue says that it's full. With the ring turned off, none of this shows.
+ledge there's no arrow, and the cue says that it's full. On a free foothold, the cue gives the grams for
+a perfect landing. With the ring turned off, none of this shows.
 
 Openings are sought on the same ledge alone. A gentle landing on a full ledge still gets in: the row
 makes room as for a firm one, and the end bird flies off.
@@ -46,7 +48,32 @@ seconds to fly in. Until she gets there she counts as flying, and her foothold i
 for a landing, and as the nearest opening. If it's held by then, she turns away, and isn't counted as
 bumped or driven off. One who shuffles a step, or is bumped, holds her new foothold at once.
 
-A reload starts a new morning. The best score and the two settings are kept in the browser.
+### The season
+
+She needs 40, 80, 120, 140 and 160 g on the five mornings, and no surplus carries over. Falling short
+ends the season, and meeting all five wins it. A morning always has its seven swoops. The best total,
+won or lost, is kept beside the best morning.
+
+### The clay runs out
+
+Each season draws each ledge's white step afresh, from steps 2 to 6 of its 7, with ochre on both sides.
+A white or ochre foothold starts with 12 bites, and only her own bites use it up. Bites beyond what's
+left are red earth, which never runs out. An eaten-out foothold counts as red earth, also for the
+neighbors' liking. Overnight each regains 4 bites of its own clay, up to 12.
+
+### The flock remembers
+
+A barge or squeeze that moves or drives off any neighbor makes that ledge wary for the rest of the
+morning. That landing is paid as the ledge stood before it. A crash makes all eight ledges wary, for the
+next swoop only. On a wary ledge she gets half her bites, rounded down, and they're never halved twice.
+Every morning opens calm. The cue and the card allow for all this, and say when a ledge is wary.
+
+### A reload keeps the season
+
+The title offers to continue it or start a new one. A swoop that has ended stays, with its grams, its
+effects and its replay. One in flight is flown again, and the neighbors are seated afresh. A save that
+can't be read, or is impossible, starts a new season. The best scores and the two settings survive that.
+With storage full, play goes on under the notice.
 
 ## The rules that it keeps
 
