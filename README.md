@@ -100,7 +100,7 @@ game changes a morning: `tick_player`, `tick_flock` and `come_round`, in site/sr
 - **A landing on a taken foothold pays the grams that were worked out for the cue,** and a squeeze ends
   at the opening that was found for the arrow, if the flock is as it was. There are grams for every
   taken foothold, and an opening unless its ledge is full. Showing them is only tested.
- perched or on the way, and no neighbor sets out for 240 ticks, which is four
+- A crash leaves nobody perched or on the way, and no neighbor sets out for 240 ticks, which is four
   seconds. Nothing else that she does costs two birds their footholds.
 - She disturbs nobody by flying, stalling, splashing, slipping off bare clay or coming round again.
 - She eats if and only if she gets a foothold. Her grams are the table's bites, of the clay where she
