@@ -2,8 +2,9 @@
 import browser
 import math { tau }
 import random { Rng }
-import ../rules/bank { Clay, Foothold, footholds, spacing }
+import ../rules/bank { Clay, Foothold, footholds, ledge_count }
 import ./brush { Pen, between, hsl, oval, wobble }
+import ./shelf
 
 pub const half_width = 56.0
 
@@ -23,9 +24,15 @@ pub fn paint(pen: Pen, edit rng: Rng) {
   paint_shade(pen)
   pen.restore()
 
-  for foothold in footholds { paint_hollow(pen, foothold) }
+  for ledge in 0..ledge_count {
+    middle = shelf.middle_of(ledge)
+    pen.save()
+    pen.translate(middle.x, middle.y)
+    shelf.paint(pen, ledge)
+    pen.restore()
+  }
+
   for foothold in footholds { paint_seam(pen, foothold, edit rng) }
-  for foothold in footholds { paint_lip(pen, foothold, edit rng) }
 }
 
 fn trace_below(pen: Pen, height_at: fn(F64) -> F64) {
@@ -85,16 +92,6 @@ fn paint_shade(pen: Pen) {
   pen.fill_rect(-half_width, 0, 2.0 * half_width, 16)
 }
 
-// Generations of beaks have dug a hollow behind each ledge.
-fn paint_hollow(pen: Pen, foothold: Foothold) {
-  at = foothold.position()
-  pen.fill_style = "rgb(60 20 14 / 0.13)"
-  for size in [1.0, 0.85, 0.7] {
-    oval(pen, at.x, at.y + 0.04, spacing * size, 0.48 * size)
-    oval(pen, at.x + 0.08, at.y - 0.42, spacing * size * 0.9, 0.26 * size)
-  }
-}
-
 fn paint_seam(pen: Pen, foothold: Foothold, edit rng: Rng) {
   at = foothold.position()
   pen.fill_style = seam_color(foothold.clay())
@@ -110,17 +107,4 @@ table seam_color(clay: Clay) -> Str {
   :red   => "rgb(125 58 38 / 0.12)"
   :ochre => "rgb(232 172 68 / 0.3)"
   :white => "rgb(252 246 230 / 0.45)"
-}
-
-fn paint_lip(pen: Pen, foothold: Foothold, edit rng: Rng) {
-  at = foothold.position()
-  for (color, drop, thickness) in [
-    ("#7b3f2a", 0.35, 0.1), ("#b9774c", 0.3, 0.06), ("#e2ab76", 0.26, 0.035),
-  ] {
-    pen.fill_style = color
-    for i in -2..=2 {
-      y = at.y - drop + between(edit rng, -0.3, 0.3) * thickness
-      oval(pen, at.x + F64(i) * 0.15, y, 0.19, thickness)
-    }
-  }
 }
