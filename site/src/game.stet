@@ -5,6 +5,7 @@ import ./preferences
 import ./rules/bank { foothold_near }
 import ./rules/forecast { Forecast, forecast }
 import ./rules/landing { Landing, Offer, offer_for }
+import ./rules/lick { Lick }
 import ./rules/morning { Morning }
 import ./rules/swoop { tick_seconds, ticked }
 import ./sound { Speakers }
@@ -53,7 +54,7 @@ pub live landing: Landing? = if @morning.is_flying() or @awaits_verdict {
   @morning.visits.last()?.landing
 }
 
-fn new_morning() -> Morning { Morning(Random.below(1_000_000_000)) }
+fn new_morning() -> Morning { Morning(Random.below(1_000_000_000), Lick([2, 3, 4, 5, 1, 2, 3, 4])) }
 
 pub fn start() {
   Speakers.wake()

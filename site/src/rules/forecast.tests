@@ -1,4 +1,5 @@
 import ./bank { foothold_near, footholds }
+import ./lick { uneaten }
 import ./morning { Morning }
 import ./pilot { steer }
 import ./starts { real_starts }
@@ -59,7 +60,7 @@ test "once the ring has a color, a flare lands her right on it, as hard as the c
 }
 
 test "she gets the foothold that the ring marks, even at the very edge of her reach" {
-  var morning = Morning(1)
+  var morning = Morning(1, uneaten)
   for tick in 0..411 {
     _ = morning.tick_player(Controls { wings: if tick < 75 { :diving } else { :gliding } })
   }

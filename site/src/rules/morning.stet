@@ -7,6 +7,7 @@ import ./flock { Flock, flock_size, has_budged, has_left, is_fair_approach, play
 import ./landing {
   Landing, earned_outcome, has_true_counts, is_as_offered, is_fair_arrival, land, offer_for,
 }
+import ./lick { Lick }
 import ./swoop { Swoop, ending_of, ticked }
 import ./vector { Vector }
 
@@ -24,6 +25,7 @@ pub data Visit { landing: Landing, path: List<Flight> }
 
 pub type Morning {
   pub readonly flock: Flock,
+  pub readonly lick: Lick,
   pub readonly swoop: Swoop,
   pub readonly visits: List<Visit> = [],
   rng: Rng,
@@ -50,9 +52,9 @@ pub type Morning {
       - (if @flock.perches[player] is none { 0 } else { 1 })
     <= 38 + 2 * (@visits.size - (if @swoop.ending() is none { 0 } else { 1 }))
 
-pub fn Morning.new(seed: Int) -> Morning {
+pub fn Morning.new(seed: Int, lick: Lick) -> Morning {
   claim result.is_flying() and result.visits.is_empty() and result.grams() == 0
-  claim result.flock.perched_count() == 38
+  claim result.flock.perched_count() == 38 and result.lick == lick
 
   var rng = random.new(seed), flock = Flock()
   while flock.perched_count() < first_crowd {
@@ -60,11 +62,11 @@ pub fn Morning.new(seed: Int) -> Morning {
     invariant flock.perches[player] is none and flock.approaches[player] is none
 
     flock.fly_in()
-    if flock.expected_count() < first_crowd { bustle.drop_in(edit flock, edit rng) }
+    if flock.expected_count() < first_crowd { bustle.drop_in(edit flock, lick, edit rng) }
   }
 
   swoop = set_out(0, edit rng)
-  Morning { flock, swoop, rng }
+  Morning { flock, lick, swoop, rng }
 }
 
 // Each swoop starts a little faster, nearer and further off to one side than the one before.
@@ -107,10 +109,10 @@ pub fn Morning.tick_flock(edit self) {
 
   @ticks += 1
   if @ticks < @calm_at { return }
-  if @ticks % ticks_between_shuffles == 0 { bustle.shuffle(edit @flock, edit @rng) }
+  if @ticks % ticks_between_shuffles == 0 { bustle.shuffle(edit @flock, @lick, edit @rng) }
   @flock.fly_in()
   if @flock.expected_count() < first_crowd + newcomers_a_swoop * (@swoop_number() - 1) {
-    bustle.drop_in(edit @flock, edit @rng)
+    bustle.drop_in(edit @flock, @lick, edit @rng)
   }
 }
 

@@ -2,6 +2,7 @@ import ./bank { Foothold }
 import ./flight { Wings }
 import ./flock { ticks_to_fly_in }
 import ./landing { Outcome }
+import ./lick { uneaten }
 import ./pilot { steer }
 
 fn finish(edit morning: Morning, controls: fn(Flight) -> Controls) -> Landing {
@@ -12,7 +13,7 @@ fn finish(edit morning: Morning, controls: fn(Flight) -> Controls) -> Landing {
 }
 
 test "seven firm landings on white clay are 112 grams, and there's no eighth" {
-  var morning = Morning(1)
+  var morning = Morning(1, uneaten)
   seam = Foothold { ledge: 5, step: 2 }
   for number in 1..=7 {
     expect morning.swoop_number() == number and not morning.is_over()
@@ -28,7 +29,7 @@ test "seven firm landings on white clay are 112 grams, and there's no eighth" {
 }
 
 test "the bank holds 38 neighbors on the first swoop, and two more on each after it" {
-  var morning = Morning(6), crowds = List<Int>()
+  var morning = Morning(6, uneaten), crowds = List<Int>()
   while not morning.is_over() {
     var largest = 0
     for _ in 0..1800 {
@@ -45,7 +46,7 @@ test "the bank holds 38 neighbors on the first swoop, and two more on each after
 }
 
 test "after a crash the bank stays empty for four seconds, and then fills again" {
-  var morning = Morning(2)
+  var morning = Morning(2, uneaten)
   expect finish(edit morning, _ => Controls {}).outcome == :crashed
   for _ in 0..239 { morning.tick_flock() }
   expect morning.flock.perched_count() == 0
@@ -61,7 +62,7 @@ fn finish_alone(edit morning: Morning, controls: fn(Flight) -> Controls) -> Land
 }
 
 test "a crash turns back the two who are on the way, and the bank then fills to 42 and no further" {
-  var morning = Morning(6)
+  var morning = Morning(6, uneaten)
   for crowd in [38, 40] {
     while morning.flock.perched_count() < crowd { morning.tick_flock() }
     _ = finish_alone(edit morning, _ => Controls { wings: :diving })
@@ -85,24 +86,24 @@ test "a crash turns back the two who are on the way, and the bank then fills to 
 
 test "a stall or a splash disturbs nobody" {
   (wings, outcome) = each((Wings.flaring, Outcome.stalled), (Wings.diving, Outcome.splashed))
-  var morning = Morning(5)
+  var morning = Morning(5, uneaten)
   expect finish_alone(edit morning, _ => Controls { wings }) == Landing { outcome }
-  expect morning.flock == Morning(5).flock
+  expect morning.flock == Morning(5, uneaten).flock
 }
 
 test "a squeeze onto a crowded bank moves nobody but her" {
-  var morning = Morning(5)
+  var morning = Morning(5, uneaten)
   taken = morning.flock.perches
       .filter_map(perch => perch)
       .first_where(perch => morning.flock.nearest_opening(perch) is not none)
     else panic("every ledge is full")
   landing = finish_alone(edit morning, flight => steer(flight, taken.position(), :gentle))
   expect landing.outcome == :squeezed and landing.foothold?.ledge == taken.ledge
-  expect morning.flock.perches[1..] == Morning(5).flock.perches[1..]
+  expect morning.flock.perches[1..] == Morning(5, uneaten).flock.perches[1..]
 }
 
 test "when she comes round again, hers is the only foothold that's given up" {
-  var morning = Morning(5)
+  var morning = Morning(5, uneaten)
   seam = Foothold { ledge: 5, step: 2 }
   _ = finish(edit morning, flight => steer(flight, seam.position(), :gentle))
   before = copy morning.flock.perches
@@ -112,17 +113,17 @@ test "when she comes round again, hers is the only foothold that's given up" {
 }
 
 test "a swoop can't be started over halfway" {
-  var morning = Morning(3)
+  var morning = Morning(3, uneaten)
   _ = morning.tick_player(Controls {})
   morning.come_round()
   expect morning.swoop.path.size == 2
 }
 
 test "the other birds shuffle along their ledges a step at a time" {
-  var morning = Morning(4), steps = 0
+  var morning = Morning(4, uneaten), steps = 0
   for _ in 0..1200 {
     before = copy morning.flock
-    bustle.shuffle(edit morning.flock, edit morning.rng)
+    bustle.shuffle(edit morning.flock, morning.lick, edit morning.rng)
     for bird, perch in before.perches {
       if perch is some(from) and morning.flock.perches[bird] is some(to) and from != to {
         expect to == from.along(1) or to == from.along(-1)
@@ -135,7 +136,7 @@ test "the other birds shuffle along their ledges a step at a time" {
 }
 
 test "the ledges keep stirring as the morning ticks by" {
-  var morning = Morning(4), steps = 0
+  var morning = Morning(4, uneaten), steps = 0
   for _ in 0..3600 {
     before = copy morning.flock
     morning.tick_flock()

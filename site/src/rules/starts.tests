@@ -1,12 +1,13 @@
 // The flights that real swoops begin with, for the tests to share.
 import ./flight { Controls, Flight }
+import ./lick { uneaten }
 import ./morning { Morning }
 
 // These are gathered by playing, so that they follow any change to how she sets out.
 pub fn real_starts() -> List<Flight> {
   var starts = List<Flight>()
   for seed in 0..12 {
-    var morning = Morning(seed)
+    var morning = Morning(seed, uneaten)
     while not morning.is_over() {
       if not starts.has(morning.swoop.flight()) { starts.push(morning.swoop.flight()) }
       while morning.is_flying() { _ = morning.tick_player(Controls { wings: :diving }) }

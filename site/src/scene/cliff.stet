@@ -1,8 +1,7 @@
 // Paints the clay: its beds, its weathering and its ledges. The pen is in meters.
 import browser
-import math { tau }
 import random { Rng }
-import ../rules/bank { Clay, Foothold, footholds, ledge_count }
+import ../rules/bank { ledge_count }
 import ./brush { Pen, between, hsl, oval, wobble }
 import ./shelf
 
@@ -31,8 +30,6 @@ pub fn paint(pen: Pen, edit rng: Rng) {
     shelf.paint(pen, ledge)
     pen.restore()
   }
-
-  for foothold in footholds { paint_seam(pen, foothold, edit rng) }
 }
 
 fn trace_below(pen: Pen, height_at: fn(F64) -> F64) {
@@ -90,21 +87,4 @@ fn paint_shade(pen: Pen) {
   shade.add_color_stop(1, "rgb(30 25 20 / 0.65)")
   pen.fill_style = shade
   pen.fill_rect(-half_width, 0, 2.0 * half_width, 16)
-}
-
-fn paint_seam(pen: Pen, foothold: Foothold, edit rng: Rng) {
-  at = foothold.position()
-  pen.fill_style = seam_color(foothold.clay())
-  for _ in 0..130 {
-    (turn, out) = (rng.float() * tau, rng.float().sqrt())
-    (x, y) = (at.x + 0.4 * out * turn.cos(), at.y + 0.08 + 0.34 * out * turn.sin())
-    size = 0.19 - 0.12 * out
-    oval(pen, x, y, size, size * 0.55, tilt: 0.15)
-  }
-}
-
-table seam_color(clay: Clay) -> Str {
-  :red   => "rgb(125 58 38 / 0.12)"
-  :ochre => "rgb(232 172 68 / 0.3)"
-  :white => "rgb(252 246 230 / 0.45)"
 }

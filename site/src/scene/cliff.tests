@@ -1,5 +1,6 @@
 import ../rules/flight { Bank, Controls }
 import ../rules/forecast { forecast }
+import ../rules/lick { uneaten }
 import ../rules/morning { Morning }
 import ../rules/starts { real_starts }
 import ../rules/swoop { Swoop }
@@ -9,7 +10,7 @@ import ../rules/vector { Vector }
 fn is_solid(place: Vector) -> Bool { place.y < rim(place.x) + 3.0 }
 
 test "banking right all the way in takes her into the cliff, and not the sky beside it" {
-  var morning = Morning(0)
+  var morning = Morning(0, uneaten)
   while morning.is_flying() { _ = morning.tick_player(Controls { bank: :right }) }
   expect is_solid(morning.swoop.flight().position)
 }

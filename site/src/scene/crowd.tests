@@ -1,5 +1,6 @@
 import ../rules/bank { Foothold, footholds }
 import ../rules/flight { Controls }
+import ../rules/lick { uneaten }
 import ../rules/morning { Morning }
 import ../rules/pilot { steer }
 
@@ -65,7 +66,7 @@ test "after a squeeze she walks to her opening, even from the far end of the led
 }
 
 test "a neighbor who leaves and comes down on another ledge in one tick is seen to fly there" {
-  var morning = Morning(331)
+  var morning = Morning(331, uneaten)
   for _ in 0..143 { morning.tick_flock() }
   var crowd = Crowd(morning.flock)
   expect morning.flock.perches[46]?.ledge == 7
@@ -98,7 +99,7 @@ test "between any two footholds, a figure walks just if it's one step, and other
 
 test "a soft landing on a gap isn't called a squeeze, though a newcomer is heading for it" {
   gap = Foothold { ledge: 7, step: 5 }
-  var morning = Morning(4)
+  var morning = Morning(4, uneaten)
   var crowd = Crowd(morning.flock)
   while morning.is_flying() { _ = morning.tick_player(Controls { wings: :diving }) }
   morning.come_round()
@@ -169,7 +170,7 @@ test "in every frame of a morning, a bird holds a foothold just if she's seen to
 ) {
   set_time_limit(120s)
   rate = [10, 60, 144][seed % 3]
-  var morning = Morning(seed), frame = 0
+  var morning = Morning(seed, uneaten), frame = 0
   var crowd = Crowd(morning.flock)
   for plan in Plan.all {
     var frames_since_landing = 0

@@ -1,6 +1,6 @@
 // The whole picture of a morning, and the parts of it that move between the rules' ticks.
 import browser
-import ../rules/bank { Foothold }
+import ../rules/bank { Foothold, footholds }
 import ../rules/flight { Flight }
 import ../rules/flock { Bird, flock_size, player }
 import ../rules/forecast { Forecast }
@@ -9,6 +9,7 @@ import ../rules/vector { Vector }
 import ./backdrop { Backdrop }
 import ./brush { Pen, in_meters }
 import ./camera { Camera, eye_behind }
+import ./clay
 import ./crowd { Crowd }
 import ./debris
 import ./flier { Stance }
@@ -66,11 +67,7 @@ pub fn Scene.draw(self, pen: Pen, morning: Morning, forecast: Forecast?, opening
   (width, height) = brush.fit(pen)
   camera = Camera { eye: @eye, width, height }
   @backdrop.draw(pen, camera, @clock, F64(morning.swoop_number() - 1) / F64(swoops_a_morning))
-  for bird in @back_to_front() {
-    if bird == player and @shot is not :aftermath { continue }
-    @draw_bird(pen, camera, bird)
-  }
-
+  @draw_lick(pen, camera, morning)
   if forecast is some(ahead) { guide.draw(pen, camera, ahead) }
   if opening is some(foothold) { guide.draw_arrow(pen, camera, foothold) }
   match @shot {
@@ -86,6 +83,19 @@ pub fn Scene.draw(self, pen: Pen, morning: Morning, forecast: Forecast?, opening
       debris.draw(pen, camera, outcome, morning.swoop.flight().position, @clock - @last_flew_at)
     }
   }
+}
+
+// The lumps of clay go in front of the perched birds' tails, and behind the birds who fly.
+fn Scene.draw_lick(self, pen: Pen, camera: Camera, morning: Morning) {
+  lick = morning.lick
+  deposits = footholds.filter(at => lick.own_clay(at) != :red and camera.can_see(at.position()))
+  birds = @back_to_front().filter(bird => bird != player or @shot is :aftermath)
+  perched = birds.count(bird => @crowd.figures[bird].has_landed)
+
+  for at in deposits { in_meters(pen, camera, at.position(), () => clay.draw_patch(pen, lick, at)) }
+  for bird in birds[..perched] { @draw_bird(pen, camera, bird) }
+  for at in deposits { in_meters(pen, camera, at.position(), () => clay.draw_lumps(pen, lick, at)) }
+  for bird in birds[perched..] { @draw_bird(pen, camera, bird) }
 }
 
 fn Scene.back_to_front(self) -> List<Int> {
