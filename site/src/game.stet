@@ -2,9 +2,8 @@
 import ./best
 import ./controls
 import ./preferences
-import ./rules/bank { foothold_near }
 import ./rules/forecast { Forecast, forecast }
-import ./rules/landing { Landing, Offer, offer_for }
+import ./rules/landing { Landing, Offer }
 import ./rules/lick { Lick }
 import ./rules/morning { Morning }
 import ./rules/swoop { tick_seconds, ticked }
@@ -39,11 +38,7 @@ pub live guide: Forecast? = if @is_steering and preferences.shows_guide {
 }
 
 // The cue's grams and the arrow on the cliff both come from this.
-pub live offer: Offer? = if @guide is some(ahead) {
-  offer_for(@morning.flock, foothold_near(ahead.aim))
-} else {
-  none
-}
+pub live offer: Offer? = if @guide is some(ahead) { @morning.offer_at(ahead.aim) } else { none }
 
 pub live awaits_verdict = not @morning.is_flying() and @ticks_since_landing < ticks_before_verdict
 

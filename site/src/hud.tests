@@ -84,12 +84,12 @@ test "the cue gives the grams for a taken foothold, and a squeeze then pays them
   expect tab.texts(css(".verdict header")) == ["Squeezed in +6 g"]
 }
 
-test "the cue gives no grams for bare clay or a free foothold" {
+test "the cue gives no grams for bare clay, and a perfect landing's for a free foothold" {
   tab = take_wing()
   expect tab.texts(css(".cue")) == ["Dive and bank to aim the ring No foothold there"]
   hold(tab, "down", 1400ms)
   expect cue_becomes(tab, "Flare now!")
-  expect tab.texts(css(".cue")) == ["Flare now! Free: red earth"]
+  expect tab.texts(css(".cue")) == ["Flare now! Free: red earth Perfect 12 g"]
 }
 
 test "the longest cue is for a full ledge, and it fits a phone, even with a notice showing" {

@@ -15,7 +15,7 @@ fn animate(canvas: HTMLCanvasElement) {
     last_frame = now
     game.advance(seconds)
     scene.advance(game.morning, shot(), seconds)
-    scene.draw(pen, game.morning, game.guide, game.offer?.opening)
+    scene.draw(pen, game.morning, game.guide, game.offer?.opening())
   }
 }
 

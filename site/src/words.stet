@@ -1,10 +1,11 @@
 // What the page says about a swoop.
-import ./rules/bank { foothold_near }
+import ./rules/bank { Clay, foothold_near }
 import ./rules/flight { Wings }
 import ./rules/flock { Flock }
 import ./rules/forecast { Prospect }
 import ./rules/judging { Speed }
 import ./rules/landing { Landing, Offer }
+import ./rules/lick { Lick }
 import ./rules/vector { Vector }
 
 pub fn speed_text(speed: Speed) -> Text { "{speed / 10}.{speed % 10} m/s" }
@@ -25,13 +26,18 @@ pub fn cue(prospect: Prospect, wings: Wings) -> Str {
   }
 }
 
-pub fn target(aim: Vector, flock: Flock) -> Text {
+pub fn target(aim: Vector, flock: Flock, lick: Lick) -> Text {
   foothold = foothold_near(aim) else return "No foothold there"
-  if flock.nearest_opening(foothold) is none { return "Ledge full: {foothold.clay().label}" }
-  "{if flock.is_free(foothold) { "Free" } else { "Taken" }}: {foothold.clay().label}"
+  if flock.nearest_opening(foothold) is none { return "Ledge full: {lick.clay(foothold).label}" }
+  "{if flock.is_free(foothold) { "Free" } else { "Taken" }}: {lick.clay(foothold).label}"
 }
 
-pub fn pay(offer: Offer) -> Text { "Gentle {offer.gentle_grams} g · Firm {offer.firm_grams} g" }
+pub fn pay(offer: Offer) -> Text {
+  match offer {
+    :free(perfect) => "Perfect {perfect} g"
+    :taken(gentle, firm, _) => "Gentle {gentle} g · Firm {firm} g"
+  }
+}
 
 // What happened, and what to do about it if it went wrong.
 pub fn story(landing: Landing) -> Text {
@@ -58,6 +64,14 @@ fn upset(landing: Landing) -> Text {
 }
 
 pub fn meal(landing: Landing) -> Text? {
-  clay = (try landing.foothold).clay()
-  "{landing.outcome.bites} bites of {clay.label}, at {clay.grams_a_bite} g each"
+  eaten = landing.meal
+  parts = [(eaten.clay, eaten.clay_bites), (Clay.red, eaten.earth_bites)]
+    .filter(((_, bites)) => bites > 0)
+    .map(((clay, bites)) => helping(clay, bites))
+  if parts.is_empty() { none } else { parts.join(", and ") }
+}
+
+fn helping(clay: Clay, bites: Int) -> Text {
+  ending = if bites > 1 { " each" } else { "" }
+  "{bites.with_noun("bite", "bites")} of {clay.label}, at {clay.grams_a_bite} g{ending}"
 }

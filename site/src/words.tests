@@ -1,14 +1,15 @@
 import ./rules/bank { Foothold }
+import ./rules/lick { Meal, uneaten }
 
 test "the target says what the clay is, and whether anyone's on it" {
   seam = Foothold { ledge: 0, step: 2 }
   var flock = Flock()
-  expect target(seam.position(), flock) == "Free: white clay"
+  expect target(seam.position(), flock, uneaten) == "Free: white clay"
   flock.head_for(5, seam)
-  expect target(seam.position(), flock) == "Free: white clay"
+  expect target(seam.position(), flock, uneaten) == "Free: white clay"
   flock.settle(4, seam)
-  expect target(seam.position(), flock) == "Taken: white clay"
-  expect target(Vector {}, flock) == "No foothold there"
+  expect target(seam.position(), flock, uneaten) == "Taken: white clay"
+  expect target(Vector {}, flock, uneaten) == "No foothold there"
 }
 
 test "the target says when the ledge is full, which it isn't while its last bird is on the way" {
@@ -17,12 +18,20 @@ test "the target says when the ledge is full, which it isn't while its last bird
   for step in 0..6 { flock.settle(step + 1, Foothold { ledge: 0, step }) }
   flock.head_for(7, Foothold { ledge: 0, step: 6 })
   for _ in 0..179 { flock.fly_in() }
-  expect target(seam.position(), flock) == "Taken: white clay"
+  expect target(seam.position(), flock, uneaten) == "Taken: white clay"
   flock.fly_in()
-  expect target(seam.position(), flock) == "Ledge full: white clay"
+  expect target(seam.position(), flock, uneaten) == "Ledge full: white clay"
 }
 
-expect pay(Offer { gentle_grams: 24, firm_grams: 16, opening: none }) == "Gentle 24 g · Firm 16 g"
+test "the target calls an eaten-out foothold red earth" {
+  seam = Foothold { ledge: 0, step: 2 }
+  var lick = uneaten
+  _ = lick.eat(seam, 12)
+  expect target(seam.position(), Flock(), lick) == "Free: red earth"
+}
+
+expect pay(:free(21)) == "Perfect 21 g"
+expect pay(:taken(24, 16, none)) == "Gentle 24 g · Firm 16 g"
 
 test "the story of a firm landing counts who moved and who left" {
   firm = Landing { outcome: :firm }
@@ -34,7 +43,12 @@ test "the story of a firm landing counts who moved and who left" {
 }
 
 test "a meal shows how its grams add up" {
-  seam = Foothold { ledge: 0, step: 2 }
-  expect meal(Landing { outcome: :gentle, foothold: seam }) == "9 bites of white clay, at 4 g each"
+  expect meal(Landing { outcome: :gentle, meal: Meal { clay: :white, clay_bites: 9 } })
+    == "9 bites of white clay, at 4 g each"
+  expect meal(Landing {
+    outcome: :firm,
+    meal: Meal { clay: :ochre, clay_bites: 1, earth_bites: 3 },
+  }) == "1 bite of ochre clay, at 2 g, and 3 bites of red earth, at 1 g each"
+
   expect meal(Landing { outcome: :crashed }) is none
 }

@@ -1,4 +1,4 @@
-// The riverbank: where its footholds are, and how good the clay is at each.
+// The riverbank: where its footholds are, and the kinds of clay that it has.
 import ./vector { Vector }
 
 must only panic explicitly
@@ -22,18 +22,17 @@ pub table Clay | grams_a_bite: Int | label: Str {
   white        | 4                 | "white clay"
 }
 
-// A ledge's seam is the one step where the white clay shows.
-data Shelf { left: F64, height: F64, seam: Step }
+data Shelf { left: F64, height: F64 }
 
 const shelves = [
-  Shelf { left: -5.0, height: 6.5, seam: 2 },
-  Shelf { left: 1.3, height: 6.7, seam: 3 },
-  Shelf { left: -6.0, height: 8.2, seam: 4 },
-  Shelf { left: 0.2, height: 8.4, seam: 5 },
-  Shelf { left: -4.4, height: 9.9, seam: 1 },
-  Shelf { left: 1.8, height: 10.1, seam: 2 },
-  Shelf { left: -5.6, height: 11.6, seam: 3 },
-  Shelf { left: 0.7, height: 11.8, seam: 4 },
+  Shelf { left: -5.0, height: 6.5 },
+  Shelf { left: 1.3, height: 6.7 },
+  Shelf { left: -6.0, height: 8.2 },
+  Shelf { left: 0.2, height: 8.4 },
+  Shelf { left: -4.4, height: 9.9 },
+  Shelf { left: 1.8, height: 10.1 },
+  Shelf { left: -5.6, height: 11.6 },
+  Shelf { left: 0.7, height: 11.8 },
 ]
 
 pub const footholds: List<Foothold> = list_footholds()
@@ -50,14 +49,6 @@ fn list_footholds() -> List<Foothold> {
 pub fn Foothold.position(self) -> Vector {
   shelf = shelves[@ledge]
   Vector { x: shelf.left + F64(@step) * spacing, y: shelf.height }
-}
-
-pub fn Foothold.clay(self) -> Clay {
-  match (@step - shelves[@ledge].seam).abs() {
-    0 => :white
-    1 => :ochre
-    else => :red
-  }
 }
 
 // The foothold that many steps to the right, unless that's past an end of the ledge.

@@ -29,14 +29,3 @@ test "no two footholds are closer than a step, which is 0.75 m to the right" {
     expect (next.position() - foothold.position() - Vector { x: 0.75 }).length() < 1e-9
   }
 }
-
-test "every ledge has one step of white clay and two of ochre" {
-  for ledge in footholds.chunks(7) {
-    expect Clay.all.map(clay => ledge.count(foothold => foothold.clay() == clay)) == [4, 2, 1]
-  }
-}
-
-test "the clay is white at a ledge's seam, and ochre on either side of it" {
-  clays = footholds.filter(foothold => foothold.ledge == 0).map(foothold => foothold.clay())
-  expect clays == [:red, :ochre, :white, :ochre, :red, :red, :red]
-}

@@ -2,20 +2,21 @@
 import ./bank { Foothold, Step }
 import ./flock { Flock, flock_size, has_budged, has_left, is_fair_bump, player }
 import ./judging { Contact, judge }
+import ./lick { Bites, Lick, Meal }
 
 must only panic explicitly
 
 pub const perfect_speed = 22
 
-pub table Outcome | bites: Int | title: Str {
-  perfect         | 12         | "Perfect"
-  gentle          | 9          | "Gentle"
-  squeezed        | 6          | "Squeezed in"
-  firm            | 4          | "Firm"
-  crashed         | 0          | "Crash"
-  slipped         | 0          | "No foothold"
-  stalled         | 0          | "Fell short"
-  splashed        | 0          | "Splash"
+pub table Outcome | bites: Bites | title: Str {
+  perfect         | 12           | "Perfect"
+  gentle          | 9            | "Gentle"
+  squeezed        | 6            | "Squeezed in"
+  firm            | 4            | "Firm"
+  crashed         | 0            | "Crash"
+  slipped         | 0            | "No foothold"
+  stalled         | 0            | "Fell short"
+  splashed        | 0            | "Splash"
 }
 
 // `foothold` is the one that she ends up holding. `bumped` counts the neighbors who moved along the
@@ -26,10 +27,19 @@ pub data Landing {
   foothold: Foothold? = none,
   bumped: Int = 0,
   flown: Int = 0,
+  meal: Meal = Meal {},
 }
 
-pub fn Landing.grams(self) -> Int {
-  spec bites = match @outcome {
+pub fn Landing.grams(self) -> Int { @meal.grams() }
+
+// Her bites of a foothold's own white or ochre clay.
+pub spec fn bites_taken(landing: Landing, at: Foothold) -> Int {
+  if landing.foothold == at { landing.meal.clay_bites } else { 0 }
+}
+
+// She gets her outcome's bites where she ends up, and the bank loses just the clay that's in them.
+pub spec fn is_fair_meal(before: Lick, after: Lick, landing: Landing) -> Bool {
+  bites: Bites = match landing.outcome {
     :perfect => 12
     :gentle => 9
     :squeezed => 6
@@ -37,17 +47,11 @@ pub fn Landing.grams(self) -> Int {
     else => 0
   }
 
-  spec weight = match @foothold?.clay() {
-    some(:white) => 4
-    some(:ochre) => 2
-    some(:red) => 1
-    none => 0
-  }
-
-  claim result == bites * weight
-
-  foothold = @foothold else return 0
-  @outcome.bites * foothold.clay().grams_a_bite
+  landing.meal == (if landing.foothold is some(at) { before.meal(at, bites) } else { Meal {} })
+    and (every at: Foothold {
+      after.own_clay(at) == before.own_clay(at)
+        and after.bites_left(at) == before.bites_left(at) - bites_taken(landing, at)
+    })
 }
 
 // The outcome that a contact earns, given the foothold in her reach and the flock as she finds it.
@@ -89,45 +93,57 @@ pub spec fn has_true_counts(landing: Landing, before: Flock, after: Flock) -> Bo
     and landing.bumped + landing.flown == birds.count(bird => has_budged(before, after, bird))
 }
 
-// What a taken foothold would pay. `opening` is where she'd squeeze in, or none on a full ledge.
-pub data Offer { gentle_grams: Int, firm_grams: Int, opening: Foothold? }
+// What a foothold would pay. `opening` is where she'd squeeze in, or none on a full ledge.
+pub type Offer =
+  | free(perfect_grams: Int)
+  | taken(gentle_grams: Int, firm_grams: Int, opening: Foothold?)
 
-pub fn offer_for(flock: Flock, hit: Foothold?) -> Offer? {
-  claim (result is not none) == (hit is some(at) and not flock.is_free(at))
-  claim if result is some(offer) and hit is some(at) {
-    (offer.opening is none) == (every step: Step { not flock.is_free(Foothold { ..at, step }) })
+pub fn Offer.opening(self) -> Foothold? {
+  if self is :taken(_, _, opening) { opening } else { none }
+}
+
+pub fn offer_for(flock: Flock, lick: Lick, hit: Foothold?) -> Offer? {
+  claim (result is none) == (hit is none)
+  claim (result is some(:free(_))) == (hit is some(at) and flock.is_free(at))
+  claim if result is some(:taken(_, _, opening)) and hit is some(at) {
+    (opening is none) == (every step: Step { not flock.is_free(Foothold { ..at, step }) })
   }
 
-  taken = try hit
-  if flock.is_free(taken) { return none }
-  opening = flock.nearest_opening(taken).map(step => Foothold { ..taken, step })
-  Offer {
-    gentle_grams: Landing { outcome: :squeezed, foothold: opening else taken }.grams(),
-    firm_grams: Landing { outcome: :firm, foothold: taken }.grams(),
-    opening,
+  aimed = try hit
+  if flock.is_free(aimed) {
+    return :free(lick.meal(aimed, Outcome.perfect.bites).grams())
   }
+
+  nearest = flock.nearest_opening(aimed).map(step => Foothold { ..aimed, step })
+  :taken(
+    gentle_grams: lick.meal(nearest else aimed, Outcome.squeezed.bites).grams(),
+    firm_grams: lick.meal(aimed, Outcome.firm.bites).grams(),
+    opening: nearest,
+  )
 }
 
 // A landing pays what was offered for it, and a squeeze ends at the opening that was offered.
 pub spec fn is_as_offered(landing: Landing, offered: Offer?) -> Bool {
   offer = offered else return true
   contact = landing.contact else return true
-  match judge(contact) {
-    :gentle => landing.grams() == offer.gentle_grams
-      and (offer.opening is none or landing.foothold == offer.opening)
-    :firm => landing.grams() == offer.firm_grams
-    :crash => true
+  match (offer, judge(contact)) {
+    (:free(grams), :gentle) => contact.speed > 22 or landing.grams() == grams
+    (:taken(grams, _, opening), :gentle) =>
+      landing.grams() == grams and (opening is none or landing.foothold == opening)
+    (:taken(_, grams, _), :firm) => landing.grams() == grams
+    else => true
   }
 }
 
 // She touches the cliff. `hit` is the foothold that's within her reach, if there is one.
-pub fn land(edit flock: Flock, contact: Contact, hit: Foothold?) -> Landing {
+pub fn land(edit flock: Flock, edit lick: Lick, contact: Contact, hit: Foothold?) -> Landing {
   require flock.perches[player] is none, flock.approaches[player] is none
   claim result.contact == contact and result.foothold == flock.perches[player]
   claim result.outcome == earned_outcome(old flock, contact, hit)
   claim is_fair_arrival(old flock, flock, contact, hit)
   claim if result.outcome is :perfect | :gentle | :firm { result.foothold == hit }
-  claim is_as_offered(result, offer_for(old flock, hit))
+  claim is_fair_meal(old lick, lick, result)
+  claim is_as_offered(result, offer_for(old flock, old lick, hit))
 
   // She's never left hungry on a foothold, and never eats without one.
   claim (result.grams() > 0) == (flock.perches[player] is not none)
@@ -138,6 +154,7 @@ pub fn land(edit flock: Flock, contact: Contact, hit: Foothold?) -> Landing {
   before = copy flock
   outcome = arrive(edit flock, contact, hit)
   var landing = Landing { outcome, contact, foothold: flock.perches[player] }
+  if landing.foothold is some(at) { landing.meal = lick.eat(at, outcome.bites) }
   for bird, perch in before.perches {
     if perch is none or flock.perches[bird] == perch { continue }
     if flock.perches[bird] is none { landing.flown += 1 } else { landing.bumped += 1 }

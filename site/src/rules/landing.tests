@@ -1,4 +1,5 @@
 import ./bank { Step }
+import ./lick { uneaten }
 
 // The first ledge has white clay at step 2, and ochre at steps 1 and 3.
 fn flock_on(held: [Step]) -> Flock {
@@ -8,8 +9,8 @@ fn flock_on(held: [Step]) -> Flock {
 }
 
 fn on_ledge(held: [Step], step: Step?, speed: Size, angle: u8 = 11) -> Landing {
-  var flock = flock_on(held)
-  land(edit flock, Contact { speed, angle: Int(angle) }, step.map(hit => Foothold {
+  var flock = flock_on(held), lick = uneaten
+  land(edit flock, edit lick, Contact { speed, angle: Int(angle) }, step.map(hit => Foothold {
     ledge: 0,
     step: hit,
   }))
@@ -56,8 +57,9 @@ fn with_newcomer(held: [Step], step: Step) -> Flock {
 }
 
 test "a foothold is hers if she touches it just before a neighbor, who then turns away" {
-  var flock = with_newcomer([0, 1, 3, 4], 2)
-  expect summed_up(land(edit flock, Contact { speed: 20, angle: 11 }, seam)) == (:perfect, 48, 0, 0)
+  var flock = with_newcomer([0, 1, 3, 4], 2), lick = uneaten
+  expect summed_up(land(edit flock, edit lick, Contact { speed: 20, angle: 11 }, seam))
+    == (:perfect, 48, 0, 0)
   flock.fly_in()
   expect flock.perches[player] == seam
   expect flock.perches[newcomer] is none and flock.approaches[newcomer] is none
@@ -65,34 +67,54 @@ test "a foothold is hers if she touches it just before a neighbor, who then turn
 }
 
 test "if the neighbor gets there just before her, she has to squeeze in" {
-  var flock = with_newcomer([0, 1, 3, 4], 2)
+  var flock = with_newcomer([0, 1, 3, 4], 2), lick = uneaten
   flock.fly_in()
-  landing = land(edit flock, Contact { speed: 20, angle: 11 }, seam)
+  landing = land(edit flock, edit lick, Contact { speed: 20, angle: 11 }, seam)
   expect summed_up(landing) == (:squeezed, 6, 0, 0) and landing.foothold == seam.along(3)
   expect flock.perches[newcomer] == seam
 }
 
 test "a row is bumped into an opening that a neighbor is still flying to" {
-  var flock = with_newcomer([0, 1, 2, 3, 4, 5], 6)
-  expect summed_up(land(edit flock, Contact { speed: 50, angle: 11 }, seam)) == (:firm, 16, 4, 0)
+  var flock = with_newcomer([0, 1, 2, 3, 4, 5], 6), lick = uneaten
+  expect summed_up(land(edit flock, edit lick, Contact { speed: 50, angle: 11 }, seam))
+    == (:firm, 16, 4, 0)
   flock.fly_in()
   expect flock.perches[..7].filter_map(perch => perch?.step) == [2, 0, 1, 3, 4, 5, 6]
   expect flock.perches[newcomer] is none and flock.approaches[newcomer] is none
 }
 
 test "a taken foothold offers the nearest opening's clay for a squeeze, and its own for a barge" {
-  expect offer_for(flock_on([0, 1, 2, 3, 4, 6]), seam)
-    == Offer { gentle_grams: 6, firm_grams: 16, opening: Foothold { ledge: 0, step: 5 } }
-  expect offer_for(flock_on([0, 2, 4, 5, 6]), seam)
-    == Offer { gentle_grams: 12, firm_grams: 16, opening: Foothold { ledge: 0, step: 1 } }
+  expect offer_for(flock_on([0, 1, 2, 3, 4, 6]), uneaten, seam)
+    == :taken(gentle_grams: 6, firm_grams: 16, opening: Foothold { ledge: 0, step: 5 })
+  expect offer_for(flock_on([0, 2, 4, 5, 6]), uneaten, seam)
+    == :taken(gentle_grams: 12, firm_grams: 16, opening: Foothold { ledge: 0, step: 1 })
 }
 
 test "a full ledge offers its own clay either way, and no opening" {
-  expect offer_for(flock_on([0, 1, 2, 3, 4, 5, 6]), seam)
-    == Offer { gentle_grams: 24, firm_grams: 16, opening: none }
+  expect offer_for(flock_on([0, 1, 2, 3, 4, 5, 6]), uneaten, seam)
+    == :taken(gentle_grams: 24, firm_grams: 16, opening: none)
 }
 
 test "a neighbor on the way neither takes a foothold nor fills a ledge" {
-  expect offer_for(with_newcomer([0, 1, 3, 4], 2), seam) is none
-  expect offer_for(with_newcomer([0, 1, 2, 3, 4, 5], 6), seam)?.opening == seam.along(4)
+  expect offer_for(with_newcomer([0, 1, 3, 4], 2), uneaten, seam) == :free(48)
+  expect offer_for(with_newcomer([0, 1, 2, 3, 4, 5], 6), uneaten, seam)?.opening() == seam.along(4)
+}
+
+// The clay, over several swoops. The neighbors are seated as each swoop needs them.
+type Site { lick: Lick = uneaten }
+
+fn Site.offer(self, held: [Step], at: Foothold) -> Offer? { offer_for(flock_on(held), @lick, at) }
+
+fn Site.hit(edit self, held: [Step], at: Foothold, speed: Size) -> Landing {
+  var flock = flock_on(held)
+  land(edit flock, edit @lick, Contact { speed, angle: 11 }, at)
+}
+
+test "white clay pays 36 g, then 21 g for its last three bites, and then only as red earth" {
+  var site = Site {}
+  expect site.hit([], seam, 30).grams() == 36 and site.lick.bites_left(seam) == 3
+  expect site.offer([], seam) == :free(21)
+  mixed = site.hit([], seam, 20)
+  expect mixed.grams() == 21 and mixed.meal == Meal { clay: :white, clay_bites: 3, earth_bites: 9 }
+  expect site.lick.clay(seam) == :red and site.offer([], seam) == :free(12)
 }

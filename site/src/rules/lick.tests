@@ -1,7 +1,20 @@
+import ./bank { footholds }
+
 // The first ledge is red, ochre, white, ochre, red, red and red.
 pub const uneaten = Lick([2, 3, 4, 5, 1, 2, 3, 4])
 
 const steps = [0, 1, 2, 3, 4, 5, 6].map(step => Foothold { ledge: 0, step })
+
+test "every ledge has one step of white clay and two of ochre" (seams: [Seam; 8]) {
+  lick = Lick(seams)
+  for ledge in footholds.chunks(7) {
+    expect Clay.all.map(clay => ledge.count(at => lick.clay(at) == clay)) == [4, 2, 1]
+  }
+}
+
+test "the clay is white at a ledge's seam, and ochre on either side of it" {
+  expect steps.map(step => uneaten.clay(step)) == [:red, :ochre, :white, :ochre, :red, :red, :red]
+}
 
 test "bites beyond what's left are red earth, and an eaten-out foothold counts as that" {
   var lick = uneaten

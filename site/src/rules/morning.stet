@@ -5,7 +5,8 @@ import ./bustle
 import ./flight { Controls, Flight }
 import ./flock { Flock, flock_size, has_budged, has_left, is_fair_approach, player }
 import ./landing {
-  Landing, earned_outcome, has_true_counts, is_as_offered, is_fair_arrival, land, offer_for,
+  Landing, Offer, earned_outcome, has_true_counts, is_as_offered, is_fair_arrival, is_fair_meal,
+  land, offer_for,
 }
 import ./lick { Lick }
 import ./swoop { Swoop, ending_of, ticked }
@@ -86,6 +87,11 @@ pub fn Morning.swoop_number(self) -> Int {
   @visits.size + (if @is_flying() { 1 } else { 0 })
 }
 
+// What a landing at this place on the cliff would pay, as things stand.
+pub fn Morning.offer_at(self, place: Vector) -> Offer? {
+  offer_for(@flock, @lick, foothold_near(place))
+}
+
 // Moves the other birds on by a tick. After a crash, they keep away for a while.
 pub fn Morning.tick_flock(edit self) {
   claim terminates
@@ -144,6 +150,14 @@ pub fn Morning.tick_player(edit self, controls: Controls) -> Landing? {
     @flock == old @flock
   }
 
+  // She eats only as her swoop ends, and gets what the cue gave for the foothold that she hits.
+  claim if result is some(landing) {
+    is_fair_meal(old @lick, @lick, landing)
+      and is_as_offered(landing, (old self).offer_at(@swoop.flight().position))
+  } else {
+    @lick == old @lick
+  }
+
   // A crash alarms the flock for four seconds, and nothing else does.
   claim @ticks == old @ticks
   claim @calm_at == (if result?.outcome == :crashed { @ticks + 4 * 60 } else { old @calm_at })
@@ -161,7 +175,7 @@ pub fn Morning.tick_player(edit self, controls: Controls) -> Landing? {
   @swoop.tick(controls)
   flight = @swoop.flight()
   landing = match try @swoop.ending() {
-    :touched => land(edit @flock, flight.contact(), foothold_near(flight.position))
+    :touched => land(edit @flock, edit @lick, flight.contact(), foothold_near(flight.position))
     :splashed => Landing { outcome: :splashed }
     :stalled => Landing { outcome: :stalled }
   }
@@ -183,7 +197,6 @@ pub spec fn is_fair_ending(before: Flock, after: Flock, flight: Flight, landing:
       and landing.foothold == after.perches[player]
       and is_fair_arrival(before, after, contact, hit)
       and has_true_counts(landing, before, after)
-      and is_as_offered(landing, offer_for(before, hit))
     some(:splashed) => landing == Landing { outcome: :splashed } and after == before
     some(:stalled) => landing == Landing { outcome: :stalled } and after == before
     none => false
@@ -199,9 +212,9 @@ pub fn Morning.come_round(edit self) {
     @flock.perches[player] is none and @is_flying() and @swoop.path.size == 1
   }
 
-  // She takes nobody with her, and neither the score nor the flock's alarm changes.
+  // She takes nobody with her, and the score, the clay and the flock's alarm don't change.
   claim every other in 1..flock_size { @flock.perches[other] == old @flock.perches[other] }
-  claim @flock.approaches == old @flock.approaches
+  claim @flock.approaches == old @flock.approaches and @lick == old @lick
   claim identical(@visits, old @visits) and @ticks == old @ticks and @calm_at == old @calm_at
 
   if @is_flying() or @is_over() { return }
