@@ -1,5 +1,5 @@
 // What comes of a swoop: where she ends up, what it does to the flock, and how much clay she eats.
-import ./bank { Foothold, Step }
+import ./bank { Foothold, Ledge, Step }
 import ./flock { Flock, flock_size, has_budged, has_left, is_fair_bump, player }
 import ./judging { Contact, judge }
 import ./lick { Bites, Lick, Meal }
@@ -19,31 +19,55 @@ pub table Outcome | bites: Bites | title: Str {
   splashed        | 0            | "Splash"
 }
 
+pub fn Outcome.bites_if(self, is_wary: Bool) -> Bites {
+  if is_wary { @bites / 2 } else { @bites }
+}
+
 // `foothold` is the one that she ends up holding. `bumped` counts the neighbors who moved along the
-// ledge, and `flown` those who left the bank.
+// ledge, and `flown` those who left the bank. `was_wary` is how her ledge stood before she landed.
 pub data Landing {
   outcome: Outcome,
   contact: Contact? = none,
   foothold: Foothold? = none,
   bumped: Int = 0,
   flown: Int = 0,
+  was_wary: Bool = false,
   meal: Meal = Meal {},
 }
 
 pub fn Landing.grams(self) -> Int { @meal.grams() }
+
+// The ledge where she moved or drove off a neighbor, by barging or squeezing in.
+pub fn Landing.upset_ledge(self) -> Ledge? {
+  if @bumped > 0 or @flown > 0 { @foothold?.ledge } else { none }
+}
+
+// Wariness follows from the morning's landings so far, so there's nothing to wear off or to save.
+pub fn is_wary_after(earlier: [Landing], ledge: Ledge) -> Bool {
+  spec has_just_crashed = earlier.size > 0 and earlier[earlier.size - 1].outcome == :crashed
+  spec was_upset = any landing in earlier {
+    landing.foothold is some(at) and at.ledge == ledge and (landing.bumped > 0 or landing.flown > 0)
+  }
+
+  claim result == (has_just_crashed or was_upset)
+
+  earlier.last()?.outcome == :crashed or earlier.any(landing => landing.upset_ledge() == ledge)
+}
 
 // Her bites of a foothold's own white or ochre clay.
 pub spec fn bites_taken(landing: Landing, at: Foothold) -> Int {
   if landing.foothold == at { landing.meal.clay_bites } else { 0 }
 }
 
-// She gets her outcome's bites where she ends up, and the bank loses just the clay that's in them.
-pub spec fn is_fair_meal(before: Lick, after: Lick, landing: Landing) -> Bool {
+// She gets her outcome's bites where she ends up, or half of them if that ledge was already wary,
+// and the bank loses just the clay that's in them.
+pub spec fn is_fair_meal(before: Lick, after: Lick, earlier: [Landing], landing: Landing) -> Bool {
+  is_wary = landing.foothold is some(held) and is_wary_after(earlier, held.ledge)
   bites: Bites = match landing.outcome {
-    :perfect => 12
-    :gentle => 9
-    :squeezed => 6
-    :firm => 4
+    :perfect => if is_wary { 6 } else { 12 }
+    :gentle => if is_wary { 4 } else { 9 }
+    :squeezed => if is_wary { 3 } else { 6 }
+    :firm => if is_wary { 2 } else { 4 }
     else => 0
   }
 
@@ -102,7 +126,7 @@ pub fn Offer.opening(self) -> Foothold? {
   if self is :taken(_, _, opening) { opening } else { none }
 }
 
-pub fn offer_for(flock: Flock, lick: Lick, hit: Foothold?) -> Offer? {
+pub fn offer_for(flock: Flock, lick: Lick, earlier: [Landing], hit: Foothold?) -> Offer? {
   claim (result is none) == (hit is none)
   claim (result is some(:free(_))) == (hit is some(at) and flock.is_free(at))
   claim if result is some(:taken(_, _, opening)) and hit is some(at) {
@@ -110,14 +134,15 @@ pub fn offer_for(flock: Flock, lick: Lick, hit: Foothold?) -> Offer? {
   }
 
   aimed = try hit
+  is_wary = is_wary_after(earlier, aimed.ledge)
   if flock.is_free(aimed) {
-    return :free(lick.meal(aimed, Outcome.perfect.bites).grams())
+    return :free(lick.meal(aimed, Outcome.perfect.bites_if(is_wary)).grams())
   }
 
   nearest = flock.nearest_opening(aimed).map(step => Foothold { ..aimed, step })
   :taken(
-    gentle_grams: lick.meal(nearest else aimed, Outcome.squeezed.bites).grams(),
-    firm_grams: lick.meal(aimed, Outcome.firm.bites).grams(),
+    gentle_grams: lick.meal(nearest else aimed, Outcome.squeezed.bites_if(is_wary)).grams(),
+    firm_grams: lick.meal(aimed, Outcome.firm.bites_if(is_wary)).grams(),
     opening: nearest,
   )
 }
@@ -136,14 +161,20 @@ pub spec fn is_as_offered(landing: Landing, offered: Offer?) -> Bool {
 }
 
 // She touches the cliff. `hit` is the foothold that's within her reach, if there is one.
-pub fn land(edit flock: Flock, edit lick: Lick, contact: Contact, hit: Foothold?) -> Landing {
+pub fn land(
+  edit flock: Flock,
+  edit lick: Lick,
+  earlier: [Landing],
+  contact: Contact,
+  hit: Foothold?,
+) -> Landing {
   require flock.perches[player] is none, flock.approaches[player] is none
   claim result.contact == contact and result.foothold == flock.perches[player]
   claim result.outcome == earned_outcome(old flock, contact, hit)
   claim is_fair_arrival(old flock, flock, contact, hit)
   claim if result.outcome is :perfect | :gentle | :firm { result.foothold == hit }
-  claim is_fair_meal(old lick, lick, result)
-  claim is_as_offered(result, offer_for(old flock, old lick, hit))
+  claim is_fair_meal(old lick, lick, earlier, result)
+  claim is_as_offered(result, offer_for(old flock, old lick, earlier, hit))
 
   // She's never left hungry on a foothold, and never eats without one.
   claim (result.grams() > 0) == (flock.perches[player] is not none)
@@ -154,7 +185,11 @@ pub fn land(edit flock: Flock, edit lick: Lick, contact: Contact, hit: Foothold?
   before = copy flock
   outcome = arrive(edit flock, contact, hit)
   var landing = Landing { outcome, contact, foothold: flock.perches[player] }
-  if landing.foothold is some(at) { landing.meal = lick.eat(at, outcome.bites) }
+  if landing.foothold is some(at) {
+    landing.was_wary = is_wary_after(earlier, at.ledge)
+    landing.meal = lick.eat(at, outcome.bites_if(landing.was_wary))
+  }
+
   for bird, perch in before.perches {
     if perch is none or flock.perches[bird] == perch { continue }
     if flock.perches[bird] is none { landing.flown += 1 } else { landing.bumped += 1 }

@@ -10,7 +10,7 @@ fn flock_on(held: [Step]) -> Flock {
 
 fn on_ledge(held: [Step], step: Step?, speed: Size, angle: u8 = 11) -> Landing {
   var flock = flock_on(held), lick = uneaten
-  land(edit flock, edit lick, Contact { speed, angle: Int(angle) }, step.map(hit => Foothold {
+  land(edit flock, edit lick, [], Contact { speed, angle: Int(angle) }, step.map(hit => Foothold {
     ledge: 0,
     step: hit,
   }))
@@ -58,7 +58,7 @@ fn with_newcomer(held: [Step], step: Step) -> Flock {
 
 test "a foothold is hers if she touches it just before a neighbor, who then turns away" {
   var flock = with_newcomer([0, 1, 3, 4], 2), lick = uneaten
-  expect summed_up(land(edit flock, edit lick, Contact { speed: 20, angle: 11 }, seam))
+  expect summed_up(land(edit flock, edit lick, [], Contact { speed: 20, angle: 11 }, seam))
     == (:perfect, 48, 0, 0)
   flock.fly_in()
   expect flock.perches[player] == seam
@@ -69,14 +69,14 @@ test "a foothold is hers if she touches it just before a neighbor, who then turn
 test "if the neighbor gets there just before her, she has to squeeze in" {
   var flock = with_newcomer([0, 1, 3, 4], 2), lick = uneaten
   flock.fly_in()
-  landing = land(edit flock, edit lick, Contact { speed: 20, angle: 11 }, seam)
+  landing = land(edit flock, edit lick, [], Contact { speed: 20, angle: 11 }, seam)
   expect summed_up(landing) == (:squeezed, 6, 0, 0) and landing.foothold == seam.along(3)
   expect flock.perches[newcomer] == seam
 }
 
 test "a row is bumped into an opening that a neighbor is still flying to" {
   var flock = with_newcomer([0, 1, 2, 3, 4, 5], 6), lick = uneaten
-  expect summed_up(land(edit flock, edit lick, Contact { speed: 50, angle: 11 }, seam))
+  expect summed_up(land(edit flock, edit lick, [], Contact { speed: 50, angle: 11 }, seam))
     == (:firm, 16, 4, 0)
   flock.fly_in()
   expect flock.perches[..7].filter_map(perch => perch?.step) == [2, 0, 1, 3, 4, 5, 6]
@@ -84,30 +84,39 @@ test "a row is bumped into an opening that a neighbor is still flying to" {
 }
 
 test "a taken foothold offers the nearest opening's clay for a squeeze, and its own for a barge" {
-  expect offer_for(flock_on([0, 1, 2, 3, 4, 6]), uneaten, seam)
+  expect offer_for(flock_on([0, 1, 2, 3, 4, 6]), uneaten, [], seam)
     == :taken(gentle_grams: 6, firm_grams: 16, opening: Foothold { ledge: 0, step: 5 })
-  expect offer_for(flock_on([0, 2, 4, 5, 6]), uneaten, seam)
+  expect offer_for(flock_on([0, 2, 4, 5, 6]), uneaten, [], seam)
     == :taken(gentle_grams: 12, firm_grams: 16, opening: Foothold { ledge: 0, step: 1 })
 }
 
 test "a full ledge offers its own clay either way, and no opening" {
-  expect offer_for(flock_on([0, 1, 2, 3, 4, 5, 6]), uneaten, seam)
+  expect offer_for(flock_on([0, 1, 2, 3, 4, 5, 6]), uneaten, [], seam)
     == :taken(gentle_grams: 24, firm_grams: 16, opening: none)
 }
 
 test "a neighbor on the way neither takes a foothold nor fills a ledge" {
-  expect offer_for(with_newcomer([0, 1, 3, 4], 2), uneaten, seam) == :free(48)
-  expect offer_for(with_newcomer([0, 1, 2, 3, 4, 5], 6), uneaten, seam)?.opening() == seam.along(4)
+  expect offer_for(with_newcomer([0, 1, 3, 4], 2), uneaten, [], seam) == :free(48)
+  expect offer_for(with_newcomer([0, 1, 2, 3, 4, 5], 6), uneaten, [], seam)?.opening()
+    == seam.along(4)
 }
 
-// The clay, over several swoops. The neighbors are seated as each swoop needs them.
-type Site { lick: Lick = uneaten }
+// The bank, over several swoops. The neighbors are seated as each swoop needs them.
+type Site { lick: Lick = uneaten, landings: List<Landing> = [] }
 
-fn Site.offer(self, held: [Step], at: Foothold) -> Offer? { offer_for(flock_on(held), @lick, at) }
+fn Site.offer(self, held: [Step], at: Foothold) -> Offer? {
+  offer_for(flock_on(held), @lick, @landings, at)
+}
 
 fn Site.hit(edit self, held: [Step], at: Foothold, speed: Size) -> Landing {
   var flock = flock_on(held)
-  land(edit flock, edit @lick, Contact { speed, angle: 11 }, at)
+  landing = land(edit flock, edit @lick, @landings, Contact { speed, angle: 11 }, at)
+  @landings.push(landing)
+  landing
+}
+
+fn Site.wary_ledges(self) -> List<Int> {
+  [0, 1, 2, 3, 4, 5, 6, 7].filter(ledge => is_wary_after(@landings, ledge))
 }
 
 test "white clay pays 36 g, then 21 g for its last three bites, and then only as red earth" {
@@ -117,4 +126,43 @@ test "white clay pays 36 g, then 21 g for its last three bites, and then only as
   mixed = site.hit([], seam, 20)
   expect mixed.grams() == 21 and mixed.meal == Meal { clay: :white, clay_bites: 3, earth_bites: 9 }
   expect site.lick.clay(seam) == :red and site.offer([], seam) == :free(12)
+}
+
+test "a barge is paid in full, and then halves her bites on that ledge alone" {
+  var site = Site {}
+  barge = site.hit([0, 1, 2, 3, 4], seam, 50)
+  expect (barge.grams(), barge.bumped) == (16, 3) and site.wary_ledges() == [0]
+  expect site.offer([0, 1, 2, 3, 4, 6], seam) == :taken(3, 8, seam.along(3))
+  expect site.hit([0, 1, 2, 3, 4, 6], seam, 50).grams() == 8 and site.lick.bites_left(seam) == 6
+  expect site.hit([], Foothold { ledge: 0, step: 6 }, 30).grams() == 4
+  expect site.hit([], Foothold { ledge: 1, step: 3 }, 20).grams() == 48
+}
+
+test "a landing that moves nobody leaves the ledge calm, but a squeeze onto a full one doesn't" {
+  var site = Site {}
+  _ = site.lick.eat(seam, 3)
+  expect site.hit([0, 1], seam, 50).outcome == :firm
+  expect site.hit([1, 2], seam, 20).outcome == :squeezed
+  expect site.wary_ledges() == [] and site.lick.bites_left(seam) == 5
+  expect site.hit([0, 1, 2, 3, 4, 5, 6], seam, 20).grams() == 21 and site.wary_ledges() == [0]
+}
+
+test "driving off the bird at the end makes a ledge wary, though nobody moves along" {
+  var site = Site {}
+  landing = site.hit([0, 1, 2, 3, 4, 5, 6], Foothold { ledge: 0, step: 0 }, each(20, 50))
+  expect (landing.bumped, landing.flown) == (0, 1) and site.wary_ledges() == [0]
+}
+
+test "a crash makes every ledge wary for one swoop, and bites are never halved twice" {
+  var site = Site {}
+  _ = site.hit([6], Foothold { ledge: 0, step: 6 }, 50)
+  expect site.hit([], seam, 90).outcome == :crashed and site.wary_ledges().size == 8
+  if each(some(seam), some(Foothold { ledge: 1, step: 3 }), none) is some(white) {
+    expect site.offer([], white) == :free(24)
+    expect site.hit([], white, 20).grams() == 24 and site.lick.bites_left(white) == 6
+  } else {
+    site.landings.push(Landing { outcome: :splashed })
+  }
+
+  expect site.wary_ledges() == [0]
 }

@@ -80,6 +80,7 @@ fn set_out(done: Int, edit rng: Rng) -> Swoop {
 
 pub fn Morning.is_flying(self) -> Bool { @swoop.ending() is none }
 pub fn Morning.is_over(self) -> Bool { @visits.size == swoops_a_morning }
+pub fn Morning.landings(self) -> List<Landing> { @visits.map(visit => visit.landing) }
 pub fn Morning.grams(self) -> Int { @visits.sum(visit => visit.landing.grams()) }
 
 // The swoop that she's on or has just finished, counting from 1.
@@ -89,7 +90,7 @@ pub fn Morning.swoop_number(self) -> Int {
 
 // What a landing at this place on the cliff would pay, as things stand.
 pub fn Morning.offer_at(self, place: Vector) -> Offer? {
-  offer_for(@flock, @lick, foothold_near(place))
+  offer_for(@flock, @lick, @landings(), foothold_near(place))
 }
 
 // Moves the other birds on by a tick. After a crash, they keep away for a while.
@@ -152,7 +153,7 @@ pub fn Morning.tick_player(edit self, controls: Controls) -> Landing? {
 
   // She eats only as her swoop ends, and gets what the cue gave for the foothold that she hits.
   claim if result is some(landing) {
-    is_fair_meal(old @lick, @lick, landing)
+    is_fair_meal(old @lick, @lick, old @landings(), landing)
       and is_as_offered(landing, (old self).offer_at(@swoop.flight().position))
   } else {
     @lick == old @lick
@@ -172,10 +173,12 @@ pub fn Morning.tick_player(edit self, controls: Controls) -> Landing? {
   }
 
   if not @is_flying() { return none }
+  earlier = @landings()
   @swoop.tick(controls)
   flight = @swoop.flight()
   landing = match try @swoop.ending() {
-    :touched => land(edit @flock, edit @lick, flight.contact(), foothold_near(flight.position))
+    :touched =>
+      land(edit @flock, edit @lick, earlier, flight.contact(), foothold_near(flight.position))
     :splashed => Landing { outcome: :splashed }
     :stalled => Landing { outcome: :stalled }
   }

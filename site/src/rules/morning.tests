@@ -12,7 +12,7 @@ fn finish(edit morning: Morning, controls: fn(Flight) -> Controls) -> Landing {
   }
 }
 
-test "seven firm landings on white clay are 64 grams, and there's no eighth" {
+test "seven firm landings on white clay are 52 grams, and there's no eighth" {
   var morning = Morning(1, uneaten)
   seam = Foothold { ledge: 5, step: 2 }
   for number in 1..=7 {
@@ -24,7 +24,7 @@ test "seven firm landings on white clay are 64 grams, and there's no eighth" {
   }
 
   expect morning.is_over() and not morning.is_flying()
-  expect morning.grams() == 3 * 16 + 4 * 4
+  expect morning.grams() == 16 + 4 * 8 + 2 * 2
 
   // The crowd comes and goes by a few birds, so this watches it for a while.
   var largest = 0
