@@ -29,6 +29,21 @@ pub fn flare_at(tab: BrowserTab, cue: Str) {
   tab.key_up("space")
 }
 
+// The neighbors go on moving while she flares, so only the cue's last reading has to come true.
+pub fn last_cue_of_a_flare(tab: BrowserTab, cue: Str) -> Text {
+  expect cue_becomes(tab, cue)
+  tab.key_down("up")
+  var reading = ""
+  while tab.texts(css(".cue")) is [shown] {
+    reading = shown
+    wait(100ms)
+  }
+
+  tab.key_up("up")
+  await_verdict(tab)
+  reading
+}
+
 pub fn await_verdict(tab: BrowserTab) {
   expect becomes_true(20s, () => tab.count(css(".verdict")) == 1)
 }

@@ -9,6 +9,7 @@ header { display: flex; align-items: baseline; justify-content: space-between }
 h2 { font-size: 1.9rem; line-height: 1 }
 strong { color: var(--gold); font-size: 1.4rem }
 small { color: var(--gold) }
+.wary { color: #ffb3ad }
 
 dl { display: grid; grid-template-columns: 1fr 1fr; gap: 1.2rem }
 dl > div { display: block }

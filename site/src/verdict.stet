@@ -14,6 +14,9 @@ pub view Verdict(landing: Landing) {
     </header>
     <p>{words.story(landing)}</p>
     if words.meal(landing) is some(meal) { <small>{meal}</small> }
+    if words.wariness(landing, game.morning.is_over()) is some(warning) {
+      <small class="wary">{warning}</small>
+    }
     if landing.contact is some(contact) {
       <dl>
         <Scale

@@ -1,5 +1,5 @@
 import test_tabs { becomes_true, css, wait }
-import ./player { await_verdict, cue_becomes, flare_at, hold, take_wing }
+import ./player { await_verdict, cue_becomes, flare_at, hold, last_cue_of_a_flare, take_wing }
 
 with test_tabs
 
@@ -90,4 +90,20 @@ test "wherever the focus was, late flares and pauses change nothing, and Enter t
   await_verdict(tab)
   tab.press("enter")
   expect tab.is_visible("2 of 7")
+}
+
+test "after a crash, the cue and the card both halve her bites" {
+  set_time_limit(120s)
+  tab = take_wing()
+  await_verdict(tab)
+  expect tab.is_visible("Every ledge is wary for her next swoop.")
+
+  // This lets the flock come back.
+  wait(8s)
+  tab.click("Come round again")
+  hold(tab, "down", 1400ms)
+  expect last_cue_of_a_flare(tab, "Flare now!")
+    == "Hold it… Taken, wary: red earth Gentle 6 g · Firm 2 g"
+  expect tab.texts(css(".verdict :is(header, small)"))
+    == ["Squeezed in +6 g", "3 bites of ochre clay, at 2 g each", "A wary ledge: half her bites."]
 }

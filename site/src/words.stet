@@ -4,7 +4,7 @@ import ./rules/flight { Wings }
 import ./rules/flock { Flock }
 import ./rules/forecast { Prospect }
 import ./rules/judging { Speed }
-import ./rules/landing { Landing, Offer }
+import ./rules/landing { Landing, Offer, is_wary_after }
 import ./rules/lick { Lick }
 import ./rules/vector { Vector }
 
@@ -26,10 +26,21 @@ pub fn cue(prospect: Prospect, wings: Wings) -> Str {
   }
 }
 
-pub fn target(aim: Vector, flock: Flock, lick: Lick) -> Text {
+pub fn target(aim: Vector, flock: Flock, lick: Lick, earlier: [Landing]) -> Text {
   foothold = foothold_near(aim) else return "No foothold there"
-  if flock.nearest_opening(foothold) is none { return "Ledge full: {lick.clay(foothold).label}" }
-  "{if flock.is_free(foothold) { "Free" } else { "Taken" }}: {lick.clay(foothold).label}"
+  is_full = flock.nearest_opening(foothold) is none
+  state = state_of(flock.is_free(foothold), is_full, is_wary_after(earlier, foothold.ledge))
+  "{state}: {lick.clay(foothold).label}"
+}
+
+// These are short enough to share a line of a phone with the clay and its grams.
+table state_of(is_free: Bool, is_full: Bool, is_wary: Bool) -> Str {
+  true  | _     | false => "Free"
+  true  | _     | true  => "Free, wary"
+  false | false | false => "Taken"
+  false | false | true  => "Taken, wary"
+  false | true  | false => "Ledge full"
+  false | true  | true  => "Full, wary"
 }
 
 pub fn pay(offer: Offer) -> Text {
@@ -74,4 +85,18 @@ pub fn meal(landing: Landing) -> Text? {
 fn helping(clay: Clay, bites: Int) -> Text {
   ending = if bites > 1 { " each" } else { "" }
   "{bites.with_noun("bite", "bites")} of {clay.label}, at {clay.grams_a_bite} g{ending}"
+}
+
+// What wariness cost this landing, and what it will cost any swoops that the morning has left.
+pub fn wariness(landing: Landing, is_last: Bool) -> Str? {
+  if landing.outcome == :crashed and not is_last {
+    return "Every ledge is wary for her next swoop."
+  }
+
+  match (landing.was_wary, landing.upset_ledge() is not none) {
+    (true, true) => "A wary ledge: half her bites. It stays wary all morning."
+    (true, false) => "A wary ledge: half her bites."
+    (false, true) => "This ledge is now wary for the rest of the morning."
+    (false, false) => none
+  }
 }

@@ -4,12 +4,12 @@ import ./rules/lick { Meal, uneaten }
 test "the target says what the clay is, and whether anyone's on it" {
   seam = Foothold { ledge: 0, step: 2 }
   var flock = Flock()
-  expect target(seam.position(), flock, uneaten) == "Free: white clay"
+  expect target(seam.position(), flock, uneaten, []) == "Free: white clay"
   flock.head_for(5, seam)
-  expect target(seam.position(), flock, uneaten) == "Free: white clay"
+  expect target(seam.position(), flock, uneaten, []) == "Free: white clay"
   flock.settle(4, seam)
-  expect target(seam.position(), flock, uneaten) == "Taken: white clay"
-  expect target(Vector {}, flock, uneaten) == "No foothold there"
+  expect target(seam.position(), flock, uneaten, []) == "Taken: white clay"
+  expect target(Vector {}, flock, uneaten, []) == "No foothold there"
 }
 
 test "the target says when the ledge is full, which it isn't while its last bird is on the way" {
@@ -18,16 +18,29 @@ test "the target says when the ledge is full, which it isn't while its last bird
   for step in 0..6 { flock.settle(step + 1, Foothold { ledge: 0, step }) }
   flock.head_for(7, Foothold { ledge: 0, step: 6 })
   for _ in 0..179 { flock.fly_in() }
-  expect target(seam.position(), flock, uneaten) == "Taken: white clay"
+  expect target(seam.position(), flock, uneaten, []) == "Taken: white clay"
   flock.fly_in()
-  expect target(seam.position(), flock, uneaten) == "Ledge full: white clay"
+  expect target(seam.position(), flock, uneaten, []) == "Ledge full: white clay"
 }
 
 test "the target calls an eaten-out foothold red earth" {
   seam = Foothold { ledge: 0, step: 2 }
   var lick = uneaten
   _ = lick.eat(seam, 12)
-  expect target(seam.position(), Flock(), lick) == "Free: red earth"
+  expect target(seam.position(), Flock(), lick, []) == "Free: red earth"
+}
+
+test "the target says when its own ledge is wary" {
+  seam = Foothold { ledge: 0, step: 2 }
+  earlier = [Landing { outcome: :firm, foothold: seam.along(4), bumped: 1 }]
+  var flock = Flock()
+  expect target(seam.position(), flock, uneaten, earlier) == "Free, wary: white clay"
+  flock.settle(3, seam)
+  expect target(seam.position(), flock, uneaten, earlier) == "Taken, wary: white clay"
+  for step in 0..7 { flock.settle(step + 1, Foothold { ledge: 0, step }) }
+  expect target(seam.position(), flock, uneaten, earlier) == "Full, wary: white clay"
+  expect target(Foothold { ledge: 1, step: 0 }.position(), flock, uneaten, earlier)
+    == "Free: red earth"
 }
 
 expect pay(:free(21)) == "Perfect 21 g"
@@ -51,4 +64,18 @@ test "a meal shows how its grams add up" {
   }) == "1 bite of ochre clay, at 2 g, and 3 bites of red earth, at 1 g each"
 
   expect meal(Landing { outcome: :crashed }) is none
+}
+
+test "the card says what wariness cost her, and what she has made wary" {
+  calm = Landing { outcome: :firm, foothold: Foothold { ledge: 0, step: 2 } }
+  expect wariness(calm, false) is none
+  expect wariness(Landing { ..calm, flown: 1 }, false)
+    == "This ledge is now wary for the rest of the morning."
+  expect wariness(Landing { ..calm, was_wary: true }, false) == "A wary ledge: half her bites."
+  expect wariness(Landing { ..calm, was_wary: true, bumped: 1 }, false)
+    == "A wary ledge: half her bites. It stays wary all morning."
+
+  crash = Landing { outcome: :crashed, flown: 38 }
+  expect wariness(crash, false) == "Every ledge is wary for her next swoop."
+  expect wariness(crash, true) is none
 }

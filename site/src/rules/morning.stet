@@ -1,11 +1,11 @@
 // A whole game: a morning of swoops at one bank, which grows more crowded as it goes on.
 import random { Rng }
-import ./bank { foothold_near }
+import ./bank { Ledge, foothold_near }
 import ./bustle
 import ./flight { Controls, Flight }
 import ./flock { Flock, flock_size, has_budged, has_left, is_fair_approach, player }
 import ./landing {
-  Landing, Offer, earned_outcome, has_true_counts, is_as_offered, is_fair_arrival, is_fair_meal,
+  Landing, Offer, earned_outcome, has_true_counts, is_as_offered, is_fair_arrival, is_fair_meal, is_wary_after,
   land, offer_for,
 }
 import ./lick { Lick }
@@ -81,6 +81,7 @@ fn set_out(done: Int, edit rng: Rng) -> Swoop {
 pub fn Morning.is_flying(self) -> Bool { @swoop.ending() is none }
 pub fn Morning.is_over(self) -> Bool { @visits.size == swoops_a_morning }
 pub fn Morning.landings(self) -> List<Landing> { @visits.map(visit => visit.landing) }
+pub fn Morning.is_wary(self, ledge: Ledge) -> Bool { is_wary_after(@landings(), ledge) }
 pub fn Morning.grams(self) -> Int { @visits.sum(visit => visit.landing.grams()) }
 
 // The swoop that she's on or has just finished, counting from 1.
