@@ -49,7 +49,9 @@ pub live landing: Landing? = if @morning.is_flying() or @awaits_verdict {
   @morning.visits.last()?.landing
 }
 
-fn new_morning() -> Morning { Morning(Random.below(1_000_000_000), Lick([2, 3, 4, 5, 1, 2, 3, 4])) }
+fn new_morning() -> Morning {
+  Morning(Random.below(1_000_000_000), Lick([2, 3, 4, 5, 1, 2, 3, 4]))
+}
 
 pub fn start() {
   Speakers.wake()

@@ -46,7 +46,9 @@ pub view Cue(forecast: Forecast) {
     data-arrival={if forecast.prospect is :arrives(arrival) { arrival.name } else { "" }}
   >
     <strong>{words.cue(forecast.prospect, controls.controls.wings)}</strong>
-    <span>{words.target(forecast.aim, game.morning.flock, game.morning.lick, game.morning.landings())}</span>
+    <span>
+      {words.target(forecast.aim, game.morning.flock, game.morning.lick, game.morning.landings())}
+    </span>
     if game.offer is some(offer) { <b>{words.pay(offer)}</b> }
   </div>
 }

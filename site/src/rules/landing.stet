@@ -72,7 +72,8 @@ pub spec fn is_fair_meal(before: Lick, after: Lick, earlier: [Landing], landing:
   }
 
   landing.was_wary == is_wary
-    and landing.meal == (if landing.foothold is some(at) { before.meal(at, bites) } else { Meal {} })
+    and landing.meal
+      == (if landing.foothold is some(at) { before.meal(at, bites) } else { Meal {} })
     and (every at: Foothold {
       after.own_clay(at) == before.own_clay(at)
         and after.bites_left(at) == before.bites_left(at) - bites_taken(landing, at)

@@ -5,8 +5,8 @@ import ./bustle
 import ./flight { Controls, Flight }
 import ./flock { Flock, flock_size, has_budged, has_left, is_fair_approach, player }
 import ./landing {
-  Landing, Offer, earned_outcome, has_true_counts, is_as_offered, is_fair_arrival, is_fair_meal, is_wary_after,
-  land, offer_for,
+  Landing, Offer, earned_outcome, has_true_counts, is_as_offered, is_fair_arrival, is_fair_meal,
+  is_wary_after, land, offer_for,
 }
 import ./lick { Lick }
 import ./swoop { Swoop, ending_of, ticked }

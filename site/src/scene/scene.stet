@@ -1,6 +1,6 @@
 // The whole picture of a morning, and the parts of it that move between the rules' ticks.
 import browser
-import ../rules/bank { Foothold, footholds }
+import ../rules/bank { Foothold, footholds, ledge_count }
 import ../rules/flight { Flight }
 import ../rules/flock { Bird, flock_size, player }
 import ../rules/forecast { Forecast }
@@ -91,10 +91,21 @@ fn Scene.draw_lick(self, pen: Pen, camera: Camera, morning: Morning) {
   deposits = footholds.filter(at => lick.own_clay(at) != :red and camera.can_see(at.position()))
   birds = @back_to_front().filter(bird => bird != player or @shot is :aftermath)
   perched = birds.count(bird => @crowd.figures[bird].has_landed)
+  wary_ledges = List.filled_by(ledge_count, ledge => morning.is_wary(ledge))
+  wary = birds.filter(bird => {
+    bird != player and morning.flock.perches[bird] is some(perch) and wary_ledges[perch.ledge]
+  })
 
-  for at in deposits { in_meters(pen, camera, at.position(), () => clay.draw_patch(pen, lick, at)) }
-  for bird in birds[..perched] { @draw_bird(pen, camera, bird) }
-  for at in deposits { in_meters(pen, camera, at.position(), () => clay.draw_lumps(pen, lick, at)) }
+  for at in deposits {
+    in_meters(pen, camera, at.position(), () => clay.draw_patch(pen, lick, at))
+  }
+
+  for bird in birds[..perched] { @draw_bird(pen, camera, bird, is_wary: wary.has(bird)) }
+  for at in deposits {
+    in_meters(pen, camera, at.position(), () => clay.draw_lumps(pen, lick, at))
+  }
+
+  for bird in wary { @draw_alarm(pen, camera, bird) }
   for bird in birds[perched..] { @draw_bird(pen, camera, bird) }
 }
 
@@ -108,25 +119,29 @@ fn Scene.hovering(self) -> Pose {
   Pose { ..pose, roll: 0.14 * (@clock * 0.9).sin(), beat: 0.15 + 0.3 * (@clock * 4.0).sin() }
 }
 
-fn Scene.draw_bird(self, pen: Pen, camera: Camera, bird: Bird) {
+fn Scene.draw_bird(self, pen: Pen, camera: Camera, bird: Bird, is_wary: Bool = false) {
   figure = @crowd.figures[bird]
   if not camera.can_see(figure.position) { return }
   if not figure.has_landed {
     return draw_flier(pen, camera, bird, figure.pose(bird, @clock))
   }
 
-  // She turns round now and then, pecks in bursts, and waddles as she steps along.
+  // She turns round now and then, pecks in bursts unless she's wary, and waddles as she steps
+  // along.
   own_clock = @clock + F64(bird) * 12.9
   facing = if (own_clock * 0.3).sin() < 0.0 { -1.0 } else { 1.0 }
   appetite = if bird == player { 1.0 } else { (2.0 * (own_clock * 0.8).sin()).clamp(0.0, 1.0) }
-  peck = appetite * (0.45 + 0.3 * (own_clock * 9.0).sin())
+  peck = if is_wary { 0.0 } else { appetite * (0.45 + 0.3 * (own_clock * 9.0).sin()) }
   lean = figure.velocity.x * (0.12 + 0.06 * (own_clock * 25.0).sin()) - 0.15 * facing * peck
-  in_meters(
-    pen,
-    camera,
-    figure.position,
-    () => @sitter.draw(pen, species_of(bird), facing, lean, peck),
-  )
+  in_meters(pen, camera, figure.position, () => {
+    if is_wary { @sitter.draw_raised_wings(pen, species_of(bird)) }
+    @sitter.draw(pen, species_of(bird), facing, lean, peck)
+  })
+}
+
+fn Scene.draw_alarm(self, pen: Pen, camera: Camera, bird: Bird) {
+  place = @crowd.figures[bird].position
+  in_meters(pen, camera, place, () => @sitter.draw_alarm(pen, camera.scale_at(place.z)))
 }
 
 fn draw_flier(pen: Pen, camera: Camera, bird: Bird, pose: Pose) {

@@ -12,6 +12,8 @@ pub type Sitter {
   band: Path2D,
   shoulder: Path2D,
   beak: Path2D,
+  raised_wing: Path2D,
+  alarm: Path2D,
 }
 
 pub fn Sitter.new() -> Sitter {
@@ -23,7 +25,31 @@ pub fn Sitter.new() -> Sitter {
     band: Path2D("M-2 44Q-20 40-19 13L-14 17L-11 11L-7 17L-2 14L0 20L4 20Q11 38-2 44Z"),
     shoulder: Path2D("M-2 45Q-16 43-18 27L-13 29L-10 24L-6 28L-1 25L2 29L7 28Q8 42-2 45Z"),
     beak: Path2D("M11 16C23 17 27 4 19-5Q19 3 11 5Z"),
+    raised_wing: Path2D("M0 42Q-14 52-20 82L-27 66L-32 70L-31 54L-36 54L-29 41Q-20 22 0 24Z"),
+    alarm: Path2D("M-4 0H4V8H-4ZM-3 14H3L6 40H-6Z"),
   }
+}
+
+// A wary bird holds her wings up. This goes behind the rest of her, with the same pen.
+pub fn Sitter.draw_raised_wings(self, pen: Pen, species: Species) {
+  pen.fill_style = species.quills
+  for side in [-1.0, 1.0] {
+    pen.save()
+    pen.transform(0.012 * side, 0, 0, 0.012, 0, -0.24)
+    pen.fill(@raised_wing)
+    pen.restore()
+  }
+}
+
+// She also has an exclamation mark over her head, which stays ten pixels tall from any distance.
+pub fn Sitter.draw_alarm(self, pen: Pen, pixels_a_meter: F64) {
+  size = max(0.012, 0.25 / pixels_a_meter)
+  pen.transform(size, 0, 0, size, 0, 0.6)
+  pen.stroke_style = "#0e1c1e"
+  pen.line_width = 6
+  pen.stroke(@alarm)
+  pen.fill_style = "#fff45c"
+  pen.fill(@alarm)
 }
 
 // The pen is in meters from her foothold. She faces left if `facing` is -1. `lean` tips her whole
