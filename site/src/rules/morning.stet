@@ -1,4 +1,4 @@
-// A whole game: a morning of swoops at one bank, which grows more crowded as it goes on.
+// A morning of swoops at one bank, which grows more crowded as it goes on.
 import random { Rng }
 import ./bank { Ledge, foothold_near }
 import ./bustle
