@@ -5,6 +5,7 @@
 :root {
   --font-heading: "Iowan Old Style", "Palatino Linotype", Palatino, Georgia, "Liberation Serif", serif;
   --edge: clamp(0.5rem, 2vmin, 1.25rem);
+  --under-tally: calc(var(--edge) + clamp(4.2rem, 12.5vmin, 4.9rem));
   --night: #0e1c1e;
   --glass: rgb(14 28 30 / 0.84);
   --cream: #fbf1dc;

@@ -22,7 +22,7 @@ h1 small { display: block; color: var(--gold); font-size: 0.4em; font-style: ita
 .notices { position: absolute; inset: var(--edge) calc(var(--edge) + 6.5rem) auto 15rem; width: fit-content; margin-left: auto }
 
 @media (orientation: portrait) {
-  .notices { inset: calc(var(--edge) + 3.9rem) var(--edge) auto 12.8rem; max-width: 11rem }
+  .notices { inset: var(--under-tally) var(--edge) auto 12.8rem; max-width: 11rem }
   .notices > :global(*) { flex-wrap: wrap }
   .title ~ .notices { inset: auto var(--edge) var(--edge); max-width: none }
 }

@@ -87,7 +87,11 @@ view Title() {
       "Dive for speed, then flare, so that you run out of it just at a free foothold."
     </p>
     <p>"Steer the ring onto a gap with ← ↓ →. When it turns green, hold ↑."</p>
-    if best.grams > 0 { <p>"Your best morning is {best.grams} g of clay."</p> }
+    if best.season_grams > 0 {
+      <p>"Your best morning is {best.grams} g, and your best season {best.season_grams} g."</p>
+    } else if best.grams > 0 {
+      <p>"Your best morning is {best.grams} g of clay."</p>
+    }
     <div class="row">
       <button class="primary" autofocus on.click={game.start()}>"Take wing"</button>
       <button class="ghost" on.click={game.pause()}>"How to land"</button>

@@ -4,8 +4,7 @@ import ./controls
 import ./preferences
 import ./rules/forecast { Forecast, forecast }
 import ./rules/landing { Landing, Offer }
-import ./rules/lick { Lick }
-import ./rules/morning { Morning }
+import ./rules/season { Season }
 import ./rules/swoop { tick_seconds, ticked }
 import ./sound { Speakers }
 
@@ -16,42 +15,46 @@ pub type Phase = title | playing | review
 
 pub var phase = Phase.title
 pub var is_paused = false
-pub var morning = new_morning()
+pub var season = new_season()
 
 // Frames and ticks don't line up, so this much of a tick is carried over to the next frame.
 var spare_ticks = 0.0
 var ticks_since_landing = 0
 
-pub live is_steering = @phase == :playing and @morning.is_flying()
+pub live is_steering = @phase == :playing and @season.morning.is_flying()
 
 // Her flight at this very frame, which may be between two ticks.
-pub live flight = if @morning.is_flying() {
-  ticked(@morning.swoop.flight(), controls.controls, share: @spare_ticks)
+pub live flight = if @season.morning.is_flying() {
+  ticked(@season.morning.swoop.flight(), controls.controls, share: @spare_ticks)
 } else {
-  @morning.swoop.flight()
+  @season.morning.swoop.flight()
 }
 
 pub live guide: Forecast? = if @is_steering and preferences.shows_guide {
-  forecast(@morning.swoop.flight())
+  forecast(@season.morning.swoop.flight())
 } else {
   none
 }
 
 // The cue's grams and the arrow on the cliff both come from this.
-pub live offer: Offer? = if @guide is some(ahead) { @morning.offer_at(ahead.aim) } else { none }
+pub live offer: Offer? = if @guide is some(ahead) {
+  @season.morning.offer_at(ahead.aim)
+} else {
+  none
+}
 
-pub live awaits_verdict = not @morning.is_flying() and @ticks_since_landing < ticks_before_verdict
+pub live awaits_verdict =
+  not @season.morning.is_flying() and @ticks_since_landing < ticks_before_verdict
 
 // How her swoop was judged, from a moment after it ends until she comes round again.
-pub live landing: Landing? = if @morning.is_flying() or @awaits_verdict {
+pub live landing: Landing? = if @season.morning.is_flying() or @awaits_verdict {
   none
 } else {
-  @morning.visits.last()?.landing
+  @season.morning.visits.last()?.landing
 }
 
-fn new_morning() -> Morning {
-  Morning(Random.below(1_000_000_000), Lick([2, 3, 4, 5, 1, 2, 3, 4]))
-}
+fn new_seed() -> Int { Random.below(1_000_000_000) }
+fn new_season() -> Season { Season([2, 3, 4, 5, 1, 2, 3, 4], new_seed()) }
 
 pub fn start() {
   Speakers.wake()
@@ -59,12 +62,17 @@ pub fn start() {
 }
 
 pub fn start_over() {
-  @morning = new_morning()
+  @season = new_season()
   start()
 }
 
 pub fn go_on() {
-  if @morning.is_over() { @phase = :review } else { @morning.come_round() }
+  if @season.morning.is_over() { @phase = :review } else { @season.come_round() }
+}
+
+pub fn pass_night() {
+  @season.pass_night(new_seed())
+  start()
 }
 
 // A key that's let go behind a dialog or in another window is never reported.
@@ -95,8 +103,8 @@ pub fn advance(seconds: F64) {
   while @spare_ticks >= 1.0 {
     @spare_ticks -= 1.0
     @ticks_since_landing += 1
-    @morning.tick_flock()
-    if @phase == :playing and @morning.tick_player(controls.controls) is some(ended) {
+    @season.tick_flock()
+    if @phase == :playing and @season.tick_player(controls.controls) is some(ended) {
       end_swoop(ended)
     }
   }
@@ -106,5 +114,5 @@ fn end_swoop(ended: Landing) {
   @ticks_since_landing = 0
   Speakers.play(ended)
   controls.release_all()
-  if @morning.is_over() { best.record(@morning.grams()) }
+  if @season.morning.is_over() { best.record(@season) }
 }

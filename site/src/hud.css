@@ -9,15 +9,16 @@
   pointer-events: none;
 }
 
-dl { left: var(--edge); display: flex; gap: clamp(0.6rem, 2.5vw, 1.2rem) }
+dl { display: flex; gap: clamp(0.6rem, 2.5vw, 1.2rem); margin: 0 }
 dl > div { display: block }
 dt { color: inherit; font-size: 0.7rem; opacity: 0.8 }
 dd { margin: 0; font-size: clamp(0.95rem, 3vmin, 1.25rem); font-weight: 700; line-height: 1.25 }
 
-.tally { top: var(--edge) }
+.tally { top: var(--edge); left: var(--edge) }
+.tally p { margin: 0; color: var(--gold); font-size: clamp(0.72rem, 1.8vmin, 0.85rem); font-weight: 700; line-height: 1.2 }
 .grams { color: var(--gold) }
 
-.gauges { top: calc(var(--edge) + 3.9rem) }
+.gauges { top: var(--under-tally); left: var(--edge) }
 
 .gauges dd {
   width: 4.8em;

@@ -3,17 +3,22 @@ import ./controls
 import ./game
 import ./rules/forecast { Forecast }
 import ./rules/morning { swoops_a_morning }
+import ./rules/season { mornings_a_season }
 import ./words
 
 pub view Tally() {
-  flock = game.morning.flock
+  season = game.season
+  morning = season.morning
 
-  <dl class="tally">
-    <div><dt>"Clay"</dt><dd class="grams">"{game.morning.grams()} g"</dd></div>
-    <div><dt>"Swoop"</dt><dd>"{game.morning.swoop_number()} of {swoops_a_morning}"</dd></div>
-    <div><dt>"Perched"</dt><dd>"{flock.perched_count()}"</dd></div>
-    <div><dt>"Flying"</dt><dd>"{flock.flying_count()}"</dd></div>
-  </dl>
+  <div class="tally">
+    <p>"Morning {season.morning_number()} of {mornings_a_season} · Needs {season.need()} g"</p>
+    <dl>
+      <div><dt>"Clay"</dt><dd class="grams">"{morning.grams()} g"</dd></div>
+      <div><dt>"Swoop"</dt><dd>"{morning.swoop_number()} of {swoops_a_morning}"</dd></div>
+      <div><dt>"Perched"</dt><dd>"{morning.flock.perched_count()}"</dd></div>
+      <div><dt>"Flying"</dt><dd>"{morning.flock.flying_count()}"</dd></div>
+    </dl>
+  </div>
 }
 
 pub view Gauges() {
@@ -41,14 +46,14 @@ view Gauge(label: Str, reading: Str, share: F64) {
 }
 
 pub view Cue(forecast: Forecast) {
+  morning = game.season.morning
+
   <div
     class="cue"
     data-arrival={if forecast.prospect is :arrives(arrival) { arrival.name } else { "" }}
   >
     <strong>{words.cue(forecast.prospect, controls.controls.wings)}</strong>
-    <span>
-      {words.target(forecast.aim, game.morning.flock, game.morning.lick, game.morning.landings())}
-    </span>
+    <span>{words.target(forecast.aim, morning.flock, morning.lick, morning.landings())}</span>
     if game.offer is some(offer) { <b>{words.pay(offer)}</b> }
   </div>
 }

@@ -11,6 +11,7 @@
 header { display: grid; gap: 0.7rem }
 h1, p { margin: 0 }
 h1 { font-size: 2.8rem; line-height: 1.1; outline: none }
+.need { font-weight: 700 }
 h1 small { display: block; color: var(--gold); font-size: 0.45em; font-style: italic; font-weight: 400; letter-spacing: 0 }
 
 section :global(tr) { --row-background: var(--night) }

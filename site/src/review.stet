@@ -3,6 +3,7 @@ import fields
 import notices { Notices }
 import extra/data_table
 import ./best
+import ./finale { Finale }
 import ./game
 import ./replay/exposures { exposures_of }
 import ./replay/plate
@@ -28,7 +29,7 @@ fn rows_of(visits: [Visit]) -> List<Row> {
 }
 
 pub view Review() {
-  live grams = game.morning.grams()
+  live grams = game.season.morning.grams()
   live columns = [
     data_table.column("swoop", "No.", sortable: false),
     data_table.column("outcome", "Landing", sortable: false),
@@ -36,14 +37,19 @@ pub view Review() {
     data_table.column("angle", "Angle", sortable: false, numeric: true),
     data_table.column("grams", "Clay", sortable: false, numeric: true),
   ]
-  live table =
-    data_table.table(rows_of(game.morning.visits), row => "{row.swoop}", @columns, selectable: true)
-  live exposures = exposures_of(game.morning.visits)
+  live table = data_table.table(
+    rows_of(game.season.morning.visits),
+    row => "{row.swoop}",
+    @columns,
+    selectable: true,
+  )
+  live exposures = exposures_of(game.season.morning.visits)
     .filter(exposure => @table.selected.is_empty() or @table.selected.has("{exposure.swoop}"))
 
   <div class="review">
     <header>
       <h1 tabindex="-1" autofocus><small>"This morning she ate "</small>"{@grams} g of clay"</h1>
+      <p class="need">{words.need(game.season)}</p>
       if best.is_fresh {
         <p>"That’s your best morning yet."</p>
       } else if best.grams > 0 {
@@ -51,8 +57,13 @@ pub view Review() {
       } else {
         <p>"She went hungry. Aim at a ledge, and hold the flare until she lands."</p>
       }
-      <button class="primary" on.click={game.start_over()}>"Fly another morning"</button>
       <Notices status class="notices"/>
+      if game.season.fate() is some(fate) {
+        <Finale fate={fate}/>
+        <button class="primary" on.click={game.start_over()}>"Start a new season"</button>
+      } else {
+        <button class="primary" on.click={game.pass_night()}>"Fly the next morning"</button>
+      }
     </header>
     <Replay exposures={@exposures} caption="Landing at the Clay Lick · {@grams} g of clay"/>
     <section>

@@ -20,7 +20,7 @@ fn shows_first_swoop(tab: BrowserTab) -> Bool {
   color.r > 200 and color.g < 80
 }
 
-test "a morning ends in a replay that can be filtered, turned and saved, and then another begins" {
+test "a morning ends in a replay that can be filtered, turned and saved, and then a new season begins" {
   set_time_limit(120s)
   tab = take_wing()
   fly_a_morning(tab)
@@ -28,14 +28,14 @@ test "a morning ends in a replay that can be filtered, turned and saved, and the
   expect tab.texts(css("h1")) == ["This morning she ate 12 g of clay"]
   wait(2s)
   expect shows_first_swoop(tab) and tab.is_visible("That’s your best morning yet.")
-  expect tab.stored(:local, "best") == `{"grams":12}`
-  rows = tab.texts(css("tbody tr"))
+  expect tab.stored(:local, "best") == `{"grams":12,"season_grams":12}`
+  rows = tab.texts(css(".review > section tbody tr"))
   expect rows == ["1 Perfect 2.2 m/s 11° 12 g"] + [2, 3, 4, 5, 6, 7].map(n => "{n} Splash – – 0 g")
 
-  tab.click(css("tbody tr:last-child input"))
+  tab.click(css(".review > section tbody tr:last-child input"))
   wait(2s)
   expect not shows_first_swoop(tab)
-  tab.click(css("tbody tr:first-child input"))
+  tab.click(css(".review > section tbody tr:first-child input"))
   wait(2s)
   expect shows_first_swoop(tab)
 
@@ -51,7 +51,11 @@ test "a morning ends in a replay that can be filtered, turned and saved, and the
   wait(2s)
   expect tab.downloads().map(file => file.name) == ["clay-lick.png"]
 
-  tab.click("Fly another morning")
+  expect tab.is_visible("She fell 28 g short. Morning 1 of 5 needed 40 g.")
+  expect tab.texts(css(".finale :is(h2, tbody tr, p)"))
+    == ["The season is lost, with 12 g in all", "1 40 g 12 g", "That’s your best season yet."]
+  tab.click("Start a new season")
+  expect tab.is_visible("Morning 1 of 5 · Needs 40 g")
   expect tab.texts(css(".tally dd")) == ["0 g", "1 of 7", "38", "22"]
 }
 

@@ -5,7 +5,7 @@ import ./scene/scene { Scene, Shot }
 
 fn animate(canvas: HTMLCanvasElement) {
   pen = canvas.get_context("2d", alpha: false) else return
-  var scene = Scene.new(game.morning) else return
+  var scene = Scene.new(game.season.morning) else return
   var last_frame = await Window.next_frame()
   loop {
     now = await Window.next_frame()
@@ -14,14 +14,14 @@ fn animate(canvas: HTMLCanvasElement) {
     seconds = if game.is_paused { 0.0 } else { min(now - last_frame, 100.0) / 1000.0 }
     last_frame = now
     game.advance(seconds)
-    scene.advance(game.morning, shot(), seconds)
-    scene.draw(pen, game.morning, game.guide, game.offer?.opening())
+    scene.advance(game.season.morning, shot(), seconds)
+    scene.draw(pen, game.season.morning, game.guide, game.offer?.opening())
   }
 }
 
 fn shot() -> Shot {
   if game.phase == :title { return :portrait }
-  if game.morning.is_flying() { :chase(game.flight) } else { :aftermath }
+  if game.season.morning.is_flying() { :chase(game.flight) } else { :aftermath }
 }
 
 pub view Stage() {

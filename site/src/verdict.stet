@@ -14,7 +14,7 @@ pub view Verdict(landing: Landing) {
     </header>
     <p>{words.story(landing)}</p>
     if words.meal(landing) is some(meal) { <small>{meal}</small> }
-    if words.wariness(landing, game.morning.is_over()) is some(warning) {
+    if words.wariness(landing, game.season.morning.is_over()) is some(warning) {
       <small class="wary">{warning}</small>
     }
     if landing.contact is some(contact) {
@@ -36,7 +36,7 @@ pub view Verdict(landing: Landing) {
       </dl>
     }
     <button class="primary" autofocus on.click={game.go_on()}>
-      if game.morning.is_over() { "See the morning" } else { "Come round again" }
+      if game.season.morning.is_over() { "See the morning" } else { "Come round again" }
     </button>
   </section>
 }

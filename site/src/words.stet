@@ -1,4 +1,4 @@
-// What the page says about a swoop.
+// What the page says about a swoop and a morning.
 import ./rules/bank { Clay, foothold_near }
 import ./rules/flight { Wings }
 import ./rules/flock { Flock }
@@ -6,6 +6,7 @@ import ./rules/forecast { Prospect }
 import ./rules/judging { Speed }
 import ./rules/landing { Landing, Offer, is_wary_after }
 import ./rules/lick { Lick }
+import ./rules/season { Season, mornings_a_season }
 import ./rules/vector { Vector }
 
 pub fn speed_text(speed: Speed) -> Text { "{speed / 10}.{speed % 10} m/s" }
@@ -99,4 +100,10 @@ pub fn wariness(landing: Landing, is_last: Bool) -> Str? {
     (false, true) => "This ledge is now wary for the rest of the morning."
     (false, false) => none
   }
+}
+
+pub fn need(season: Season) -> Text {
+  shortfall = season.need() - season.morning.grams()
+  verdict: Text = if shortfall > 0 { "She fell {shortfall} g short." } else { "She ate enough." }
+  "{verdict} Morning {season.morning_number()} of {mornings_a_season} needed {season.need()} g."
 }
