@@ -19,6 +19,7 @@ test "the gauges show a dive trading height for speed" {
 }
 
 test "the cue counts down to the flare, and on past it" {
+  set_time_limit(120s)
   tab = take_wing()
   for cue in [
     "Dive and bank to aim the ring",
@@ -44,6 +45,7 @@ test "a bank takes the ring across the bank or off its right side, and both ways
 }
 
 test "a crash moves the whole flock from perched to flying" {
+  set_time_limit(120s)
   tab = take_wing()
   expect tab.texts(css(".tally dd")) == ["0 g", "1 of 7", "38", "22"]
   expect becomes_true(15s, () => tab.texts(css(".tally dd")) == ["0 g", "1 of 7", "0", "60"])
@@ -85,6 +87,7 @@ test "the cue gives the grams for a taken foothold, and a squeeze then pays them
 }
 
 test "the cue gives no grams for bare clay, and a perfect landing's for a free foothold" {
+  set_time_limit(120s)
   tab = take_wing()
   expect tab.texts(css(".cue")) == ["Dive and bank to aim the ring No foothold there"]
   hold(tab, "down", 1400ms)

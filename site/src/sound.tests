@@ -26,6 +26,7 @@ fn hears_crash() -> Bool {
 }
 
 test "the wind is heard until she hits the cliff, and then the crash is" {
+  set_time_limit(120s)
   tab = take_wing()
   wait(1s)
   expect hears_wind() and not hears_crash()

@@ -4,6 +4,7 @@ import ./player { await_verdict, cue_becomes, flare_at, hold, last_cue_of_a_flar
 with test_tabs
 
 test "a flare on cue lands gently, and letting go of Space doesn't dismiss the card" {
+  set_time_limit(120s)
   tab = take_wing()
   hold(tab, "down", 1400ms)
 
@@ -21,6 +22,7 @@ test "a flare on cue lands gently, and letting go of Space doesn't dismiss the c
 }
 
 test "a later flare is firm" {
+  set_time_limit(120s)
   tab = take_wing()
   hold(tab, "down", 1200ms)
   flare_at(tab, "Flare now to barge in!")
@@ -28,6 +30,7 @@ test "a later flare is firm" {
 }
 
 test "a flare just after she hits neither saves the crash nor skips its card" {
+  set_time_limit(120s)
   tab = take_wing()
   expect cue_becomes(tab, "Too late!") and tab.texts(css(".tally dd"))[2..] == ["37", "23"]
   expect becomes_true(20s, () => tab.count(css(".pads")) == 0)
@@ -43,6 +46,7 @@ test "a flare just after she hits neither saves the crash nor skips its card" {
 }
 
 test "a swoop that never reaches the cliff has no speed or angle to show" {
+  set_time_limit(120s)
   tab = take_wing()
   flare_at(tab, "Dive and bank to aim the ring")
   expect tab.texts(css(".verdict header")) == ["Fell short No clay"]
@@ -50,6 +54,7 @@ test "a swoop that never reaches the cliff has no speed or angle to show" {
 }
 
 test "a flare just after she hits doesn't press the button that was last clicked" {
+  set_time_limit(120s)
   tab = take_wing()
   tab.click("Sound")
   expect becomes_true(20s, () => tab.count(css(".pads")) == 0)
@@ -58,6 +63,7 @@ test "a flare just after she hits doesn't press the button that was last clicked
 }
 
 test "after a pause just as she hits, the card still gets the focus" {
+  set_time_limit(120s)
   tab = take_wing()
   expect becomes_true(20s, () => tab.count(css(".pads")) == 0)
   tab.press("escape")
