@@ -187,17 +187,22 @@ pub fn land(
   before = copy flock
   outcome = arrive(edit flock, contact, hit)
   var landing = Landing { outcome, contact, foothold: flock.perches[player] }
-  if landing.foothold is some(at) {
-    landing.was_wary = is_wary_after(earlier, at.ledge)
-    landing.meal = lick.eat(at, outcome.bites_if(landing.was_wary))
-  }
-
   for bird, perch in before.perches {
     if perch is none or flock.perches[bird] == perch { continue }
     if flock.perches[bird] is none { landing.flown += 1 } else { landing.bumped += 1 }
   }
 
-  landing
+  landing.fed(edit lick, earlier)
+}
+
+// The same landing, with the meal that it takes from the bank.
+pub fn Landing.fed(self, edit lick: Lick, earlier: [Landing]) -> Landing {
+  claim result == Landing { ..self, was_wary: result.was_wary, meal: result.meal }
+  claim is_fair_meal(old lick, lick, earlier, result)
+
+  at = @foothold else return Landing { ..self, was_wary: false, meal: Meal {} }
+  was_wary = is_wary_after(earlier, at.ledge)
+  Landing { ..self, was_wary, meal: lick.eat(at, @outcome.bites_if(was_wary)) }
 }
 
 fn arrive(edit flock: Flock, contact: Contact, hit: Foothold?) -> Outcome {

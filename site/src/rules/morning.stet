@@ -21,8 +21,17 @@ const ticks_of_alarm = 240
 const first_crowd = 38
 const newcomers_a_swoop = 2
 
-// A swoop that's over, with the path that the replay draws.
-pub data Visit { landing: Landing, path: List<Flight> }
+pub table Side | sign: F64 {
+  left         | -1.0
+  right        | 1.0
+}
+
+// A swoop that's over, with the path that the replay draws, and the steering that a save keeps.
+pub data Visit { landing: Landing, path: List<Flight>, steering: List<Controls> = [] }
+
+fn Visit.new(swoop: Swoop, landing: Landing) -> Visit {
+  Visit { landing, path: swoop.path, steering: swoop.steering }
+}
 
 pub type Morning {
   pub readonly flock: Flock,
@@ -58,23 +67,65 @@ pub fn Morning.new(seed: Int, lick: Lick) -> Morning {
   claim result.flock.perched_count() == 38 and result.lick == lick
 
   var rng = random.new(seed), flock = Flock()
-  while flock.perched_count() < first_crowd {
-    invariant flock.expected_count() <= first_crowd
-    invariant flock.perches[player] is none and flock.approaches[player] is none
-
-    flock.fly_in()
-    if flock.expected_count() < first_crowd { bustle.drop_in(edit flock, lick, edit rng) }
-  }
-
-  swoop = set_out(0, edit rng)
+  seat(edit flock, first_crowd, lick, edit rng)
+  swoop = set_out(0, either_side(edit rng))
   Morning { flock, lick, swoop, rng }
 }
 
+// Takes a morning up again after the swoops that have ended, with the neighbors seated afresh.
+// `side` is where the next swoop starts, if it had begun.
+pub fn Morning.resume(seed: Int, lick: Lick, ended: [(Swoop, Landing)], side: Side?) -> Morning {
+  proved require ended.size <= swoops_a_morning
+  proved require ended.all(((swoop, _)) => swoop.ending() is not none)
+  claim result.lick == lick and result.landings() == ended.map(((_, landing)) => landing)
+
+  visits = ended.map(((swoop, landing)) => Visit(swoop, landing))
+  var rng = random.new(seed), flock = Flock()
+  if ended.size == swoops_a_morning {
+    (swoop, landing) = ended[ended.size - 1]
+    if landing.foothold is some(foothold) { flock.settle(player, foothold) }
+    seat(edit flock, crowd_on(ended.size), lick, edit rng)
+    return Morning { flock, lick, swoop, visits, rng }
+  }
+
+  // A crash's flush and its alarm are among the effects that stay.
+  has_crashed = visits.last()?.landing.outcome == :crashed
+  if not has_crashed { seat(edit flock, crowd_on(ended.size + 1), lick, edit rng) }
+  drawn = either_side(edit rng)
+  swoop = set_out(ended.size, side else drawn)
+  Morning { flock, lick, swoop, visits, rng, calm_at: if has_crashed { ticks_of_alarm } else { 0 } }
+}
+
+fn crowd_on(swoop_number: Int) -> Int {
+  proved require 0 <= swoop_number <= swoops_a_morning
+
+  first_crowd + newcomers_a_swoop * (swoop_number - 1)
+}
+
+// Neighbors fly in until that many birds are perched.
+fn seat(edit flock: Flock, crowd: Int, lick: Lick, edit rng: Rng) {
+  proved require flock.expected_count() <= crowd, flock.approaches[player] is none
+  claim flock.perched_count() == crowd and flock.expected_count() == crowd
+  claim flock.perches[player] == old flock.perches[player] and flock.approaches[player] is none
+
+  while flock.perched_count() < crowd {
+    invariant flock.expected_count() <= crowd
+    invariant flock.perches[player] == old flock.perches[player]
+      and flock.approaches[player] is none
+
+    flock.fly_in()
+    if flock.expected_count() < crowd { bustle.drop_in(edit flock, lick, edit rng) }
+  }
+}
+
+fn either_side(edit rng: Rng) -> Side {
+  if rng.chance(0.5) { :left } else { :right }
+}
+
 // Each swoop starts a little faster, nearer and further off to one side than the one before.
-fn set_out(done: Int, edit rng: Rng) -> Swoop {
+pub fn set_out(done: Int, side: Side) -> Swoop {
   lateness = F64(done)
-  side = if rng.chance(0.5) { -1.0 } else { 1.0 }
-  position = Vector { x: side * (1.5 + 0.7 * lateness), y: 12.5, z: lateness - 52.0 }
+  position = Vector { x: side.sign * (1.5 + 0.7 * lateness), y: 12.5, z: lateness - 52.0 }
   Swoop(Flight { position, speed: 9.0 + 0.3 * lateness })
 }
 
@@ -119,7 +170,7 @@ pub fn Morning.tick_flock(edit self) {
   if @ticks < @calm_at { return }
   if @ticks % ticks_between_shuffles == 0 { bustle.shuffle(edit @flock, @lick, edit @rng) }
   @flock.fly_in()
-  if @flock.expected_count() < first_crowd + newcomers_a_swoop * (@swoop_number() - 1) {
+  if @flock.expected_count() < crowd_on(@swoop_number()) {
     bustle.drop_in(edit @flock, @lick, edit @rng)
   }
 }
@@ -133,7 +184,11 @@ pub fn Morning.tick_player(edit self, controls: Controls) -> Landing? {
   claim @visits.size == old @visits.size + (if result is none { 0 } else { 1 })
   claim every i in 0..(old @visits.size) { identical(@visits[i], old @visits[i]) }
   claim if result is some(landing) {
-    identical(@visits[@visits.size - 1], Visit { landing, path: @swoop.path })
+    identical(@visits[@visits.size - 1], Visit {
+      landing,
+      path: @swoop.path,
+      steering: @swoop.steering,
+    })
   }
 
   claim @grams() == old @grams() + (result?.grams() else 0)
@@ -188,7 +243,7 @@ pub fn Morning.tick_player(edit self, controls: Controls) -> Landing? {
     @calm_at = @ticks.checked_add(ticks_of_alarm) else panic("no morning lasts 2^63 ticks")
   }
 
-  @visits.push(Visit { landing, path: @swoop.path })
+  @visits.push(Visit(@swoop, landing))
   landing
 }
 
@@ -223,5 +278,5 @@ pub fn Morning.come_round(edit self) {
 
   if @is_flying() or @is_over() { return }
   @flock.take_off(player)
-  @swoop = set_out(@visits.size, edit @rng)
+  @swoop = set_out(@visits.size, either_side(edit @rng))
 }

@@ -158,3 +158,17 @@ test "the ledges keep stirring as the morning ticks by" {
   // That was a minute, in which 200 birds had a turn, and most of them were hemmed in or flying.
   expect 10 < steps < 60
 }
+
+test "a morning that's taken up again has that swoop's crowd, unless she has just crashed" {
+  var morning = Morning(5, uneaten), ended = List<(Swoop, Landing)>(), crowds = List<Int>()
+  for wings in [Wings.diving, :diving, :gliding, :diving, :diving, :diving, :diving] {
+    landing = finish_alone(edit morning, _ => Controls { wings })
+    ended.push((morning.swoop, landing))
+    morning.come_round()
+    resumed = Morning.resume(9, uneaten, ended, :left)
+    expect resumed.visits == morning.visits and resumed.is_flying() == morning.is_flying()
+    crowds.push(resumed.flock.perched_count())
+  }
+
+  expect crowds == [40, 42, 0, 46, 48, 50, 50]
+}

@@ -3,7 +3,7 @@ import ./bank { Foothold }
 import ./flight { Controls }
 import ./landing { Landing, bites_taken }
 import ./lick { Lick, Seam }
-import ./morning { Morning }
+import ./morning { Morning, swoops_a_morning }
 
 must only panic explicitly
 
@@ -49,6 +49,38 @@ pub fn Season.new(seams: [Seam; 8], seed: Int) -> Season {
   claim result.morning.lick == Lick(seams)
 
   Season { morning: Morning(seed, Lick(seams)) }
+}
+
+// Takes a season up again, unless its mornings couldn't have led to this one, with this clay.
+pub fn Season.resume(past: List<List<Landing>>, morning: Morning) -> Season? {
+  claim if result is some(season) { season.past == past and identical(season.morning, morning) }
+
+  if past.size >= mornings_a_season { return none }
+  var lick = Lick(morning.lick.veins.map(vein => vein.seam))
+  for index, landings in past {
+    if landings.size != swoops_a_morning or grams_of(landings) < need_on(index + 1) { return none }
+    lick = (try left_by(landings, lick)).after_a_night()
+  }
+
+  if left_by(morning.landings(), lick) != morning.lick { return none }
+  Season { past, morning }
+}
+
+// The clay that a morning's landings leave, unless one of them has a meal that wasn't its due.
+fn left_by(landings: [Landing], take at_dawn: Lick) -> Lick? {
+  claim if result is some(left) {
+    every at: Foothold {
+      left.own_clay(at) == at_dawn.own_clay(at)
+        and left.bites_left(at) == at_dawn.bites_left(at) - bites_eaten(landings, at)
+    }
+  }
+
+  var lick = at_dawn
+  for index, landing in landings {
+    if landing.fed(edit lick, landings[..index]) != landing { return none }
+  }
+
+  lick
 }
 
 // With no landings yet, no ledge is wary.

@@ -80,3 +80,12 @@ test "a pilot who waits for her gaps can win a season, and there's no sixth morn
   expect needs == [40, 80, 120, 140, 160] and season.fate() == :won
   expect season.morning_number() == 5
 }
+
+test "a season isn't taken up again with a past that doesn't account for its clay" {
+  var season = Season(usual_seams, 1)
+  eat_at_least(edit season, 40)
+  season.pass_night(2)
+  expect Season.resume(season.past, season.morning) is not none
+  expect Season.resume([], season.morning) is none
+  expect Season.resume(season.past, Morning(1, uneaten)) is none
+}

@@ -10,8 +10,9 @@ const skimming_height = 0.15
 
 pub type Ending = touched | splashed | stalled
 
-// `path` has her flight at each tick so far.
-pub type Swoop { pub readonly path: List<Flight> }
+// `path` has her flight at each tick so far, and `steering` has the controls that led from each to
+// the next.
+pub type Swoop { pub readonly path: List<Flight>, pub readonly steering: List<Controls> = [] }
   claim @path.size > 0
   // The path stops at first contact, so whatever is judged from its end is judged from that moment.
   claim every tick in 0..@path.size - 1 { not (@path[tick].position.z >= 0.0) }
@@ -31,9 +32,12 @@ pub fn Swoop.tick(edit self, controls: Controls) {
   claim if old @ending() is not none { identical(self, old self) }
   claim if old @ending() is none {
     identical(@path, old @path + [ticked(old @flight(), controls)])
+      and @steering == old @steering + [controls]
   }
 
-  if @ending() is none { @path.push(ticked(@flight(), controls)) }
+  if @ending() is not none { return }
+  @path.push(ticked(@flight(), controls))
+  @steering.push(controls)
 }
 
 pub fn ending_of(flight: Flight) -> Ending? {
