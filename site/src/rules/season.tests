@@ -1,16 +1,20 @@
 import ./bank { footholds }
 import ./flight { Flight }
+import ./judging { Contact }
+import ./landing { Outcome }
 import ./lick { uneaten, usual_seams }
 import ./pilot { steer }
+import ./swoop { Swoop }
 import ./vector { Vector }
 
-pub type Plan = crash | splash | stall | barge(Foothold) | settle(Foothold)
+pub type Plan = crash | splash | stall | slip | barge(Foothold) | settle(Foothold)
 
 fn Plan.controls(self, flight: Flight) -> Controls {
   match self {
     :crash => Controls {}
     :splash => Controls { wings: :diving }
     :stall => Controls { wings: :flaring }
+    :slip => steer(flight, Vector { x: 3.0, y: 5.0 }, :gentle)
     :barge(at) => steer(flight, at.position() + Vector { y: 0.4 }, :firm)
     :settle(at) => steer(flight, at.position(), :gentle)
   }
@@ -88,4 +92,48 @@ test "a season isn't taken up again with a past that doesn't account for its cla
   expect Season.resume(season.past, season.morning) is not none
   expect Season.resume([], season.morning) is none
   expect Season.resume(season.past, Morning(1, uneaten)) is none
+}
+
+// Finds a landing that pays just that much, and upsets nobody.
+fn landing_worth(grams: Int, edit lick: Lick) -> Landing {
+  if grams == 0 { return Landing { outcome: :splashed } }
+  for (outcome, speed) in [(Outcome.perfect, 20), (Outcome.gentle, 30), (Outcome.firm, 50)] {
+    foothold =
+      footholds.first_where(at => lick.meal(at, outcome.bites).grams() == grams) else continue
+    return Landing { outcome, foothold, contact: Contact { speed, angle: 11 } }.fed(edit lick, [])
+  }
+
+  panic("no foothold pays that")
+}
+
+// A season at the end of the last of these mornings, each of which lists the grams of its meals.
+pub fn season_of(mornings: [List<Int>]) -> Season {
+  var lick = uneaten, past = List<List<Landing>>()
+  for meals in mornings {
+    lick = lick.after_a_night()
+    past.push(List.filled_by(7, swoop => landing_worth(meals.get(swoop) else 0, edit lick)))
+  }
+
+  today = past.pop() else panic("a season has a morning")
+  ended = today.map(landing => (Swoop(Flight { position: Vector {}, speed: 2.0 }), landing))
+  Season.resume(past, Morning.resume(1, lick, ended, none)) else panic("it's impossible")
+}
+
+fn summed_up(season: Season) -> Text {
+  "{season.scores().map(n => "{n}").join(" ")} {season.fate()?.name else "open"} {season.grams()}"
+}
+
+test "a gram short loses the season, whatever the surplus before, and just enough wins it" {
+  expect summed_up(season_of([[36, 4], [48, 18, 9, 4]])) == "40 79 lost 119"
+  expect summed_up(season_of([[48, 48, 48, 48, 8], [48, 18, 9, 4]])) == "200 79 lost 279"
+
+  enough: List<List<Int>> = [
+    [36, 4],
+    [48, 24, 8],
+    [24, 24, 24, 24, 24],
+    [48, 48, 36, 8],
+    [48, 48, 24, 24, 16],
+  ]
+  expect summed_up(season_of(enough[..4])) == "40 80 120 140 open 380"
+  expect summed_up(season_of(enough)) == "40 80 120 140 160 won 540"
 }

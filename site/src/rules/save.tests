@@ -1,0 +1,90 @@
+import ./bank { Foothold }
+import ./lick { Seam, usual_seams }
+import ./season { Plan, fly, season_of }
+
+fn read(text: Str) -> Season? { (try json.try_decode<Save>(text)).restored(77) }
+fn reloaded(season: Season) -> Season { read(json.encode(Save(season))) else panic("it's refused") }
+
+const seam = Foothold { ledge: 5, step: 2 }
+
+// She's on the second swoop of the second morning, after a barge.
+pub fn after_a_barge() -> Season {
+  var season = season_of([[36, 4]])
+  season.pass_night(1)
+  fly(edit season, :barge(seam))
+  season.come_round()
+  season
+}
+
+test "a reload in flight keeps the barge before it, and starts the same swoop again" {
+  var season = after_a_barge()
+  for _ in 0..100 { _ = season.tick_player(Controls {}) }
+  again = reloaded(season)
+  morning = again.morning
+  expect (again.morning_number(), morning.swoop_number(), morning.grams()) == (2, 2, 16)
+  expect morning.swoop.path == season.morning.swoop.path[..1]
+  expect morning.lick == season.morning.lick and morning.lick.bites_left(seam) == 8
+  expect morning.is_wary(5) and not morning.is_wary(4)
+}
+
+test "reloads on either side of a night leave it restoring 4 bites just once" {
+  var season = Season(usual_seams, 1)
+  for _ in 0..7 { fly(edit season, :barge(seam)) }
+  season = reloaded(reloaded(season))
+  expect season.morning.is_over() and season.morning.lick.bites_left(seam) == 0
+  season.pass_night(2)
+  expect reloaded(reloaded(season)).morning.lick.bites_left(seam) == 4
+}
+
+test "whatever she does, a reload after each swoop keeps the clay, the landings and the paths" (
+  seams: [Seam; 8],
+  seed: u8,
+  plans: [Plan; 7],
+) {
+  set_time_limit(120s)
+  var season = Season(seams, seed)
+  for plan in plans {
+    fly(edit season, plan)
+    again = reloaded(season)
+    expect again.morning.visits == season.morning.visits
+    expect again.morning.lick == season.morning.lick
+    season = again
+  }
+}
+
+test "a save that's cut short, or has 13 bites on a foothold, can't be read" {
+  text = json.encode(Save(after_a_barge()))
+  expect read(text) is not none
+  for size in 0..text.size by 7 { expect read(text.first_bytes(size)) is none }
+  for (from, to) in [
+    (`"left":12`, `"left":13`),
+    (`"left":12`, `"left":-1`),
+    (`"seam":1`, `"seam":0`),
+    (`"veins":[`, `"veins":[{"seam":1,"left":12,"middle":12,"right":12},`),
+  ] {
+    expect read(text.replace(from, to)) is none
+  }
+}
+
+fn is_refused(true_save: Save, forge: fn(edit Save)) -> Bool {
+  var forged = copy true_save
+  forge(edit forged)
+  forged.restored(1) is none
+}
+
+test "a save whose parts don't agree is impossible" {
+  save = Save(after_a_barge())
+  expect not is_refused(save, _ => {})
+  expect is_refused(save, it => it.lick.veins[5].middle = 9)
+  expect is_refused(save, it => it.lick.veins[7].left = 11)
+  expect is_refused(save, it => it.lick.veins[5].seam = 4)
+  expect is_refused(save, it => it.past[0].truncate(6))
+  expect is_refused(save, it => it.past[0][1] = Landing { outcome: :splashed })
+  expect is_refused(save, it => it.past[0][1].meal.earth_bites = 12)
+  expect is_refused(save, it => it.past[0][0].contact = none)
+  expect is_refused(save, it => it.swoops[0].landing.bumped = 7)
+  expect is_refused(save, it => it.swoops[0].landing.was_wary = true)
+  expect is_refused(save, it => it.swoops[0].moves.truncate(50))
+  expect is_refused(save, it => it.swoops[0].moves.push(0))
+  expect is_refused(save, it => it.swoops = List.filled(8, save.swoops[0]))
+}
