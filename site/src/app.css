@@ -12,7 +12,8 @@ h1 small { display: block; color: var(--gold); font-size: 0.4em; font-style: ita
   .title { inset: var(--edge) 0 auto; font-size: 0.9rem; margin-inline: auto }
 }
 
-.title .primary { flex: 1 }
+.title .row { justify-content: center }
+.title .primary { flex: 1 0 auto }
 .title .ghost { min-height: 2.9rem; border-radius: 2rem; font-size: 1rem }
 
 .tools { position: absolute; top: var(--edge); right: var(--edge); display: flex; gap: 0.4rem }
@@ -30,4 +31,5 @@ h1 small { display: block; color: var(--gold); font-size: 0.4em; font-style: ita
 /* On a phone that's on its side, the title spreads out. */
 @media (max-height: 26rem) and (orientation: landscape) {
   .title { bottom: var(--edge); left: var(--edge); gap: 0.4rem; width: 28rem; font-size: 0.85rem }
+  .title :is(.primary, .ghost) { padding-inline: 0.6rem; font-size: 0.95rem }
 }

@@ -93,7 +93,14 @@ view Title() {
       <p>"Your best morning is {best.grams} g of clay."</p>
     }
     <div class="row">
-      <button class="primary" autofocus on.click={game.start()}>"Take wing"</button>
+      if game.kept is some(season) {
+        <button class="primary" autofocus on.click={game.continue_season()}>
+          "Continue morning {season.morning_number()}"
+        </button>
+        <button class="ghost" on.click={game.start_over()}>"New season"</button>
+      } else {
+        <button class="primary" autofocus on.click={game.start_over()}>"Take wing"</button>
+      }
       <button class="ghost" on.click={game.pause()}>"How to land"</button>
     </div>
   </section>

@@ -1,5 +1,7 @@
+import json
 import test_tabs { BrowserTab, css, open_tab, role, wait }
-import ./player { await_verdict, flare_at, hold, phones, splash, take_wing }
+import ./player { await_verdict, flare_at, hold, open_with, phones, splash, take_wing }
+import ./rules/save { Save, after_a_barge }
 
 with test_tabs
 
@@ -87,8 +89,8 @@ fn expect_panel_to_fit_phones(tab: BrowserTab) {
 }
 
 test "on a phone, either way up, all of the title shows" {
-  tab = open_tab("/")
-  tab.store(:local, "best", `{"grams":90}`)
+  tab = open_with(each("", json.encode(Save(after_a_barge()))))
+  tab.store(:local, "best", each(`{"grams":90}`, `{"grams":190,"season_grams":640}`))
   expect_panel_to_fit_phones(tab)
 }
 

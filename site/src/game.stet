@@ -1,9 +1,11 @@
 // The state of the game, and the clock that moves it on.
+import storage
 import ./best
 import ./controls
 import ./preferences
 import ./rules/forecast { Forecast, forecast }
 import ./rules/landing { Landing, Offer }
+import ./rules/save { Save }
 import ./rules/season { Season }
 import ./rules/swoop { tick_seconds, ticked }
 import ./sound { Speakers }
@@ -15,7 +17,12 @@ pub type Phase = title | playing | review
 
 pub var phase = Phase.title
 pub var is_paused = false
-pub var season = new_season()
+
+live saved = storage.slot<Save?>("season", none)
+
+// The season that the title offers to continue, as it was saved.
+pub var kept: Season? = read_save()
+pub var season = @kept else new_season()
 
 // Frames and ticks don't line up, so this much of a tick is carried over to the next frame.
 var spare_ticks = 0.0
@@ -43,21 +50,26 @@ pub live offer: Offer? = if @guide is some(ahead) {
   none
 }
 
-pub live awaits_verdict =
-  not @season.morning.is_flying() and @ticks_since_landing < ticks_before_verdict
+live has_landed = @phase == :playing and not @season.morning.is_flying()
+
+pub live awaits_verdict = @has_landed and @ticks_since_landing < ticks_before_verdict
 
 // How her swoop was judged, from a moment after it ends until she comes round again.
-pub live landing: Landing? = if @season.morning.is_flying() or @awaits_verdict {
-  none
-} else {
+pub live landing: Landing? = if @has_landed and not @awaits_verdict {
   @season.morning.visits.last()?.landing
+} else {
+  none
 }
 
 fn new_seed() -> Int { Random.below(1_000_000_000) }
 fn new_season() -> Season { Season([2, 3, 4, 5, 1, 2, 3, 4], new_seed()) }
 
-pub fn start() {
+fn read_save() -> Season? { (try @saved.value).restored(new_seed()) }
+fn save() { @saved.set(Save(@season)) }
+
+fn start() {
   Speakers.wake()
+  save()
   @phase = :playing
 }
 
@@ -66,8 +78,20 @@ pub fn start_over() {
   start()
 }
 
+pub fn continue_season() {
+  @season = @kept else return
+  if not @season.morning.is_over() { return start() }
+  best.record(@season)
+  @phase = :review
+}
+
 pub fn go_on() {
-  if @season.morning.is_over() { @phase = :review } else { @season.come_round() }
+  if @season.morning.is_over() {
+    @phase = :review
+  } else {
+    @season.come_round()
+    save()
+  }
 }
 
 pub fn pass_night() {
@@ -115,4 +139,5 @@ fn end_swoop(ended: Landing) {
   Speakers.play(ended)
   controls.release_all()
   if @season.morning.is_over() { best.record(@season) }
+  save()
 }

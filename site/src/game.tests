@@ -1,5 +1,7 @@
+import json
 import test_tabs { becomes_true, css, wait }
-import ./player { await_verdict, take_wing }
+import ./player { await_verdict, hold, open_with, reload_and_continue, splash, take_up, take_wing }
+import ./rules/save { after_a_barge }
 
 with test_tabs
 
@@ -25,4 +27,74 @@ test "the flock comes back while the verdict of a crash still shows" {
   await_verdict(tab)
   expect tab.texts(css(".tally dd")) == ["0 g", "1 of 7", "0", "60"]
   expect becomes_true(15s, () => tab.texts(css(".tally dd")) == ["0 g", "1 of 7", "38", "22"])
+}
+
+test "a reload in flight keeps the swoop before it, and the morning's replay has all seven" {
+  set_time_limit(120s)
+  tab = take_up(after_a_barge())
+  hold(tab, "down", 1s)
+  reload_and_continue(tab, morning: 2)
+  expect tab.texts(css(".tally :is(p, dd)"))
+    == ["Morning 2 of 5 · Needs 80 g", "16 g", "2 of 7", "40", "20"]
+  expect tab.texts(css(".gauges dd")) == ["9.3 m/s", "12.5 m"]
+  expect tab.stored(:local, "season") == json.encode(Save(after_a_barge()))
+
+  splash(tab, 6)
+  expect tab.texts(css(".review > section tbody td:last-child"))
+    == ["16 g"] + List<Text>.filled(6, "0 g")
+}
+
+test "a reload just after a crash, before its card shows, doesn't undo it" {
+  set_time_limit(120s)
+  tab = take_wing()
+  expect becomes_true(20s, () => tab.count(css(".pads")) == 0) and tab.count(css(".verdict")) == 0
+  reload_and_continue(tab)
+  hold(tab, "down", 1400ms)
+  wait(1s)
+  expect tab.texts(css(".tally dd")) == ["0 g", "2 of 7", "0", "60"]
+  expect tab.has_text(css(".cue"), "Free, wary:")
+}
+
+test "a new season replaces the saved one, and opens with 38 perched after any wait at the title" {
+  set_time_limit(120s)
+  tab = open_with(json.encode(Save(after_a_barge())))
+  wait(10s)
+  tab.click("New season")
+  opening: List<Text> = ["Morning 1 of 5 · Needs 40 g", "0 g", "1 of 7", "38", "22"]
+  expect tab.texts(css(".tally :is(p, dd)")) == opening
+  reload_and_continue(tab)
+  expect tab.texts(css(".tally :is(p, dd)")) == opening
+}
+
+test "a damaged save gives way to a new season, and spares an old best morning and the mute" {
+  text = json.encode(Save(after_a_barge()))
+  tab = open_with(
+    each(
+      text.first_bytes(900),
+      text.replace(`"middle":8`, `"middle":13`),
+      text.replace(`"middle":8`, `"middle":9`),
+    )
+  )
+  tab.store(:local, "best", `{"grams":112}`)
+  tab.store(:local, "preferences", `{"shows_guide":true,"has_sound":false}`)
+  tab.reload()
+  expect tab.texts(css(".title button")) == ["Take wing", "How to land"]
+  expect tab.is_visible("Your best morning is 112 g of clay.")
+  tab.click("Take wing")
+  expect tab.is_visible("Morning 1 of 5 · Needs 40 g")
+  expect tab.attribute("Sound", "aria-pressed") == "false"
+  expect tab.stored(:local, "best") == `{"grams":112}`
+}
+
+test "with storage full, play goes on under the notice, and is all saved once there's room" {
+  set_time_limit(120s)
+  tab = take_wing()
+  tab.set_storage_full(true)
+  splash(tab, 1)
+  expect tab.is_visible("Your changes couldn't be saved on this device.")
+    and tab.is_visible("2 of 7")
+  tab.set_storage_full(false)
+  splash(tab, 1)
+  reload_and_continue(tab)
+  expect tab.is_visible("3 of 7")
 }

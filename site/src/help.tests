@@ -1,5 +1,5 @@
 import test_tabs { css, role, wait }
-import ./player { take_wing }
+import ./player { reload_and_continue, take_wing }
 
 with test_tabs
 
@@ -47,8 +47,7 @@ test "the guide can be turned off, and stays off after a reload" {
   tab = take_wing()
   tab.press("escape")
   tab.click("Show the ring and cues")
-  tab.reload()
-  tab.click("Take wing")
+  reload_and_continue(tab)
   expect tab.count(css(".cue")) == 0
   tab.press("g")
   expect tab.count(css(".cue")) == 1

@@ -1,5 +1,9 @@
 // What a player does at the page, for the page tests to share.
+import json
 import test_tabs { BrowserTab, becomes_true, css, open_blank_tab, wait }
+import ./rules/lick { uneaten }
+import ./rules/save { Save }
+import ./rules/season { Season }
 
 pub const phones = [
   (720, 340), (568, 280), (780, 280), (844, 390), (740, 360), (667, 375), (320, 568), (340, 600),
@@ -7,13 +11,32 @@ pub const phones = [
 ]
 
 // A small window and a low frame rate keep the tests quick.
-pub fn take_wing() -> BrowserTab {
+pub fn open_with(save: Str) -> BrowserTab {
   tab = open_blank_tab()
   tab.resize(390, 700)
+  tab.store(:local, "season", save)
   tab.visit("/")
   tab.set_frame_rate(10)
-  tab.click("Take wing")
   tab
+}
+
+pub fn take_up(season: Season) -> BrowserTab {
+  tab = open_with(json.encode(Save(season)))
+  tab.click("Continue morning {season.morning_number()}")
+  tab
+}
+
+// Starts a season whose seams the tests know, from the right of the middle.
+pub fn take_wing() -> BrowserTab {
+  tab = open_with(json.encode(Save { lick: uneaten, past: [], swoops: [], side: :right }))
+  tab.click("Continue morning 1")
+  tab
+}
+
+pub fn reload_and_continue(tab: BrowserTab, morning: Int = 1) {
+  tab.reload()
+  tab.set_frame_rate(10)
+  tab.click("Continue morning {morning}")
 }
 
 pub fn cue_becomes(tab: BrowserTab, cue: Str) -> Bool {

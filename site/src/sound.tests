@@ -1,6 +1,6 @@
 import random
 import test_tabs { wait }
-import ./player { await_verdict, hold, take_wing }
+import ./player { await_verdict, hold, reload_and_continue, take_wing }
 
 type FakeSpeakers {}
 
@@ -71,8 +71,7 @@ test "a crash isn't heard, whether the sound was muted on an earlier visit or af
   tab.press("m")
   expect not hears_crash()
 
-  tab.reload()
-  tab.click("Take wing")
+  reload_and_continue(tab)
   expect not hears_wind()
   await_verdict(tab)
   expect not hears_crash()

@@ -43,6 +43,9 @@ pub fn Scene.new(morning: Morning) -> Scene? {
 }
 
 pub fn Scene.advance(edit self, morning: Morning, shot: Shot, seconds: F64) {
+  // The birds behind the title aren't seated as those of the morning that follows it are.
+  if @shot is :portrait and shot is not :portrait { @crowd = Crowd(morning.flock) }
+
   @shot = shot
   @clock += seconds
   @crowd.follow(morning.flock, @clock, seconds)
