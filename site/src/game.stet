@@ -5,6 +5,7 @@ import ./controls
 import ./preferences
 import ./rules/forecast { Forecast, forecast }
 import ./rules/landing { Landing, Offer }
+import ./rules/lick { draw_seams }
 import ./rules/save { Save }
 import ./rules/season { Season }
 import ./rules/swoop { tick_seconds, ticked }
@@ -62,7 +63,7 @@ pub live landing: Landing? = if @has_landed and not @awaits_verdict {
 }
 
 fn new_seed() -> Int { Random.below(1_000_000_000) }
-fn new_season() -> Season { Season([2, 3, 4, 5, 1, 2, 3, 4], new_seed()) }
+fn new_season() -> Season { Season(draw_seams(new_seed()), new_seed()) }
 
 fn read_save() -> Season? { (try @saved.value).restored(new_seed()) }
 fn save() { @saved.set(Save(@season)) }

@@ -98,3 +98,16 @@ test "with storage full, play goes on under the notice, and is all saved once th
   reload_and_continue(tab)
   expect tab.is_visible("3 of 7")
 }
+
+test "each new season has seams of its own, with 12 bites on every white and ochre foothold" {
+  set_time_limit(120s)
+  tab = take_up(after_a_barge())
+  var seen = Set<List<Int>>()
+  for _ in 0..3 {
+    tab.reload()
+    tab.click("New season")
+    veins = json.decode<Save>(tab.stored(:local, "season") else "").lick.veins
+    expect veins.all(vein => (vein.left, vein.middle, vein.right) == (12, 12, 12))
+    expect seen.add(veins.map(vein => Int(vein.seam)))
+  }
+}

@@ -1,4 +1,5 @@
 // The clay in the bank: which kind each foothold has, and how much of it is left.
+import random
 import ./bank { Clay, Foothold, ledge_count, ledge_length }
 
 must only panic explicitly
@@ -30,6 +31,12 @@ pub fn Meal.grams(self) -> Int {
   claim result == @clay_bites * weight + @earth_bites
 
   @clay_bites * @clay.grams_a_bite + @earth_bites * Clay.red.grams_a_bite
+}
+
+pub fn draw_seams(seed: Int) -> [Seam; ledge_count] {
+  var rng = random.new(seed), seams: [Seam; ledge_count] = [1; ledge_count]
+  for edit seam in seams { seam = rng.between(1, ledge_length - 2) }
+  seams
 }
 
 pub fn Lick.new(seams: [Seam]) -> Lick {

@@ -39,3 +39,14 @@ test "overnight, each foothold regains 4 bites of its own clay, up to 12" {
     == ["0 red", "7 ochre", "4 white", "12 ochre", "0 red"]
   expect rested.meal(steps[2], 12).grams() == 24
 }
+
+test "each ledge's seam is drawn by itself, evenly from steps 2 to 6" {
+  draws = List.filled_by(1000, seed => draw_seams(seed))
+  for ledge in 0..ledge_count {
+    for step in 1..=5 {
+      expect 150 < draws.count(seams => seams[ledge] == step) < 250
+    }
+
+    expect 150 < draws.count(seams => seams[ledge] == seams[(ledge + 1) % ledge_count]) < 250
+  }
+}

@@ -1,5 +1,5 @@
 // A whole game: five mornings at one lick, each of which asks more of her than the last.
-import ./bank { Foothold }
+import ./bank { Foothold, ledge_count }
 import ./flight { Controls }
 import ./landing { Landing, bites_taken }
 import ./lick { Lick, Seam }
@@ -44,7 +44,7 @@ spec fn bites_at_dawn(past: [List<Landing>], at: Foothold) -> Int {
 
 pub fn grams_of(landings: [Landing]) -> Int { landings.sum(landing => landing.grams()) }
 
-pub fn Season.new(seams: [Seam; 8], seed: Int) -> Season {
+pub fn Season.new(seams: [Seam; ledge_count], seed: Int) -> Season {
   claim result.past.is_empty() and has_just_opened(result.morning)
   claim result.morning.lick == Lick(seams)
 
