@@ -19,7 +19,7 @@ pub type Phase = title | playing | review
 pub var phase = Phase.title
 pub var is_paused = false
 
-live saved = storage.slot<Save?>("season", none)
+live saved = storage.slot<Save?>("season", none, on.outside_change: follow_other_tab())
 
 // The season that the title offers to continue, as it was saved.
 pub var kept: Season? = read_save()
@@ -67,6 +67,15 @@ fn new_season() -> Season { Season(draw_seams(new_seed()), new_seed()) }
 
 fn read_save() -> Season? { (try @saved.value).restored(new_seed()) }
 fn save() { @saved.set(Save(@season)) }
+
+// Another tab has played on. This one goes back to the title, or its next save would undo that.
+fn follow_other_tab() {
+  @kept = read_save()
+  if @kept is none { return }
+  @phase = :title
+  @is_paused = false
+  controls.release_all()
+}
 
 fn start() {
   Speakers.wake()

@@ -1,5 +1,5 @@
 import json
-import test_tabs { becomes_true, css, wait }
+import test_tabs { becomes_true, css, open_tab, wait }
 import ./player { await_verdict, hold, open_with, reload_and_continue, splash, take_up, take_wing }
 import ./rules/save { after_a_barge }
 
@@ -110,4 +110,20 @@ test "each new season has seams of its own, with 12 bites on every white and och
     expect veins.all(vein => (vein.left, vein.middle, vein.right) == (12, 12, 12))
     expect seen.add(veins.map(vein => Int(vein.seam)))
   }
+}
+
+test "two tabs take turns at one season, and neither undoes the other's swoops" {
+  set_time_limit(120s)
+  first = take_wing()
+  second = open_tab("/")
+  second.resize(390, 700)
+  second.set_frame_rate(10)
+  splash(first, 1)
+  for (tab, other) in [(second, first), (first, second)] {
+    tab.click("Continue morning 1")
+    splash(tab, 1)
+    expect other.count(css(".title")) == 1
+  }
+
+  expect first.is_visible("4 of 7")
 }
