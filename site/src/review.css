@@ -20,5 +20,5 @@ section :global(:is(th, td)) { padding-inline: 0.4rem; background: var(--night);
 
 @media (min-width: 60rem) {
   .review { grid-template: auto 1fr / minmax(0, 1fr) 25rem }
-  .review > :global(.replay) { grid-area: 1 / 1 / 3 }
+  .review > :global(.replay) { position: sticky; top: 0; grid-area: 1 / 1 / 3; max-height: calc(100dvh - 2 * max(var(--edge), 0.8rem)) }
 }

@@ -65,7 +65,11 @@ pub view Review() {
         <button class="primary" on.click={game.pass_night()}>"Fly the next morning"</button>
       }
     </header>
-    <Replay exposures={@exposures} caption="Landing at the Clay Lick · {@grams} g of clay"/>
+    <Replay
+      exposures={@exposures}
+      lick={game.season.morning.lick}
+      caption="Landing at the Clay Lick · {@grams} g of clay"
+    />
     <section>
       <data_table.Table table={@table} label="The morning’s landings" cards={false} cell={Cell}/>
       <p class="muted">"Tick any swoops to replay just those."</p>

@@ -1,6 +1,9 @@
 import test_tabs { BrowserTab, TestColor, css, wait }
-import ./player { fly_a_morning, splash, take_wing }
+import ./player { fly_a_morning, reload_and_continue, splash, take_up, take_wing }
 import ./replay/plate { Plate, shortened }
+import ./rules/bank { Foothold }
+import ./rules/lick { usual_seams }
+import ./rules/season { Season, eat_at_least, fly, season_of }
 import ./rules/vector { Vector }
 
 with test_tabs
@@ -91,4 +94,52 @@ test "the replay is still there after any change to its window's size or sharpne
       expect shows_first_swoop(tab) and tab.color_at(css("#plate"), 30.0, 30.0).a == 255
     }
   }
+}
+
+fn has_white_lump(tab: BrowserTab, at: Foothold) -> Bool {
+  color_at(tab, at.position() + Vector { y: -0.45 }).b > 200
+}
+
+test "a reload comes back to the replay, which shows the clay that's left, and then a night passes" {
+  set_time_limit(120s)
+  eaten = Foothold { ledge: 5, step: 2 }
+  var season = Season(usual_seams, 1)
+  for _ in 0..7 { fly(edit season, :barge(eaten)) }
+  tab = take_up(season)
+  reload_and_continue(tab)
+  tab.resize(1280, 800)
+  wait(300ms)
+  expect tab.is_visible("She ate enough. Morning 1 of 5 needed 40 g.")
+  expect tab.count(css(".finale")) == 0 and tab.count(css("tbody tr")) == 7
+  expect has_white_lump(tab, Foothold { ledge: 7, step: 4 }) and not has_white_lump(tab, eaten)
+  expect tab.stored(:local, "best") == `{"grams":52,"season_grams":0}`
+
+  tab.click("Fly the next morning")
+  reload_and_continue(tab, morning: 2)
+  expect tab.texts(css(".tally :is(p, dd)"))
+    == ["Morning 2 of 5 · Needs 80 g", "0 g", "1 of 7", "38", "22"]
+}
+
+fn about_to_win() -> Season {
+  var season = season_of([[36, 4], [48, 24, 8], [24, 24, 24, 24, 24], [48, 48, 36, 8]])
+  season.pass_night(1)
+  eat_at_least(edit season, 160, swoops: 6)
+  season
+}
+
+test "a season that's won lists its five mornings, and its total is kept beside the best morning" {
+  set_time_limit(120s)
+  tab = take_up(about_to_win())
+  tab.store(:local, "best", `{"grams":200,"season_grams":279}`)
+  splash(tab, 1)
+  expect tab.texts(css(".finale :is(h2, tbody tr, p)")) == [
+    "The season is won, with 560 g in all", "1 40 g 40 g", "2 80 g 80 g", "3 120 g 120 g",
+    "4 140 g 140 g", "5 160 g 180 g", "That’s your best season yet.",
+  ]
+  expect not tab.overflows_horizontally(css(".review, .finale > div"))
+  tab.resize(1280, 800)
+  controls = tab.bounding_box("Save picture")
+  expect controls.y + controls.height <= 800.0
+  tab.reload()
+  expect tab.is_visible("Your best morning is 200 g, and your best season 560 g.")
 }

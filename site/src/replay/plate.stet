@@ -1,11 +1,14 @@
 // Draws the replay: every exposure on one dark plate, where the wing shapes brighten as they
 // overlap.
 import browser
-import ../rules/bank { footholds, spacing }
+import ../rules/bank { footholds, ledge_count }
+import ../rules/lick { Lick }
 import ../rules/vector { Vector }
-import ../scene/brush { Pen }
+import ../scene/brush { Pen, hsl, wobble }
 import ../scene/camera { Point }
+import ../scene/clay
 import ../scene/flier { Stance }
+import ../scene/shelf
 import ../scene/wings { Pose, pose_of }
 import ./exposures { Exposure }
 
@@ -51,8 +54,8 @@ pub fn Plate.project(self, place: Vector) -> Point {
   Point { x: @width * (0.5 + 0.07 * @turn.sin()) + seen.x, y: @height * 0.5 - seen.y }
 }
 
-// Wipes the plate, and sketches the river, the face of the cliff and its ledges.
-pub fn Plate.clear(self, pen: Pen, caption: Str) {
+// Wipes the plate, and draws the river and the cliff, with the clay that the morning left.
+pub fn Plate.clear(self, pen: Pen, lick: Lick, caption: Str) {
   dusk = pen.create_linear_gradient(0, 0, @width, @height)
   dusk.add_color_stop(0, "#060d14")
   dusk.add_color_stop(1, "#14201f")
@@ -61,16 +64,55 @@ pub fn Plate.clear(self, pen: Pen, caption: Str) {
 
   for i in 0..14 {
     @rule(pen, Vector { z: -1.5 * F64(i) }, 7.5, 0.02, "rgb(90 190 200 / 0.16)")
-    @rule(pen, Vector { y: F64(i) + 0.5 }, 7.5, 0.02, "rgb(220 130 80 / 0.24)")
   }
 
-  for foothold in footholds {
-    @rule(pen, foothold.position() - Vector { y: 0.3 }, spacing * 0.42, 0.1, "#a86a45")
-  }
+  @draw_face(pen)
+  @draw_ledges(pen, lick)
 
   pen.font = "italic {(@width / 50.0).clamp(12.0, 20.0).round()}px Georgia, serif"
   pen.fill_style = "#d9cdb4"
   pen.fill_text(caption, 16, @height - 16.0)
+}
+
+// The beds are dark, so that the wing shapes stand out against them.
+fn Plate.draw_face(self, pen: Pen) {
+  for bed in reverse 1..=14 {
+    top = F64(bed)
+    pen.fill_style = hsl(17.0, 42.0, 10.0 + 0.7 * top + 2.5 * wobble(2.1 * top))
+    crest = List.filled_by(33, i => {
+      x = 0.5 * F64(i) - 8.0
+      Vector { x, y: top - 0.4 + 0.2 * wobble(0.6 * x + 2.0 * top) }
+    })
+
+    pen.begin_path()
+    for corner in crest + [Vector { x: 8.0 }, Vector { x: -8.0 }] {
+      at = @project(corner)
+      pen.line_to(at.x, at.y)
+    }
+
+    pen.fill()
+  }
+}
+
+fn Plate.draw_ledges(self, pen: Pen, lick: Lick) {
+  for ledge in 0..ledge_count { @on_face(pen, shelf.middle_of(ledge), () => shelf.paint(pen, ledge)) }
+  for at in footholds {
+    if lick.own_clay(at) == :red { continue }
+    @on_face(pen, at.position(), () => {
+      clay.draw_patch(pen, lick, at)
+      clay.draw_lumps(pen, lick, at)
+    })
+  }
+}
+
+// Draws on the cliff in meters from `origin`. A ledge is too small to need perspective of its own.
+fn Plate.on_face(self, pen: Pen, origin: Vector, draw: fn()) {
+  at = @project(origin)
+  (right, up) = (@project(origin + Vector { x: 1.0 }) - at, @project(origin + Vector { y: 1.0 }) - at)
+  pen.save()
+  pen.transform(right.x, right.y, up.x, up.y, at.x, at.y)
+  draw()
+  pen.restore()
 }
 
 // Draws a line along the bank, reaching `half` meters to each side of `middle`.

@@ -2,6 +2,7 @@
 import browser
 import icons { Icon }
 import extra/gestures
+import ../rules/lick { Lick }
 import ../scene/brush
 import ./exposures { Exposure }
 import ./plate { Plate }
@@ -10,7 +11,7 @@ const exposures_a_second = 24.0
 const least_turn = 10.0
 const most_turn = 170.0
 
-pub view Replay(exposures: List<Exposure>, caption: Str) {
+pub view Replay(exposures: List<Exposure>, lick: Lick, caption: Str) {
   var degrees = 55.0
   var pointers = gestures.Pointers.new()
 
@@ -45,7 +46,7 @@ pub view Replay(exposures: List<Exposure>, caption: Str) {
       plate = Plate { width, height, turn: @degrees.to_radians() }
       pixels = (canvas.width, canvas.height)
       if last_plate != plate or last_pixels != pixels { @drawn = 0 }
-      if @drawn == 0 { plate.clear(pen, caption) }
+      if @drawn == 0 { plate.clear(pen, lick, caption) }
       for exposure in exposures[
         min(@drawn, exposures.size)..@due.to_int_clamped(0, exposures.size)
       ] {
