@@ -8,6 +8,9 @@ import ./preferences
 import ./rules/bank { Clay }
 import ./rules/judging { Contact, firm_limit, gentle_limit }
 import ./rules/landing { Outcome, perfect_speed }
+import ./rules/lick { bites_a_night, most_bites }
+import ./rules/morning { swoops_a_morning }
+import ./rules/season { mornings_a_season, need_on }
 import ./words { speed_text }
 
 fn limit_text(limit: Contact) -> Text { "{speed_text(limit.speed)} and {limit.angle}°" }
@@ -28,6 +31,7 @@ pub view Help() {
     <Notices status class="notices"/>
     <Steps/>
     <Scoring/>
+    <Stakes/>
     <div class="columns">
       <div>
         <label>
@@ -82,4 +86,28 @@ view Scoring() {
     "A bite of white clay is {Clay.white.grams_a_bite} g, ochre {Clay.ochre.grams_a_bite} g "
     "and red earth {Clay.red.grams_a_bite} g."
   </p>
+}
+
+view Stakes() {
+  early_needs = List.filled_by(mornings_a_season - 1, index => "{need_on(index + 1)}").join(", ")
+
+  <h3>"A season is {mornings_a_season} mornings of {swoops_a_morning} swoops"</h3>
+  <ul>
+    <li>
+      <b>"She needs {early_needs} and {need_on(mornings_a_season)} g,"</b>
+      " and no surplus carries over. Falling short ends the season, and meeting them all wins it. "
+      "A reload keeps it."
+    </li>
+    <li>
+      <b>"The clay runs out."</b>
+      " A white or ochre foothold has {most_bites} bites, and after those it’s red earth. It regains "
+      "{bites_a_night} overnight. The lumps on the ledge show what’s left."
+    </li>
+    <li>
+      <b>"The flock remembers."</b>
+      " If she moves or drives off a neighbor, that ledge is wary for the rest of the morning. "
+      "After a crash, they all are for one swoop. On a wary ledge she gets half her bites. "
+      "Its birds hold their wings up, under a “!”."
+    </li>
+  </ul>
 }

@@ -26,6 +26,20 @@ test "the help gives the limits that landings are judged by" {
   expect not tab.overflows_horizontally(css(".help"))
 }
 
+test "the help explains the season, the clay and wariness" {
+  tab = take_wing()
+  tab.press("escape")
+  for rule in [
+    "5 mornings of 7 swoops",
+    "She needs 40, 80, 120, 140 and 160 g,",
+    "has 12 bites",
+    "regains 4 overnight",
+    "On a wary ledge she gets half her bites.",
+  ] {
+    expect tab.has_text(css(".help"), rule)
+  }
+}
+
 test "leaving the tab in the middle of a swoop pauses it" {
   tab = take_wing()
   tab.hide()

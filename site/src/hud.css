@@ -20,6 +20,15 @@ dd { margin: 0; font-size: clamp(0.95rem, 3vmin, 1.25rem); font-weight: 700; lin
 
 .gauges { top: var(--under-tally); left: var(--edge) }
 
+/* The ledges are in the top of the picture at the flare, so with room, the gauges join the pads. */
+@media (min-width: 44.01rem) and (min-height: 34.01rem) {
+  .gauges { top: auto; bottom: calc(var(--edge) + 4.8rem) }
+}
+
+@media (min-width: 80rem) {
+  .gauges { inset: auto calc(var(--edge) + 12.2rem) var(--edge) auto }
+}
+
 .gauges dd {
   width: 4.8em;
   padding-bottom: 0.5rem;

@@ -1,7 +1,11 @@
-import test_tabs { BrowserTab, becomes_true, css, wait }
+import test_tabs { BoundingBox, BrowserTab, becomes_true, css, wait }
 import ./player {
   aim_at_a_full_ledge, aim_at_taken_white_clay, cue_becomes, flare_at, hold, phones, take_wing,
 }
+import ./rules/bank { footholds }
+import ./rules/morning { set_out }
+import ./rules/pilot { steer }
+import ./scene/camera { Camera, eye_behind }
 
 with test_tabs
 
@@ -105,4 +109,31 @@ test "the longest cue is for a full ledge, and it fits a phone, even with a noti
     == ["Dive and bank to aim the ring", "Ledge full: white clay", "Gentle 24 g · Firm 16 g"]
   expect tab.is_visible(css(".notices"))
   expect_to_fit_phones(tab)
+}
+
+test "at 1280 by 800, the gauges hide no bird above the lowest ledges, wherever she flares for" {
+  tab = take_wing()
+  tab.resize(1280, 800)
+  gauges = tab.bounding_box(css(".gauges"))
+  expect not tab.bounding_boxes(css(".tally, .cue, .pads button")).any(box => box.overlaps(gauges))
+  for target in footholds {
+    var swoop = set_out(0, :right)
+    while swoop.flight().flare == 0.0 {
+      swoop.tick(steer(swoop.flight(), target.position(), :gentle))
+    }
+
+    camera = Camera { eye: eye_behind(swoop.flight()), width: 1280.0, height: 800.0 }
+    meter = camera.scale_at(0.0)
+    for foothold in footholds.filter(at => at.ledge >= 2) {
+      at = camera.project(foothold.position())
+      bird = BoundingBox {
+        x: at.x - 0.5 * meter,
+        y: at.y - 0.5 * meter,
+        width: meter,
+        height: meter,
+      }
+
+      expect not bird.overlaps(gauges)
+    }
+  }
 }
