@@ -1,6 +1,9 @@
 import json
 import test_tabs { BrowserTab, css, open_tab, role, wait }
-import ./player { await_verdict, flare_at, hold, open_with, phones, splash, take_wing }
+import ./player {
+  after_four_barges, aim_at_the_top_left_seam, await_verdict, flare_at, hold, open_with, phones,
+  splash, take_wing,
+}
 import ./rules/save { Save, after_a_barge }
 
 with test_tabs
@@ -80,7 +83,7 @@ fn expect_panel_to_fit_phones(tab: BrowserTab) {
   for (width, height) in phones {
     tab.resize(width, height)
     others = tab.bounding_boxes(css(".tools, .tally"))
-    for box in tab.bounding_boxes(css(".panel :is(h1, h2, p, strong, dl, button)")) {
+    for box in tab.bounding_boxes(css(".panel :is(h1, h2, p, strong, small, dl, button)")) {
       expect box.x >= 0.0 and box.x + box.width <= F64(width)
       expect box.y >= 0.0 and box.y + box.height <= F64(height)
       expect not others.any(other => other.overlaps(box))
@@ -165,4 +168,20 @@ test "on a phone, either way up, a notice covers no control, cue or figure on an
   expect_notice_to_cover_none(tab, "button, input, h1, #plate")
   tab.click("Dismiss")
   expect not tab.is_visible(unsaved)
+}
+
+test "the longest card is for a mixed meal on a full and wary ledge, and it fits a phone" {
+  set_time_limit(120s)
+  tab = after_four_barges()
+  tab.set_storage_full(true)
+  aim_at_the_top_left_seam(tab)
+  flare_at(tab, "Flare now!")
+  expect tab.texts(css(".verdict :is(header, p, small)")) == [
+    "Squeezed in +9 g",
+    "The ledge was full, so it made room. 3 neighbors moved along, and the last in the row flew off.",
+    "2 bites of white clay, at 4 g each, and 1 bite of red earth, at 1 g",
+    "A wary ledge: half her bites. It stays wary.",
+  ]
+  expect_panel_to_fit_phones(tab)
+  expect_notice_to_cover_none(tab, "button, .tally, .verdict > *")
 }

@@ -9,7 +9,7 @@
   pointer-events: none;
 }
 
-dl { display: flex; gap: clamp(0.6rem, 2.5vw, 1.2rem); margin: 0 }
+dl { display: flex; gap: clamp(0.4rem, 2vw, 1.2rem); margin: 0 }
 dl > div { display: block }
 dt { color: inherit; font-size: 0.7rem; opacity: 0.8 }
 dd { margin: 0; font-size: clamp(0.95rem, 3vmin, 1.25rem); font-weight: 700; line-height: 1.25 }

@@ -1,10 +1,12 @@
 import test_tabs { BoundingBox, BrowserTab, becomes_true, css, wait }
 import ./player {
-  aim_at_a_full_ledge, aim_at_taken_white_clay, cue_becomes, flare_at, hold, phones, take_wing,
+  after_four_barges, aim_at_a_full_ledge, aim_at_taken_white_clay, aim_at_the_top_left_seam,
+  cue_becomes, flare_at, hold, phones, reload_and_continue, take_up, take_wing,
 }
 import ./rules/bank { footholds }
 import ./rules/morning { set_out }
 import ./rules/pilot { steer }
+import ./rules/season { about_to_win }
 import ./scene/camera { Camera, eye_behind }
 
 with test_tabs
@@ -108,6 +110,25 @@ test "the longest cue is for a full ledge, and it fits a phone, even with a noti
   expect tab.texts(css(".cue > *"))
     == ["Dive and bank to aim the ring", "Ledge full: white clay", "Gentle 24 g · Firm 16 g"]
   expect tab.is_visible(css(".notices"))
+  expect_to_fit_phones(tab)
+}
+
+test "the cue for a wary ledge fits a phone too" {
+  set_time_limit(120s)
+  tab = after_four_barges()
+  aim_at_the_top_left_seam(tab)
+  expect tab.texts(css(".cue :is(span, b)")) == ["Full, wary: white clay", "Gentle 9 g · Firm 8 g"]
+  expect_to_fit_phones(tab)
+  reload_and_continue(tab)
+  aim_at_the_top_left_seam(tab)
+  expect tab.is_visible("Taken, wary: white clay")
+  expect_to_fit_phones(tab)
+}
+
+test "the tally fits a phone with three figures eaten and three needed" {
+  set_time_limit(120s)
+  tab = take_up(about_to_win())
+  expect tab.texts(css(".tally :is(p, .grams)")) == ["Morning 5 of 5 · Needs 160 g", "180 g"]
   expect_to_fit_phones(tab)
 }
 

@@ -1,9 +1,10 @@
 // What a player does at the page, for the page tests to share.
 import json
 import test_tabs { BrowserTab, becomes_true, css, open_blank_tab, wait }
-import ./rules/lick { uneaten }
+import ./rules/bank { Foothold }
+import ./rules/lick { uneaten, usual_seams }
 import ./rules/save { Save }
-import ./rules/season { Season }
+import ./rules/season { Season, fly }
 
 pub const phones = [
   (720, 340), (568, 280), (780, 280), (844, 390), (740, 360), (667, 375), (320, 568), (340, 600),
@@ -103,6 +104,23 @@ pub fn aim_at_taken_white_clay(tab: BrowserTab) {
 // It takes until the fifth swoop for a ledge to fill. This leaves the ring on its white clay.
 pub fn aim_at_a_full_ledge(tab: BrowserTab) {
   splash(tab, 4)
+  aim_at_the_top_left_seam(tab)
+}
+
+// Four barges have left this foothold with two bites of white clay, and its ledge wary.
+pub const barged = Foothold { ledge: 6, step: 3 }
+
+// The second reload happens to seat the neighbors so that they fill that ledge.
+pub fn after_four_barges() -> BrowserTab {
+  var season = Season(usual_seams, 1)
+  for _ in 0..4 { fly(edit season, :barge(barged)) }
+  tab = open_with(json.encode(Save { ..Save(season), side: :right }))
+  tab.reload()
+  reload_and_continue(tab)
+  tab
+}
+
+pub fn aim_at_the_top_left_seam(tab: BrowserTab) {
   hold(tab, "down", 500ms)
   hold(tab, "left", 2600ms)
 }

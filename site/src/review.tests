@@ -3,7 +3,7 @@ import ./player { fly_a_morning, reload_and_continue, splash, take_up, take_wing
 import ./replay/plate { Plate, shortened }
 import ./rules/bank { Foothold }
 import ./rules/lick { usual_seams }
-import ./rules/season { Season, eat_at_least, fly, season_of }
+import ./rules/season { Season, about_to_win, fly }
 import ./rules/vector { Vector }
 
 with test_tabs
@@ -118,13 +118,6 @@ test "a reload comes back to the replay, which shows the clay that's left, and t
   reload_and_continue(tab, morning: 2)
   expect tab.texts(css(".tally :is(p, dd)"))
     == ["Morning 2 of 5 · Needs 80 g", "0 g", "1 of 7", "38", "22"]
-}
-
-fn about_to_win() -> Season {
-  var season = season_of([[36, 4], [48, 24, 8], [24, 24, 24, 24, 24], [48, 48, 36, 8]])
-  season.pass_night(1)
-  eat_at_least(edit season, 160, swoops: 6)
-  season
 }
 
 test "a season that's won lists its five mornings, and its total is kept beside the best morning" {

@@ -1,8 +1,12 @@
 import test_tabs { BrowserTab, css, wait }
 import ./player {
-  aim_at_a_full_ledge, aim_at_taken_white_clay, await_verdict, cue_becomes, flare_at, hold,
-  take_wing,
+  after_four_barges, aim_at_a_full_ledge, aim_at_taken_white_clay, await_verdict, barged,
+  cue_becomes, flare_at, hold, take_wing,
 }
+import ./rules/bank { Foothold, footholds }
+import ./rules/morning { set_out }
+import ./rules/vector { Vector }
+import ./scene/camera { Camera, eye_behind }
 
 with test_tabs
 
@@ -78,4 +82,27 @@ test "a finger that's still on a pad as the swoop ends holds nothing in the next
 test "pressing things at random breaks nothing" {
   set_time_limit(120s)
   take_wing().run_random_steps(30)
+}
+
+test "from her very start, the cliff shows which ledge is wary, and the clay under a perched bird" {
+  set_time_limit(120s)
+  tab = after_four_barges()
+  tab.press("escape")
+  tab.resize(1280, 800, pixel_ratio: 2.0)
+  wait(300ms)
+  wary = footholds.filter(at => color_by(tab, at, Vector { y: 0.95 }) == (255, 244, 92))
+  expect wary.has(barged) and wary.all(at => at.ledge == barged.ledge)
+  expect white_lumps(tab, barged) == 1 and white_lumps(tab, Foothold { ledge: 4, step: 1 }) == 3
+}
+
+// The color that far from a foothold, as her fifth swoop starts.
+fn color_by(tab: BrowserTab, foothold: Foothold, offset: Vector) -> (Int, Int, Int) {
+  camera = Camera { eye: eye_behind(set_out(4, :right).flight()), width: 1280.0, height: 800.0 }
+  at = camera.project(foothold.position() + offset)
+  color = tab.color_at(css(".stage"), at.x, at.y)
+  (color.r, color.g, color.b)
+}
+
+fn white_lumps(tab: BrowserTab, foothold: Foothold) -> Int {
+  [-0.21, 0.0, 0.21].count(x => color_by(tab, foothold, Vector { x, y: -0.45 }) == (252, 246, 230))
 }

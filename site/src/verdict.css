@@ -22,9 +22,10 @@ svg { display: block; width: 100% }
   .verdict { width: 19rem; margin-right: var(--edge) }
 }
 
-/* On a shorter one it closes up, to keep its grams out from under the tools. */
-@media (max-height: 22rem) and (orientation: landscape) {
-  .verdict { gap: 0.35rem; padding-block: 0.6rem }
-  header { justify-content: start; gap: 0.7rem }
-  h2, strong { font-size: 1.2rem }
+/* On a small phone it closes up, so that even the longest card stays under the tools. */
+@media (max-height: 27rem), (max-height: 40rem) and (orientation: portrait) {
+  .verdict { gap: 0.2rem; padding: 0.5rem 0.8rem; font-size: 0.78rem; line-height: 1.2 }
+  h2, strong { font-size: 1.2rem; line-height: 1 }
+  small, dt { font-size: 0.72rem; line-height: 1.2 }
+  .verdict .primary { min-height: 2.4rem; margin-top: 0.2rem }
 }

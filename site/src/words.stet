@@ -95,7 +95,7 @@ pub fn wariness(landing: Landing, is_last: Bool) -> Str? {
   }
 
   match (landing.was_wary, landing.upset_ledge() is not none) {
-    (true, true) => "A wary ledge: half her bites. It stays wary all morning."
+    (true, true) => "A wary ledge: half her bites. It stays wary."
     (true, false) => "A wary ledge: half her bites."
     (false, true) => "This ledge is now wary for the rest of the morning."
     (false, false) => none

@@ -73,7 +73,7 @@ test "the card says what wariness cost her, and what she has made wary" {
     == "This ledge is now wary for the rest of the morning."
   expect wariness(Landing { ..calm, was_wary: true }, false) == "A wary ledge: half her bites."
   expect wariness(Landing { ..calm, was_wary: true, bumped: 1 }, false)
-    == "A wary ledge: half her bites. It stays wary all morning."
+    == "A wary ledge: half her bites. It stays wary."
 
   crash = Landing { outcome: :crashed, flown: 38 }
   expect wariness(crash, false) == "Every ledge is wary for her next swoop."

@@ -95,7 +95,10 @@ fn Plate.draw_face(self, pen: Pen) {
 }
 
 fn Plate.draw_ledges(self, pen: Pen, lick: Lick) {
-  for ledge in 0..ledge_count { @on_face(pen, shelf.middle_of(ledge), () => shelf.paint(pen, ledge)) }
+  for ledge in 0..ledge_count {
+    @on_face(pen, shelf.middle_of(ledge), () => shelf.paint(pen, ledge))
+  }
+
   for at in footholds {
     if lick.own_clay(at) == :red { continue }
     @on_face(pen, at.position(), () => {
@@ -108,7 +111,8 @@ fn Plate.draw_ledges(self, pen: Pen, lick: Lick) {
 // Draws on the cliff in meters from `origin`. A ledge is too small to need perspective of its own.
 fn Plate.on_face(self, pen: Pen, origin: Vector, draw: fn()) {
   at = @project(origin)
-  (right, up) = (@project(origin + Vector { x: 1.0 }) - at, @project(origin + Vector { y: 1.0 }) - at)
+  (right, up) =
+    (@project(origin + Vector { x: 1.0 }) - at, @project(origin + Vector { y: 1.0 }) - at)
   pen.save()
   pen.transform(right.x, right.y, up.x, up.y, at.x, at.y)
   draw()

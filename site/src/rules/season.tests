@@ -137,3 +137,11 @@ test "a gram short loses the season, whatever the surplus before, and just enoug
   expect summed_up(season_of(enough[..4])) == "40 80 120 140 open 380"
   expect summed_up(season_of(enough)) == "40 80 120 140 160 won 540"
 }
+
+// She has one swoop left, and has already eaten enough.
+pub fn about_to_win() -> Season {
+  var season = season_of([[36, 4], [48, 24, 8], [24, 24, 24, 24, 24], [48, 48, 36, 8]])
+  season.pass_night(1)
+  eat_at_least(edit season, 160, swoops: 6)
+  season
+}
