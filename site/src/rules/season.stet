@@ -1,5 +1,5 @@
 // A whole game: five mornings at one lick, each of which asks more of her than the last.
-import ./bank { Foothold, ledge_count }
+import ./bank { Foothold, Ledge, ledge_count }
 import ./flight { Controls }
 import ./landing { Landing, bites_taken }
 import ./lick { Lick, Seam }
@@ -42,7 +42,11 @@ spec fn bites_at_dawn(past: [List<Landing>], at: Foothold) -> Int {
   min(bites_at_dawn(past[..past.size - 1], at) - bites_eaten(yesterday, at) + 4, 12)
 }
 
-pub fn grams_of(landings: [Landing]) -> Int { landings.sum(landing => landing.grams()) }
+pub fn grams_of(landings: [Landing]) -> Int {
+  claim 0 <= result <= 60 * landings.size
+
+  landings.sum(landing => landing.grams())
+}
 
 pub fn Season.new(seams: [Seam; ledge_count], seed: Int) -> Season {
   claim result.past.is_empty() and has_just_opened(result.morning)
@@ -83,9 +87,11 @@ fn left_by(landings: [Landing], take at_dawn: Lick) -> Lick? {
   lick
 }
 
-// With no landings yet, no ledge is wary.
 spec fn has_just_opened(morning: Morning) -> Bool {
-  morning.visits.is_empty() and morning.is_flying() and morning.flock.perched_count() == 38
+  morning.visits.is_empty()
+    and morning.is_flying()
+    and morning.flock.perched_count() == 38
+    and (every ledge: Ledge { not morning.is_wary(ledge) })
 }
 
 pub fn Season.morning_number(self) -> Int { @past.size + 1 }
@@ -96,7 +102,10 @@ pub fn Season.scores(self) -> List<Int> {
   @past.map(landings => grams_of(landings)) + [@morning.grams()]
 }
 
-pub fn Season.grams(self) -> Int { @scores().sum() }
+pub fn Season.grams(self) -> Int {
+  prove every landings in @past { 0 <= grams_of(landings) <= 60 * 7 }
+  @past.sum(landings => grams_of(landings)) + grams_of(@morning.landings())
+}
 
 // This is none until the season is over.
 pub fn Season.fate(self) -> Fate? {
@@ -128,6 +137,7 @@ pub fn Season.pass_night(edit self, seed: Int) {
   }
 
   if not @morning.is_over() or @fate() is not none { return }
+  prove grams_of(@morning.landings()) == @morning.grams()
   @past.push(@morning.landings())
   @morning = Morning(seed, @morning.lick.after_a_night())
 }
