@@ -1,6 +1,9 @@
 import ./bank { Foothold }
-import ./lick { Seam, usual_seams }
-import ./season { Plan, fly, season_of }
+import ./flock { Flock }
+import ./judging { Contact }
+import ./landing { land }
+import ./lick { Seam, uneaten, usual_seams }
+import ./season { Plan, eat_at_least, fly, season_of }
 
 fn read(text: Str) -> Season? { (try json.try_decode<Save>(text)).restored(77) }
 fn reloaded(season: Season) -> Season { read(json.encode(Save(season))) else panic("it's refused") }
@@ -87,4 +90,36 @@ test "a save whose parts don't agree is impossible" {
   expect is_refused(save, it => it.swoops[0].moves.truncate(50))
   expect is_refused(save, it => it.swoops[0].moves.push(0))
   expect is_refused(save, it => it.swoops = List.filled(8, save.swoops[0]))
+}
+
+// Refusing a true save would cost the player a season.
+test "every landing on every possible ledge is one that a save may hold" {
+  for pattern in 0..128 {
+    var seated = Flock()
+    for step in 0..7 {
+      if (pattern >> step) & 1 == 1 { seated.settle(step + 1, Foothold { ledge: 0, step }) }
+    }
+
+    // The eighth step is bare clay.
+    for step in 0..8 {
+      for speed in [22, 23, 35, 36, 70, 71] {
+        var flock = copy seated, lick = uneaten
+        hit = Foothold { ledge: 0, step: 0 }.along(step)
+        expect is_possible(land(edit flock, edit lick, [], Contact { speed, angle: 11 }, hit))
+      }
+    }
+  }
+}
+
+test "a season can be won with a reload after every swoop and every night" {
+  set_time_limit(120s)
+  var season = Season(usual_seams, 1)
+  while season.fate() is none {
+    eat_at_least(edit season, season.need(), swoops: 1)
+    season = reloaded(season)
+    season.pass_night(3)
+    season = reloaded(season)
+  }
+
+  expect season.fate() == :won
 }
