@@ -11,6 +11,13 @@ It's written in Stet, whose pages are experimental. It has only been tried in Ch
     stet prove
     stet test --scripts # the page tests and the script need Chromium
 
+## Open questions
+
+- Should a season that's given up for a new one count toward the best total? It doesn't.
+- Should "New season" on the title ask before it drops the saved one? It doesn't.
+- Are the needs meant to be met without waiting? The neighbors keep shuffling while a card shows, so a
+  player can wait there for a gap on white clay. The tests' pilot wins that way.
+
 ## How to play
 
 | Keys | |
@@ -61,12 +68,16 @@ A white or ochre foothold starts with 12 bites, and only her own bites use it up
 left are red earth, which never runs out. An eaten-out foothold counts as red earth, also for the
 neighbors' liking. Overnight each regains 4 bites of its own clay, up to 12.
 
+Its patch shrinks as she eats. The ledge's edge has a lump for every four bites that are left, and a pit
+for each lump that has gone, drawn in front of any bird. The replay shows the clay as the morning left it.
+
 ### The flock remembers
 
 A barge or squeeze that moves or drives off any neighbor makes that ledge wary for the rest of the
 morning. That landing is paid as the ledge stood before it. A crash makes all eight ledges wary, for the
 next swoop only. On a wary ledge she gets half her bites, rounded down, and they're never halved twice.
 Every morning opens calm. The cue and the card allow for all this, and say when a ledge is wary.
+Wary birds stop eating and hold their wings up, each under an exclamation mark.
 
 ### A reload keeps the season
 
@@ -75,19 +86,25 @@ effects and its replay. One in flight is flown again, and the neighbors are seat
 can't be read, or is impossible, starts a new season. The best scores and the two settings survive that.
 With storage full, play goes on under the notice.
 
+A reload at a card goes on to the next swoop, or to the replay. After a crash, the flock is still away.
+A season that has ended continues to its last replay. A save is impossible if its steering doesn't lead to
+its landings, its landings don't add up to its clay, or it goes on past a morning that fell short. If
+another tab plays on, this one goes back to the title, and offers that tab's season.
+
 ## The rules that it keeps
 
 ### Proved
 
 These hold for every input. They're claimed of the flock itself, and of the three calls by which the
 game changes a morning: `tick_player`, `tick_flock` and `come_round`, in site/src/rules/morning.stet.
+Those about nights and reloads are in season.stet and save.stet, beside it.
 
 - **No two birds ever hold the same foothold.**
 - **The flock's count never changes.** The perched and the flying add up to 60, including her.
 - **No bird holds a foothold that she's still flying to.** A neighbor comes down only at the end of her
   180 ticks on the way, on the foothold that she made for, and does unless another bird holds it.
-- A morning opens with 38 perched. The neighbors who are perched or on the way never outnumber that,
-  plus two for each swoop after the first.
+- A morning opens calm, with 38 perched. The neighbors who are perched or on the way never outnumber
+  that, plus two for each swoop after the first.
 - **A bumped bird takes the nearest opening or flies off.** Each bird between the hit and the ledge's
   nearest opening moves one step toward it, and nobody else moves. Of two equal openings, the left
   wins. On a full ledge the row moves toward the nearer end, and just the bird at that end flies off.
@@ -97,14 +114,25 @@ game changes a morning: `tick_player`, `tick_flock` and `come_round`, in site/sr
 - The foothold that she hits is the nearest within 0.7 m, and she hits one whenever one is that near.
 - A firm arrival gets that foothold. A gentle one gets the ledge's nearest opening and moves nobody,
   unless the ledge is full, when it's like a firm one.
-- **A landing on a taken foothold pays the grams that were worked out for the cue,** and a squeeze ends
-  at the opening that was found for the arrow, if the flock is as it was. There are grams for every
-  taken foothold, and an opening unless its ledge is full. Showing them is only tested.
+- **A landing pays the grams that were worked out for the cue,** if the flock is as it was. That's a
+  perfect landing on a free foothold, or a gentle or firm one on a taken foothold. A squeeze ends at the
+  opening that was found for the arrow. There are grams for every foothold, and an opening for a taken
+  one unless its ledge is full. Showing them is only tested.
 - A crash leaves nobody perched or on the way, and no neighbor sets out for 240 ticks, which is four
   seconds. Nothing else that she does costs two birds their footholds.
 - She disturbs nobody by flying, stalling, splashing, slipping off bare clay or coming round again.
-- She eats if and only if she gets a foothold. Her grams are the table's bites, of the clay where she
-  ends up, and are added to the morning's once. There's no eighth swoop.
+- She eats if and only if she gets a foothold. She gets the table's bites, or half of them if the ledge
+  was wary before she landed. They're of the clay where she ends up while it lasts, and then of red
+  earth. Their grams are added to the morning's once. There's no eighth swoop.
+- A ledge is wary just if she has moved or driven off a neighbor there this morning, or her latest
+  swoop this morning was a crash.
+- **Clay is never made or lost.** In every season, new or restored, a white or ochre foothold has 12
+  bites, plus what the nights restored, less her bites of it. That's always from 0 to 12.
+- Each ledge has one white step, from 2 to 6, with ochre on both sides. No meal or night moves it.
+- A season is lost just if a morning's seven swoops fall short, and won just if the fifth's don't. A
+  night passes only after seven swoops that met the need, and there's no sixth morning.
+- A save has the season's clay and landings, and a season that's restored from it has the same, and so
+  the same grams and wary ledges. That a true save is never refused is only tested.
 - A landing's counts of who moved along and who left are true. It's kept with the path that she flew,
   and neither is changed afterward.
 - The other birds never move her, and by themselves no two quit their footholds in the same tick.
@@ -115,26 +143,31 @@ The compiler also checks that nothing on the page calls for a flush or a bump, e
 
 ### Where the proofs stop
 
-They don't rule out a panic on the page, or an endless loop in seating the first crowd or in looking
+They don't rule out a panic on the page, or an endless loop in seating a crowd or in looking
 ahead for the ring. They take these as given, and **these are only tested:**
 
 - How she flies, when she has stalled, and the measuring of her angle. From each of the 14 starts that
   a swoop can have, the tests' ways of flying lose energy at every tick, and end within half a minute.
-- Where the footholds are, which clay each has, and that the painted cliff is wherever she can touch.
+- Where the footholds are, that the seams are drawn evenly, and that the painted cliff is wherever she
+  can touch.
+- Adding up a season's total.
+- That a save is written at each swoop's start and end, reads back from its text with the same paths and
+  the same start, and is refused if its steering or its counts are forged.
 - The ring. A scripted pilot follows it to a gentle landing on all 56 footholds from all 14 starts, and
   once it has a color, a level flare lands where and how it says.
 - That the other birds do shuffle, favor white clay, come back after a crash, and crowd in by two more
   each swoop.
 - That a bird is drawn perched just while she holds a foothold, and that a neighbor is drawn reaching
   hers as she gets it, or turning away.
-- The page: its clock, controls, figures, drawings, replay and saved scores, and that the cue and a
-  notice fit nine sizes of phone. The tests read drawings at just a few pixels. They run the trails and
-  debris without checking them.
+- The page: its clock, controls, figures, drawings, replay and saved scores, and that the cue, the card
+  and a notice fit nine sizes of phone. The tests read drawings at just a few pixels. They run the
+  shelves, raised wings, trails and debris without checking them.
 - That nothing is heard while the sound is muted. test/mute.mjs plays the built site in Chromium, and
   measures what would reach the speakers from the wind, a chime, a splash, a stall and a crash. Nothing
   checks how they sound, and nobody has listened.
 
-No rule rests on a check at run time. On the page, Stet guards any index or sum that it hasn't proved.
+A save is checked each time that it's read. No other rule rests on a check at run time. On the page, Stet
+guards any index or sum that it hasn't proved.
 
 ## Where the brief was silent
 
@@ -152,7 +185,8 @@ No rule rests on a check at run time. On the page, Stet guards any index or sum 
 ## The code
 
 In site/src, rules/ knows nothing about the page, scene/ draws the game, and replay/ draws the replay.
-game.stet has the state and the clock, and the files beside it are the views and their input.
+game.stet has the state and the clock, and the files beside it are the views and their input. A save keeps
+each swoop's steering and flies it again, so a change to how she flies would refuse saved seasons.
 
 It uses Stet's look, data table, dialog, shortcuts, tooltips, notices, gestures and icons. The flying
 keys don't use shortcuts, which hears a press but not a release. Verdicts aren't toasts, since they have
