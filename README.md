@@ -13,10 +13,9 @@ It's written in Stet, whose pages are experimental. It has only been tried in Ch
 
 ## Open questions
 
-- Should a season that's given up for a new one count toward the best total? It doesn't.
-- Should "New season" on the title ask before it drops the saved one? It doesn't.
-- Are the needs meant to be met without waiting? The neighbors keep shuffling while a card shows, so a
-  player can wait there for a gap on white clay. The tests' pilot wins that way.
+- What should a taste be once the white step has fewer than its 2 bites? The ticket gives 8 g whenever she's
+  beside it, but clay is never made or lost. So a taste comes out of that step's 12 bites, and she gets
+  just what's left: 4 g for a last bite, and then nothing. It isn't made up with red earth, as a meal is.
 
 ## How to play
 
@@ -55,18 +54,27 @@ seconds to fly in. Until she gets there she counts as flying, and her foothold i
 for a landing, and as the nearest opening. If it's held by then, she turns away, and isn't counted as
 bumped or driven off. One who shuffles a step, or is bumped, holds her new foothold at once.
 
+### A taste of the white clay
+
+A perfect, gentle or squeezed landing that leaves her on either step beside her ledge's white step also
+gets 2 bites of that white clay, for 8 g on top of her meal. On a ledge that was already wary it's 1 bite.
+A firm landing gets none. It doesn't matter who's on the white step, or whether her own ochre is eaten
+out. She leans over from her own foothold, which moves nobody and makes no ledge wary. The cue's grams
+include the taste, and the card gives it a line of its own.
+
 ### The season
 
 She needs 40, 80, 120, 140 and 160 g on the five mornings, and no surplus carries over. Falling short
 ends the season, and meeting all five wins it. A morning always has its seven swoops. The best total,
-won or lost, is kept beside the best morning.
+won or lost, is kept beside the best morning. A season that's given up doesn't count toward it. The
+neighbors keep shuffling while a card shows, and waiting there for a gap is fair play.
 
 ### The clay runs out
 
 Each season draws each ledge's white step afresh, from steps 2 to 6 of its 7, with ochre on both sides.
-A white or ochre foothold starts with 12 bites, and only her own bites use it up. Bites beyond what's
-left are red earth, which never runs out. An eaten-out foothold counts as red earth, also for the
-neighbors' liking. Overnight each regains 4 bites of its own clay, up to 12.
+A white or ochre foothold starts with 12 bites, and only her own bites use it up, including her tastes.
+A meal's bites beyond what's left are red earth, which never runs out. An eaten-out foothold counts as red
+earth, also for the neighbors' liking. Overnight each regains 4 bites of its own clay, up to 12.
 
 Its patch shrinks as she eats. The ledge's edge has a lump for every four bites that are left, and a pit
 for each lump that has gone, drawn in front of any bird. The replay shows the clay as the morning left it.
@@ -85,6 +93,9 @@ The title offers to continue it or start a new one. A swoop that has ended stays
 effects and its replay. One in flight is flown again, and the neighbors are seated afresh. A save that
 can't be read, or is impossible, starts a new season. The best scores and the two settings survive that.
 With storage full, play goes on under the notice.
+
+"New season" asks first, if the saved season is unfinished and any swoop of it has ended. Declining keeps
+it. A season that was saved before she could lean still continues, and its swoops keep their grams.
 
 A reload at a card goes on to the next swoop, or to the replay. After a crash, the flock is still away.
 A season that has ended continues to its last replay. A save is impossible if its steering doesn't lead to
