@@ -1,6 +1,9 @@
 import json
 import test_tabs { becomes_true, css, open_tab, wait }
-import ./player { await_verdict, hold, open_with, reload_and_continue, splash, take_up, take_wing }
+import ./player {
+  aim_beside_the_first_seam, await_verdict, continue_an_old_season, hold, last_cue_of_a_flare,
+  open_with, reload_and_continue, splash, take_up, take_wing,
+}
 import ./rules/save { after_a_barge }
 
 with test_tabs
@@ -126,4 +129,17 @@ test "two tabs take turns at one season, and neither undoes the other's swoops" 
   }
 
   expect first.is_visible("4 of 7")
+}
+
+test "a season from before she could lean keeps its 24 g, and her next landing has its taste" {
+  set_time_limit(120s)
+  tab = continue_an_old_season()
+  expect tab.texts(css(".tally dd"))[..2] == ["24 g", "2 of 7"]
+  aim_beside_the_first_seam(tab)
+  expect last_cue_of_a_flare(tab, "Flare now!") == "Hold it… Free: ochre clay Perfect 32 g"
+  expect tab.texts(css(".verdict header, .grams")) == ["56 g", "Perfect +32 g"]
+  reload_and_continue(tab)
+  expect tab.texts(css(".tally dd"))[..2] == ["56 g", "3 of 7"]
+  splash(tab, 5)
+  expect tab.texts(css(".review > section tbody td:last-child"))[..3] == ["24 g", "32 g", "0 g"]
 }

@@ -3,7 +3,7 @@ import json
 import test_tabs { BrowserTab, becomes_true, css, open_blank_tab, wait }
 import ./rules/bank { Foothold }
 import ./rules/lick { uneaten, usual_seams }
-import ./rules/save { Save }
+import ./rules/save { Save, save_from_before_tastes }
 import ./rules/season { Season, fly }
 
 pub const phones = [
@@ -123,4 +123,17 @@ pub fn after_four_barges() -> BrowserTab {
 pub fn aim_at_the_top_left_seam(tab: BrowserTab) {
   hold(tab, "down", 500ms)
   hold(tab, "left", 2600ms)
+}
+
+// The seventh reload happens to leave the first ledge's right-hand ochre free when she gets there.
+pub fn continue_an_old_season() -> BrowserTab {
+  tab = open_with(save_from_before_tastes())
+  for _ in 0..6 { tab.reload() }
+  reload_and_continue(tab)
+  tab
+}
+
+pub fn aim_beside_the_first_seam(tab: BrowserTab) {
+  hold(tab, "down", 2000ms)
+  hold(tab, "left", 1300ms)
 }

@@ -109,7 +109,7 @@ test "after a crash, the cue and the card both halve her bites" {
   tab.click("Come round again")
   hold(tab, "down", 1400ms)
   expect last_cue_of_a_flare(tab, "Flare now!")
-    == "Hold it… Taken, wary: red earth Gentle 6 g · Firm 2 g"
+    == "Hold it… Taken, wary: red earth Gentle 10 g · Firm 2 g"
   expect tab.texts(css(".verdict :is(header, small)"))
-    == ["Squeezed in +6 g", "3 bites of ochre clay, at 2 g each", "A wary ledge: half her bites."]
+    == ["Squeezed in +10 g", "3 bites of ochre clay, at 2 g each", "A wary ledge: half her bites."]
 }

@@ -1,5 +1,5 @@
 // What comes of a swoop: where she ends up, what it does to the flock, and how much clay she eats.
-import ./bank { Foothold, Ledge, Step }
+import ./bank { Clay, Foothold, Ledge, Step }
 import ./flock { Flock, flock_size, has_budged, has_left, is_fair_bump, player }
 import ./judging { Contact, judge }
 import ./lick { Bites, Lick, Meal }
@@ -7,6 +7,7 @@ import ./lick { Bites, Lick, Meal }
 must only panic explicitly
 
 pub const perfect_speed = 22
+pub const bites_a_taste = 2
 
 pub table Outcome | bites: Bites | title: Str {
   perfect         | 12           | "Perfect"
@@ -23,6 +24,23 @@ pub fn Outcome.bites_if(self, is_wary: Bool) -> Bites {
   if is_wary { @bites / 2 } else { @bites }
 }
 
+// The bites of white clay that she leans over for, and the step that they're `from`.
+pub data Taste { from: Foothold, bites: Bites } where 1 <= bites <= bites_a_taste
+
+pub fn Taste.grams(self) -> Int { @bites * Clay.white.grams_a_bite }
+
+// Clay is never made, so a taste has no more bites than the white step has left.
+fn Outcome.taste_at(self, lick: Lick, at: Foothold, is_wary: Bool) -> Taste? {
+  if self is not :perfect | :gentle | :squeezed { return none }
+  from = try lick.white_beside(at)
+  bites: Bites = min(if is_wary { bites_a_taste / 2 } else { bites_a_taste }, lick.bites_left(from))
+  if bites > 0 { Taste { from, bites } } else { none }
+}
+
+fn Outcome.grams_at(self, lick: Lick, at: Foothold, is_wary: Bool) -> Int {
+  lick.meal(at, @bites_if(is_wary)).grams() + (@taste_at(lick, at, is_wary)?.grams() else 0)
+}
+
 // `foothold` is the one that she ends up holding. `bumped` counts the neighbors who moved along the
 // ledge, and `flown` those who left the bank. `was_wary` is how her ledge stood before she landed.
 pub data Landing {
@@ -33,9 +51,14 @@ pub data Landing {
   flown: Int = 0,
   was_wary: Bool = false,
   meal: Meal = Meal {},
+  taste: Taste? = none,
 }
 
-pub fn Landing.grams(self) -> Int { @meal.grams() }
+pub fn Landing.grams(self) -> Int {
+  claim result == @meal.grams() + 4 * (@taste?.bites else 0)
+
+  @meal.grams() + (@taste?.grams() else 0)
+}
 
 // The ledge where she moved or drove off a neighbor, by barging or squeezing in.
 pub fn Landing.upset_ledge(self) -> Ledge? {
@@ -54,13 +77,14 @@ pub fn is_wary_after(earlier: [Landing], ledge: Ledge) -> Bool {
   earlier.last()?.outcome == :crashed or earlier.any(landing => landing.upset_ledge() == ledge)
 }
 
-// Her bites of a foothold's own white or ochre clay.
+// Her bites of a foothold's own white or ochre clay, whether she stood on it or leaned over.
 pub spec fn bites_taken(landing: Landing, at: Foothold) -> Int {
-  if landing.foothold == at { landing.meal.clay_bites } else { 0 }
+  (if landing.foothold == at { landing.meal.clay_bites } else { 0 })
+    + (if landing.taste is some(taste) and taste.from == at { taste.bites } else { 0 })
 }
 
 // She gets her outcome's bites where she ends up, or half of them if that ledge was already wary,
-// and the bank loses just the clay that's in them.
+// and the bank loses just the clay that's in them and in her taste.
 pub spec fn is_fair_meal(before: Lick, after: Lick, earlier: [Landing], landing: Landing) -> Bool {
   is_wary = landing.foothold is some(held) and is_wary_after(earlier, held.ledge)
   bites: Bites = match landing.outcome {
@@ -78,6 +102,23 @@ pub spec fn is_fair_meal(before: Lick, after: Lick, earlier: [Landing], landing:
       after.own_clay(at) == before.own_clay(at)
         and after.bites_left(at) == before.bites_left(at) - bites_taken(landing, at)
     })
+}
+
+// A perfect, gentle or squeezed landing beside her ledge's white step takes 2 bites of it, or 1 if
+// the ledge was wary, so far as they're there. No other landing has a taste, and no other step
+// gives one.
+pub spec fn is_fair_taste(before: Lick, landing: Landing) -> Bool {
+  held = landing.foothold else return landing.taste is none
+  is_soft = landing.outcome is :perfect | :gentle | :squeezed
+  every at: Foothold {
+    is_in_reach = at.ledge == held.ledge and (at.step - held.step).abs() == 1
+    tasted = if landing.taste is some(taste) and taste.from == at { taste.bites } else { 0 }
+    if is_soft and is_in_reach and before.own_clay(at) == :white {
+      tasted == min(if landing.was_wary { 1 } else { 2 }, before.bites_left(at))
+    } else {
+      tasted == 0
+    }
+  }
 }
 
 // The outcome that a contact earns, given the foothold in her reach and the flock as she finds it.
@@ -137,14 +178,12 @@ pub fn offer_for(flock: Flock, lick: Lick, earlier: [Landing], hit: Foothold?) -
 
   aimed = try hit
   is_wary = is_wary_after(earlier, aimed.ledge)
-  if flock.is_free(aimed) {
-    return :free(lick.meal(aimed, Outcome.perfect.bites_if(is_wary)).grams())
-  }
+  if flock.is_free(aimed) { return :free(Outcome.perfect.grams_at(lick, aimed, is_wary)) }
 
   nearest = flock.nearest_opening(aimed).map(step => Foothold { ..aimed, step })
   :taken(
-    gentle_grams: lick.meal(nearest else aimed, Outcome.squeezed.bites_if(is_wary)).grams(),
-    firm_grams: lick.meal(aimed, Outcome.firm.bites_if(is_wary)).grams(),
+    gentle_grams: Outcome.squeezed.grams_at(lick, nearest else aimed, is_wary),
+    firm_grams: Outcome.firm.grams_at(lick, aimed, is_wary),
     opening: nearest,
   )
 }
@@ -175,7 +214,7 @@ pub fn land(
   claim result.outcome == earned_outcome(old flock, contact, hit)
   claim is_fair_arrival(old flock, flock, contact, hit)
   claim if result.outcome is :perfect | :gentle | :firm { result.foothold == hit }
-  claim is_fair_meal(old lick, lick, earlier, result)
+  claim is_fair_meal(old lick, lick, earlier, result) and is_fair_taste(old lick, result)
   claim is_as_offered(result, offer_for(old flock, old lick, earlier, hit))
 
   // She's never left hungry on a foothold, and never eats without one.
@@ -195,14 +234,19 @@ pub fn land(
   landing.fed(edit lick, earlier)
 }
 
-// The same landing, with the meal that it takes from the bank.
-pub fn Landing.fed(self, edit lick: Lick, earlier: [Landing]) -> Landing {
-  claim result == Landing { ..self, was_wary: result.was_wary, meal: result.meal }
+// The same landing, with the meal and any taste that it takes from the bank.
+pub fn Landing.fed(self, edit lick: Lick, earlier: [Landing], may_lean: Bool = true) -> Landing {
+  claim result
+    == Landing { ..self, was_wary: result.was_wary, meal: result.meal, taste: result.taste }
   claim is_fair_meal(old lick, lick, earlier, result)
+  claim if may_lean { is_fair_taste(old lick, result) } else { result.taste is none }
 
-  at = @foothold else return Landing { ..self, was_wary: false, meal: Meal {} }
+  at = @foothold else return Landing { ..self, was_wary: false, meal: Meal {}, taste: none }
   was_wary = is_wary_after(earlier, at.ledge)
-  Landing { ..self, was_wary, meal: lick.eat(at, @outcome.bites_if(was_wary)) }
+  taste = if may_lean { @outcome.taste_at(lick, at, was_wary) } else { none }
+  meal = lick.eat(at, @outcome.bites_if(was_wary))
+  if taste is some(taken) { _ = lick.eat(taken.from, taken.bites) }
+  Landing { ..self, was_wary, meal, taste }
 }
 
 fn arrive(edit flock: Flock, contact: Contact, hit: Foothold?) -> Outcome {

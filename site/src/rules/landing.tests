@@ -23,12 +23,12 @@ fn summed_up(landing: Landing) -> (Outcome, Int, Int, Int) {
 test "the softer the landing and the paler the clay, the more she eats" {
   expect summed_up(on_ledge([], 2, 22)) == (:perfect, 48, 0, 0)
   expect summed_up(on_ledge([], 2, 23)) == (:gentle, 36, 0, 0)
-  expect summed_up(on_ledge([], 3, 23)) == (:gentle, 18, 0, 0)
+  expect summed_up(on_ledge([], 3, 23)) == (:gentle, 18 + 8, 0, 0)
   expect summed_up(on_ledge([], 4, 50)) == (:firm, 4, 0, 0)
 }
 
 test "a bird who squeezes in eats the clay where she ends up" {
-  expect summed_up(on_ledge([1, 2], 2, 20)) == (:squeezed, 12, 0, 0)
+  expect summed_up(on_ledge([1, 2], 2, 20)) == (:squeezed, 12 + 8, 0, 0)
 }
 
 test "a firm arrival wins the foothold, and her neighbors are counted" {
@@ -87,7 +87,7 @@ test "a taken foothold offers the nearest opening's clay for a squeeze, and its 
   expect offer_for(flock_on([0, 1, 2, 3, 4, 6]), uneaten, [], seam)
     == :taken(gentle_grams: 6, firm_grams: 16, opening: Foothold { ledge: 0, step: 5 })
   expect offer_for(flock_on([0, 2, 4, 5, 6]), uneaten, [], seam)
-    == :taken(gentle_grams: 12, firm_grams: 16, opening: Foothold { ledge: 0, step: 1 })
+    == :taken(gentle_grams: 12 + 8, firm_grams: 16, opening: Foothold { ledge: 0, step: 1 })
 }
 
 test "a full ledge offers its own clay either way, and no opening" {
@@ -140,7 +140,7 @@ test "a barge is paid in full, and then halves her bites on that ledge alone" {
 
 test "a landing that moves nobody leaves the ledge calm, but a squeeze onto a full one doesn't" {
   var site = Site {}
-  _ = site.lick.eat(seam, 3)
+  _ = site.lick.eat(seam, 1)
   expect site.hit([0, 1], seam, 50).outcome == :firm
   expect site.hit([1, 2], seam, 20).outcome == :squeezed
   expect site.wary_ledges() == [] and site.lick.bites_left(seam) == 5
@@ -165,4 +165,71 @@ test "a crash makes every ledge wary for one swoop, and bites are never halved t
   }
 
   expect site.wary_ledges() == [0]
+}
+
+const left_ochre = Foothold { ledge: 0, step: 1 }
+const right_ochre = Foothold { ledge: 0, step: 3 }
+const whole_taste = Taste { from: seam, bites: 2 }
+
+test "beside white clay she leans over for 8 g, and the neighbor on it stays, and stays calm" {
+  var flock = flock_on([2]), lick = uneaten
+  expect offer_for(flock, lick, [], left_ochre) == :free(32)
+  landing = land(edit flock, edit lick, [], Contact { speed: 20, angle: 11 }, left_ochre)
+  expect summed_up(landing) == (:perfect, 32, 0, 0) and landing.taste == whole_taste
+  expect flock.perches[player] == left_ochre and flock.perches[1..] == flock_on([2]).perches[1..]
+  expect not is_wary_after([landing], 0) and lick.bites_left(seam) == 10
+
+  from_the_right = on_ledge([], 3, 30)
+  expect from_the_right.grams() == 26 and from_the_right.taste == whole_taste
+}
+
+test "a squeeze has a taste just if it ends beside the white clay" {
+  var site = Site {}
+  expect site.offer([0, 1, 2], seam) == :taken(20, 16, right_ochre)
+  beside = site.hit([0, 1, 2], seam, 30)
+  expect (beside.foothold, beside.grams()) == (right_ochre, 20)
+  further = on_ledge([1, 2, 3], 2, 30)
+  expect (further.foothold, further.grams()) == (seam.along(-2), 6)
+}
+
+test "there's no taste for a firm landing, on the white clay itself, or two steps from it" {
+  landings = [on_ledge([], 3, 50), on_ledge([], 2, 20), on_ledge([], 4, 20)]
+  expect landings.map(landing => landing.grams()) == [8, 48, 12]
+  expect landings.all(landing => landing.taste is none)
+}
+
+test "on a ledge that's already wary, a taste is one bite" {
+  var site = Site {}
+  _ = site.hit([6], Foothold { ledge: 0, step: 6 }, 50)
+  expect site.offer([], left_ochre) == :free(16)
+  (hit, speed, grams) = each((left_ochre, 20, 16), (left_ochre, 30, 12), (seam, 30, 10))
+  landing = site.hit([2], hit, speed)
+  expect landing.grams() == grams and landing.foothold == left_ochre
+  expect site.lick.bites_left(seam) == 11
+}
+
+test "she has her taste however little of her own ochre is left" {
+  var site = Site {}
+  _ = site.lick.eat(left_ochre, 9)
+  mixed = site.hit([], left_ochre, 20)
+  expect mixed.grams() == 23 and mixed.taste == whole_taste
+  expect mixed.meal == Meal { clay: :ochre, clay_bites: 3, earth_bites: 9 }
+  expect site.offer([], left_ochre) == :free(20) and site.hit([], left_ochre, 20).grams() == 20
+}
+
+test "a squeeze onto a full ledge has a whole taste, and then makes it wary" {
+  var site = Site {}
+  expect site.offer([0, 1, 2, 3, 4, 5, 6], left_ochre) == :taken(20, 8, none)
+  expect summed_up(site.hit([0, 1, 2, 3, 4, 5, 6], left_ochre, 30)) == (:squeezed, 20, 1, 1)
+  expect site.wary_ledges() == [0]
+}
+
+test "a taste is of what the white step has left, and the cue allows for that" {
+  (left, grams, left_after) = each((3, 32, 1), (2, 32, 0), (1, 28, 0), (0, 24, 0))
+  var site = Site {}
+  _ = site.lick.eat(seam, 12 - left)
+  expect site.offer([], left_ochre) == :free(grams)
+  landing = site.hit([], left_ochre, 20)
+  expect landing.grams() == grams and site.lick.bites_left(seam) == left_after
+  expect (landing.taste is none) == (left == 0)
 }

@@ -67,6 +67,11 @@ pub fn Lick.own_clay(self, at: Foothold) -> Clay {
   }
 }
 
+// The ledge's white step, if this foothold is on either side of it.
+pub fn Lick.white_beside(self, at: Foothold) -> Foothold? {
+  if @own_clay(at) == :ochre { Foothold { ..at, step: @veins[at.ledge].seam } } else { none }
+}
+
 // Only white and ochre clay are counted, since red earth never runs out.
 pub fn Lick.bites_left(self, at: Foothold) -> Bites {
   vein = @veins[at.ledge]

@@ -6,7 +6,7 @@ import ./flight { Controls, Flight }
 import ./flock { Flock, flock_size, has_budged, has_left, is_fair_approach, player }
 import ./landing {
   Landing, Offer, earned_outcome, has_true_counts, is_as_offered, is_fair_arrival, is_fair_meal,
-  is_wary_after, land, offer_for,
+  is_fair_taste, is_wary_after, land, offer_for,
 }
 import ./lick { Lick }
 import ./swoop { Swoop, ending_of, ticked }
@@ -210,6 +210,7 @@ pub fn Morning.tick_player(edit self, controls: Controls) -> Landing? {
   // She eats only as her swoop ends, and gets what the cue gave for the foothold that she hits.
   claim if result is some(landing) {
     is_fair_meal(old @lick, @lick, old @landings(), landing)
+      and is_fair_taste(old @lick, landing)
       and is_as_offered(landing, (old self).offer_at(@swoop.flight().position))
   } else {
     @lick == old @lick

@@ -98,7 +98,7 @@ fn could_end_in(flight: Flight, landing: Landing) -> Bool {
   landing.outcome == :crashed or landing.foothold == hit
 }
 
-// Whether its outcome and its counts suit its contact. Season.resume looks at its meal.
+// Whether its outcome and its counts suit its contact. Season.resume looks at what she ate.
 fn is_possible(landing: Landing) -> Bool {
   Landing { outcome, foothold, bumped, flown, .. } = landing
   is_quiet = bumped == 0 and flown == 0

@@ -1,7 +1,7 @@
 import ./bank { Foothold }
 import ./flock { Flock }
 import ./judging { Contact }
-import ./landing { land }
+import ./landing { Taste, land }
 import ./lick { Seam, uneaten, usual_seams }
 import ./season { Plan, eat_at_least, fly, season_of }
 
@@ -122,4 +122,65 @@ test "a season can be won with a reload after every swoop and every night" {
   }
 
   expect season.fate() == :won
+}
+
+fn moves_of(runs: [(Move, Int)]) -> List<Move> {
+  runs.flat_map(((move, ticks)) => List.filled(ticks, move))
+}
+
+// The game wrote this before she could lean, after a perfect landing beside the first ledge's white
+// clay.
+pub fn save_from_before_tastes() -> Text {
+  moves = moves_of([(4, 120), (0, 90), (3, 142), (5, 195)]).map(move => "{move}").join(",")
+  `{"lick":{"veins":[{"seam":2,"left":0,"middle":12,"right":12},`
+    + `{"seam":3,"left":12,"middle":12,"right":12},{"seam":4,"left":12,"middle":12,"right":12},`
+    + `{"seam":5,"left":12,"middle":12,"right":12},{"seam":1,"left":12,"middle":12,"right":12},`
+    + `{"seam":2,"left":12,"middle":12,"right":12},{"seam":3,"left":12,"middle":12,"right":12},`
+    + `{"seam":4,"left":12,"middle":12,"right":12}]},"past":[],"swoops":[{"side":"right","moves":[`
+    + moves
+    + `],"landing":{"outcome":"perfect","contact":{"speed":20,"angle":11},`
+    + `"foothold":{"ledge":0,"step":1},"bumped":0,"flown":0,"was_wary":false,`
+    + `"meal":{"clay":"ochre","clay_bites":12,"earth_bites":0}}}],"side":"right"}`
+}
+
+// That season, after a perfect landing on the other side of the white clay.
+pub fn after_a_first_taste() -> Season {
+  var season = read(save_from_before_tastes()) else panic("it's refused")
+  while not season.morning.flock.is_free(Foothold { ledge: 0, step: 3 }) { season.tick_flock() }
+  for move in moves_of([(4, 120), (0, 78), (3, 140), (5, 191)]) {
+    _ = season.tick_player(controls_of(move))
+  }
+
+  season
+}
+
+test "a season from before she could lean goes on, and its swoops keep their grams" {
+  earlier = read(save_from_before_tastes()) else panic("it's refused")
+  expect (earlier.morning.swoop_number(), earlier.grams()) == (2, 24)
+
+  var season = reloaded(after_a_first_taste())
+  expect season.morning.landings().map(landing => landing.grams()) == [24, 32]
+  expect season.morning.lick.bites_left(Foothold { ledge: 0, step: 2 }) == 10
+
+  for _ in 0..5 { fly(edit season, :splash) }
+  season.pass_night(1)
+  expect reloaded(season).scores() == [56, 0]
+}
+
+test "a save is impossible if a taste wasn't her due, or didn't come out of the bank" {
+  save = Save(after_a_first_taste())
+  white = Foothold { ledge: 0, step: 2 }
+  expect not is_refused(save, _ => {})
+  expect is_refused(save, it => it.lick.veins[0].middle = 12)
+  expect is_refused(save, it => it.swoops[1].landing.taste = none)
+  expect is_refused(save, it => it.swoops[0].landing.taste = Taste { from: white, bites: 2 })
+  expect is_refused(save, it => {
+    it.swoops[1].landing.taste = Taste { from: white, bites: 1 }
+    it.lick.veins[0].middle = 11
+  })
+
+  expect is_refused(Save(after_a_barge()), it => {
+    it.swoops[0].landing.taste = Taste { from: seam, bites: 2 }
+    it.lick.veins[5].middle = 6
+  })
 }

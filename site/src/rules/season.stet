@@ -43,7 +43,7 @@ spec fn bites_at_dawn(past: [List<Landing>], at: Foothold) -> Int {
 }
 
 pub fn grams_of(landings: [Landing]) -> Int {
-  claim 0 <= result <= 60 * landings.size
+  claim 0 <= result <= 68 * landings.size
 
   landings.sum(landing => landing.grams())
 }
@@ -81,7 +81,10 @@ fn left_by(landings: [Landing], take at_dawn: Lick) -> Lick? {
 
   var lick = at_dawn
   for index, landing in landings {
-    if landing.fed(edit lick, landings[..index]) != landing { return none }
+    // A landing that was saved before she could lean has no taste, and keeps the grams that it
+    // earned.
+    may_lean = landing.taste is not none
+    if landing.fed(edit lick, landings[..index], may_lean: may_lean) != landing { return none }
   }
 
   lick
@@ -103,7 +106,7 @@ pub fn Season.scores(self) -> List<Int> {
 }
 
 pub fn Season.grams(self) -> Int {
-  prove every landings in @past { 0 <= grams_of(landings) <= 60 * 7 }
+  prove every landings in @past { 0 <= grams_of(landings) <= 68 * 7 }
   @past.sum(landings => grams_of(landings)) + grams_of(@morning.landings())
 }
 

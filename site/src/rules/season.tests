@@ -94,13 +94,17 @@ test "a season isn't taken up again with a past that doesn't account for its cla
   expect Season.resume(season.past, Morning(1, uneaten)) is none
 }
 
-// Finds a landing that pays just that much, and upsets nobody.
+// Finds a landing that pays just that much, and upsets nobody. Like an old save's, it has no taste.
 fn landing_worth(grams: Int, edit lick: Lick) -> Landing {
   if grams == 0 { return Landing { outcome: :splashed } }
   for (outcome, speed) in [(Outcome.perfect, 20), (Outcome.gentle, 30), (Outcome.firm, 50)] {
     foothold =
       footholds.first_where(at => lick.meal(at, outcome.bites).grams() == grams) else continue
-    return Landing { outcome, foothold, contact: Contact { speed, angle: 11 } }.fed(edit lick, [])
+    return Landing { outcome, foothold, contact: Contact { speed, angle: 11 } }.fed(
+      edit lick,
+      [],
+      may_lean: false,
+    )
   }
 
   panic("no foothold pays that")
