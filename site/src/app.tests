@@ -2,7 +2,7 @@ import json
 import test_tabs { BrowserTab, css, open_tab, role, wait }
 import ./player {
   after_four_barges, aim_at_the_top_left_seam, await_verdict, flare_at, hold, open_with, phones,
-  splash, take_wing,
+  splash, take_wing, with_the_longest_card,
 }
 import ./rules/save { Save, after_a_barge }
 
@@ -170,7 +170,7 @@ test "on a phone, either way up, a notice covers no control, cue or figure on an
   expect not tab.is_visible(unsaved)
 }
 
-test "the longest card is for a mixed meal on a full and wary ledge, and it fits a phone" {
+test "the card for a mixed meal on a full and wary ledge fits a phone" {
   set_time_limit(120s)
   tab = after_four_barges()
   tab.set_storage_full(true)
@@ -184,4 +184,24 @@ test "the longest card is for a mixed meal on a full and wary ledge, and it fits
   ]
   expect_panel_to_fit_phones(tab)
   expect_notice_to_cover_none(tab, "button, .tally, .verdict > *")
+}
+
+test "the longest card has a taste as well, and it fits a phone" {
+  set_time_limit(120s)
+  tab = with_the_longest_card()
+  tab.set_storage_full(true)
+  tab.press("m")
+  expect tab.texts(css(".verdict :is(header, p, small)")) == [
+    "Squeezed in +9 g",
+    "The ledge was full, so it made room. 2 neighbors moved along, and the last in the row flew off.",
+    "2 bites of ochre clay, at 2 g each, and 1 bite of red earth, at 1 g",
+    "A taste: 1 bite of white clay, at 4 g",
+    "A wary ledge: half her bites. It stays wary.",
+  ]
+  expect_panel_to_fit_phones(tab)
+  expect_notice_to_cover_none(tab, "button, .tally, .verdict > *")
+  for (width, height) in phones {
+    tab.resize(width, height)
+    expect not tab.bounding_box(css(".verdict")).overlaps(tab.bounding_box(css(".tools")))
+  }
 }

@@ -7,7 +7,7 @@ import ./game
 import ./preferences
 import ./rules/bank { Clay }
 import ./rules/judging { Contact, firm_limit, gentle_limit }
-import ./rules/landing { Outcome, perfect_speed }
+import ./rules/landing { Outcome, bites_a_taste, perfect_speed }
 import ./rules/lick { bites_a_night, most_bites }
 import ./rules/morning { swoops_a_morning }
 import ./rules/season { mornings_a_season, need_on }
@@ -85,6 +85,12 @@ view Scoring() {
   <p>
     "A bite of white clay is {Clay.white.grams_a_bite} g, ochre {Clay.ochre.grams_a_bite} g "
     "and red earth {Clay.red.grams_a_bite} g."
+  </p>
+  <p>
+    <b>"She leans over for a taste"</b>
+    " if a perfect, gentle or squeezed landing leaves her right beside the white clay, even with a neighbor on it. "
+    "That’s {bites_a_taste} bites of it while it lasts, for {bites_a_taste * Clay.white.grams_a_bite} g on top of her meal, "
+    "or half that on a wary ledge. It upsets nobody. A firm landing gets no taste."
   </p>
 }
 

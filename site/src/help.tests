@@ -40,6 +40,18 @@ test "the help explains the season, the clay and wariness" {
   }
 }
 
+test "the help explains the taste" {
+  tab = take_wing()
+  tab.press("escape")
+  for rule in [
+    "She leans over for a taste if a perfect, gentle or squeezed landing",
+    "2 bites of it while it lasts, for 8 g on top of her meal, or half that on a wary ledge.",
+    "A firm landing gets no taste.",
+  ] {
+    expect tab.has_text(css(".help"), rule)
+  }
+}
+
 test "leaving the tab in the middle of a swoop pauses it" {
   tab = take_wing()
   tab.hide()

@@ -111,9 +111,9 @@ pub fn aim_at_a_full_ledge(tab: BrowserTab) {
 pub const barged = Foothold { ledge: 6, step: 3 }
 
 // The second reload happens to seat the neighbors so that they fill that ledge.
-pub fn after_four_barges() -> BrowserTab {
+pub fn after_four_barges(at: Foothold = barged) -> BrowserTab {
   var season = Season(usual_seams, 1)
-  for _ in 0..4 { fly(edit season, :barge(barged)) }
+  for _ in 0..4 { fly(edit season, :barge(at)) }
   tab = open_with(json.encode(Save { ..Save(season), side: :right }))
   tab.reload()
   reload_and_continue(tab)
@@ -136,4 +136,14 @@ pub fn continue_an_old_season() -> BrowserTab {
 pub fn aim_beside_the_first_seam(tab: BrowserTab) {
   hold(tab, "down", 2000ms)
   hold(tab, "left", 1300ms)
+}
+
+// She squeezes onto a full and wary ledge, for the last of the ochre to the right of its white
+// clay.
+pub fn with_the_longest_card() -> BrowserTab {
+  tab = after_four_barges(at: Foothold { ..barged, step: 4 })
+  hold(tab, "down", 500ms)
+  hold(tab, "left", 2400ms)
+  flare_at(tab, "Flare now!")
+  tab
 }

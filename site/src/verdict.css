@@ -29,3 +29,7 @@ svg { display: block; width: 100% }
   small, dt { font-size: 0.72rem; line-height: 1.2 }
   .verdict .primary { min-height: 2.4rem; margin-top: 0.2rem }
 }
+
+@media (max-height: 19rem) {
+  .verdict { gap: 0.1rem; padding-block: 0.35rem }
+}

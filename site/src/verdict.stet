@@ -14,6 +14,7 @@ pub view Verdict(landing: Landing) {
     </header>
     <p>{words.story(landing)}</p>
     if words.meal(landing) is some(meal) { <small>{meal}</small> }
+    if words.taste(landing) is some(taste) { <small>{taste}</small> }
     if words.wariness(landing, game.season.morning.is_over()) is some(warning) {
       <small class="wary">{warning}</small>
     }

@@ -110,6 +110,10 @@ test "after a crash, the cue and the card both halve her bites" {
   hold(tab, "down", 1400ms)
   expect last_cue_of_a_flare(tab, "Flare now!")
     == "Hold it… Taken, wary: red earth Gentle 10 g · Firm 2 g"
-  expect tab.texts(css(".verdict :is(header, small)"))
-    == ["Squeezed in +10 g", "3 bites of ochre clay, at 2 g each", "A wary ledge: half her bites."]
+  expect tab.texts(css(".verdict :is(header, small)")) == [
+    "Squeezed in +10 g",
+    "3 bites of ochre clay, at 2 g each",
+    "A taste: 1 bite of white clay, at 4 g",
+    "A wary ledge: half her bites.",
+  ]
 }

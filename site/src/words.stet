@@ -83,6 +83,10 @@ pub fn meal(landing: Landing) -> Text? {
   if parts.is_empty() { none } else { parts.join(", and ") }
 }
 
+pub fn taste(landing: Landing) -> Text? {
+  landing.taste.map(taken => "A taste: {helping(:white, taken.bites)}")
+}
+
 fn helping(clay: Clay, bites: Int) -> Text {
   ending = if bites > 1 { " each" } else { "" }
   "{bites.with_noun("bite", "bites")} of {clay.label}, at {clay.grams_a_bite} g{ending}"

@@ -1,4 +1,5 @@
 import ./rules/bank { Foothold }
+import ./rules/landing { Taste }
 import ./rules/lick { Meal, uneaten }
 
 test "the target says what the clay is, and whether anyone's on it" {
@@ -64,6 +65,19 @@ test "a meal shows how its grams add up" {
   }) == "1 bite of ochre clay, at 2 g, and 3 bites of red earth, at 1 g each"
 
   expect meal(Landing { outcome: :crashed }) is none
+}
+
+test "a taste is its own part of the meal" {
+  landing = Landing {
+    outcome: :perfect,
+    meal: Meal { clay: :ochre, clay_bites: 3, earth_bites: 9 },
+    taste: Taste { from: Foothold { ledge: 0, step: 2 }, bites: 2 },
+  }
+
+  expect meal(landing)
+    == "3 bites of ochre clay, at 2 g each, and 9 bites of red earth, at 1 g each"
+  expect taste(landing) == "A taste: 2 bites of white clay, at 4 g each"
+  expect taste(Landing { ..landing, taste: none }) is none
 }
 
 test "the card says what wariness cost her, and what she has made wary" {
