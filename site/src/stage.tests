@@ -1,7 +1,7 @@
-import test_tabs { BrowserTab, css, wait }
+import test_tabs { BoundingBox, BrowserTab, css, wait }
 import ./player {
-  after_four_barges, aim_at_a_full_ledge, aim_at_taken_white_clay, await_verdict, barged,
-  cue_becomes, flare_at, hold, take_wing,
+  after_four_barges, aim_at_a_full_ledge, aim_at_taken_white_clay, aim_beside_the_first_seam,
+  await_verdict, barged, continue_an_old_season, phones, cue_becomes, flare_at, hold, take_wing,
 }
 import ./rules/bank { Foothold, footholds }
 import ./rules/morning { set_out }
@@ -38,6 +38,7 @@ test "she squeezes in beside a taken foothold, and the camera finds the yellow o
   wait(2s)
   expect tab.texts(css(".verdict header")) == ["Squeezed in +6 g"]
   expect middle_has(tab, 255, 203, 31)
+  expect not is_seen_leaning(tab, -0.25) and not is_seen_leaning(tab, 0.25)
 }
 
 // The steps that show the arrow's pink, of a ledge whose first step is at `left` and `y`, in
@@ -105,4 +106,44 @@ fn color_by(tab: BrowserTab, foothold: Foothold, offset: Vector) -> (Int, Int, I
 
 fn white_lumps(tab: BrowserTab, foothold: Foothold) -> Int {
   [-0.21, 0.0, 0.21].count(x => color_by(tab, foothold, Vector { x, y: -0.45 }) == (252, 246, 230))
+}
+
+// Whether her shoulder is that many meters to the right of her foothold, and clear of the card.
+fn is_seen_leaning(tab: BrowserTab, meters: F64) -> Bool {
+  stage = tab.bounding_box(css(".stage"))
+  camera = Camera { eye: Vector { z: -8.5 }, width: stage.width, height: stage.height }
+  at = camera.clear_of_the_card(1.0).project(Vector { x: meters, y: 0.1 })
+  color = tab.color_at(css(".stage"), at.x, at.y)
+  around = BoundingBox { x: at.x - 30.0, y: at.y - 30.0, width: 60.0, height: 60.0 }
+  (color.r, color.g, color.b) == (232, 40, 30)
+    and not around.overlaps(tab.bounding_box(css(".verdict")))
+}
+
+test "from the left of the white clay she's seen to lean to the right, on any phone" {
+  set_time_limit(120s)
+  tab = take_wing()
+  hold(tab, "down", 2000ms)
+  hold(tab, "left", 1600ms)
+  flare_at(tab, "Flare now!")
+  expect tab.texts(css(".verdict :is(header, small)")) == [
+    "Perfect +32 g",
+    "12 bites of ochre clay, at 2 g each",
+    "A taste: 2 bites of white clay, at 4 g each",
+  ]
+
+  wait(2s)
+  for (width, height) in phones {
+    tab.resize(width, height)
+    wait(200ms)
+    expect is_seen_leaning(tab, 0.25) and not is_seen_leaning(tab, -0.25)
+  }
+}
+
+test "from the right of the white clay she's seen to lean to the left" {
+  set_time_limit(120s)
+  tab = continue_an_old_season()
+  aim_beside_the_first_seam(tab)
+  flare_at(tab, "Flare now!")
+  wait(2s)
+  expect is_seen_leaning(tab, -0.25) and not is_seen_leaning(tab, 0.25)
 }

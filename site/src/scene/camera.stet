@@ -2,6 +2,9 @@
 import ../rules/flight { Flight }
 import ../rules/vector { Vector }
 
+// In CSS pixels, with its margin, as verdict.css has it on a short screen.
+const card_width = 312.0
+
 // A place on the canvas, in CSS pixels.
 pub data Point { x: F64, y: F64 }
 pub Point is vector
@@ -32,6 +35,14 @@ pub fn Camera.project(self, place: Vector) -> Point {
 pub fn Camera.can_see(self, place: Vector) -> Bool {
   (at, margin) = (@project(place), @scale_at(place.z))
   place.z > @eye.z + 2.0 and -margin < at.x < @width + margin and -margin < at.y < @height + margin
+}
+
+// On a short screen the card lies to her right, and would hide her leaning. This goes a `share` of
+// the way to having a meter clear on that side.
+pub fn Camera.clear_of_the_card(self, share: F64) -> Camera {
+  if @height > 640.0 or @height >= @width { return self }
+  clearance = (@width / 2.0 - card_width) / @scale_at(0.0)
+  Camera { ..self, eye: @eye + Vector { x: share * max(1.0 - clearance, 0.0) } }
 }
 
 test "a place twice as far away is half as far from the middle" {

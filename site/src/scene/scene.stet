@@ -1,7 +1,7 @@
 // The whole picture of a morning, and the parts of it that move between the rules' ticks.
 import browser
 import ../rules/bank { Foothold, footholds, ledge_count }
-import ../rules/flight { Flight }
+import ../rules/flight { Flight, eased }
 import ../rules/flock { Bird, flock_size, player }
 import ../rules/forecast { Forecast }
 import ../rules/morning { Morning, swoops_a_morning }
@@ -36,6 +36,8 @@ pub type Scene {
   eye: Vector = Vector {},
   clock: F64 = 0.0,
   last_flew_at: F64 = 0.0,
+  // This goes to -1 or 1 as she leans over to the left or the right for a taste.
+  leaning: F64 = 0.0,
 }
 
 pub fn Scene.new(morning: Morning) -> Scene? {
@@ -49,6 +51,12 @@ pub fn Scene.advance(edit self, morning: Morning, shot: Shot, seconds: F64) {
   @shot = shot
   @clock += seconds
   @crowd.follow(morning.flock, @clock, seconds)
+  @leaning = if shot is :aftermath {
+    eased(@leaning, @side_to_lean(morning), 4.0 * seconds)
+  } else {
+    0.0
+  }
+
   match shot {
     :portrait => @eye = eye_behind(portrait_flight) + Vector { x: -0.6, y: 0.5 }
     :chase(flight) => {
@@ -60,6 +68,14 @@ pub fn Scene.advance(edit self, morning: Morning, shot: Shot, seconds: F64) {
   }
 }
 
+// She leans only once she has walked to her foothold.
+fn Scene.side_to_lean(self, morning: Morning) -> F64 {
+  taste = morning.visits.last()?.landing.taste else return 0.0
+  held = morning.flock.perches[player] else return 0.0
+  has_arrived = (@crowd.figures[player].position - held.position()).length() < 0.3
+  if has_arrived { F64(taste.from.step - held.step) } else { 0.0 }
+}
+
 // The camera leans in to watch her eat, or stands back to take in what went wrong.
 fn eye_afterward(morning: Morning) -> Vector {
   foothold = morning.flock.perches[player] else return Vector { y: 12.0, z: -38.0 }
@@ -68,7 +84,7 @@ fn eye_afterward(morning: Morning) -> Vector {
 
 pub fn Scene.draw(self, pen: Pen, morning: Morning, forecast: Forecast?, opening: Foothold?) {
   (width, height) = brush.fit(pen)
-  camera = Camera { eye: @eye, width, height }
+  camera = Camera { eye: @eye, width, height }.clear_of_the_card(@leaning.abs())
   @backdrop.draw(pen, camera, @clock, F64(morning.swoop_number() - 1) / F64(swoops_a_morning))
   @draw_lick(pen, camera, morning)
   if forecast is some(ahead) { guide.draw(pen, camera, ahead) }
@@ -112,9 +128,13 @@ fn Scene.draw_lick(self, pen: Pen, camera: Camera, morning: Morning) {
   for bird in birds[perched..] { @draw_bird(pen, camera, bird) }
 }
 
+// As she leans over, she's in front of her neighbors.
 fn Scene.back_to_front(self) -> List<Int> {
   birds = List.filled_by(flock_size, bird => Int(bird))
-  birds.sorted_by(bird => (not @crowd.figures[bird].has_landed, -@crowd.figures[bird].position.z))
+  birds.sorted_by(bird => {
+    figure = @crowd.figures[bird]
+    (not figure.has_landed, bird == player and @leaning != 0.0, -figure.position.z)
+  })
 }
 
 fn Scene.hovering(self) -> Pose {
@@ -132,13 +152,15 @@ fn Scene.draw_bird(self, pen: Pen, camera: Camera, bird: Bird, is_wary: Bool = f
   // She turns round now and then, pecks in bursts unless she's wary, and waddles as she steps
   // along.
   own_clock = @clock + F64(bird) * 12.9
-  facing = if (own_clock * 0.3).sin() < 0.0 { -1.0 } else { 1.0 }
+  leaning = if bird == player { @leaning } else { 0.0 }
+  way = if leaning == 0.0 { (own_clock * 0.3).sin() } else { leaning }
+  facing = if way < 0.0 { -1.0 } else { 1.0 }
   appetite = if bird == player { 1.0 } else { (2.0 * (own_clock * 0.8).sin()).clamp(0.0, 1.0) }
   peck = if is_wary { 0.0 } else { appetite * (0.45 + 0.3 * (own_clock * 9.0).sin()) }
   lean = figure.velocity.x * (0.12 + 0.06 * (own_clock * 25.0).sin()) - 0.15 * facing * peck
   in_meters(pen, camera, figure.position, () => {
     if is_wary { @sitter.draw_raised_wings(pen, species_of(bird)) }
-    @sitter.draw(pen, species_of(bird), facing, lean, peck)
+    @sitter.draw(pen, species_of(bird), facing, lean - 0.7 * leaning, peck)
   })
 }
 
