@@ -1,5 +1,6 @@
 import icons { Icon }
 import notices { Notices }
+import widgets/dialog
 import widgets/tooltips
 import ./best
 import ./commands
@@ -11,6 +12,7 @@ import ./preferences
 import ./review { Review }
 import ./rules/flock { Flock }
 import ./rules/morning { Morning }
+import ./rules/season { Season }
 import ./sound { Speakers }
 import ./stage { Stage }
 import ./synthesizer { Synthesizer }
@@ -34,6 +36,7 @@ fn press_key(event: KeyEvent) {
 view Page() {
   <main class="game dark" on.keydown={press_key(event)} on.keyup={controls.release_key(event)}>
     if game.phase == :review { <Review/> } else { <Riverbank/> }
+    <dialog.ConfirmDialog/>
   </main>
 }
 
@@ -79,6 +82,23 @@ view Tools() {
   <tooltips.Tooltips/>
 }
 
+action give_up(kept: Season) {
+  skip if running
+
+  if kept.is_under_way() {
+    is_sure = await dialog.confirm(
+      "Give up this season?",
+      detail: "She’s on morning {kept.morning_number()}, with {kept.grams()} g in all. A new season replaces it, and it won’t count toward your best season.",
+      accept: "Start a new season",
+      decline: "Keep it",
+      is_destructive: true,
+    )
+    if not is_sure { return }
+  }
+
+  game.start_over()
+}
+
 view Title() {
   <section class="title panel">
     <h1><small>"Landing at the "</small>"Clay Lick"</h1>
@@ -97,7 +117,7 @@ view Title() {
         <button class="primary" autofocus on.click={game.continue_season()}>
           "Continue morning {season.morning_number()}"
         </button>
-        <button class="ghost" on.click={game.start_over()}>"New season"</button>
+        <button class="ghost" on.click={give_up(season)}>"New season"</button>
       } else {
         <button class="primary" autofocus on.click={game.start_over()}>"Take wing"</button>
       }

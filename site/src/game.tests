@@ -1,10 +1,12 @@
 import json
 import test_tabs { becomes_true, css, open_tab, wait }
 import ./player {
-  aim_beside_the_first_seam, await_verdict, continue_an_old_season, hold, last_cue_of_a_flare,
-  open_with, reload_and_continue, splash, take_up, take_wing,
+  aim_beside_the_first_seam, await_verdict, continue_an_old_season, hold, phones,
+  last_cue_of_a_flare, open_with, reload_and_continue, splash, take_up, take_wing,
 }
+import ./rules/lick { usual_seams }
 import ./rules/save { after_a_barge }
+import ./rules/season { about_to_win, fly, season_of }
 
 with test_tabs
 
@@ -63,6 +65,7 @@ test "a new season replaces the saved one, and opens with 38 perched after any w
   tab = open_with(json.encode(Save(after_a_barge())))
   wait(10s)
   tab.click("New season")
+  tab.click("Start a new season")
   opening: List<Text> = ["Morning 1 of 5 · Needs 40 g", "0 g", "1 of 7", "38", "22"]
   expect tab.texts(css(".tally :is(p, dd)")) == opening
   reload_and_continue(tab)
@@ -106,9 +109,10 @@ test "each new season has seams of its own, with 12 bites on every white and och
   set_time_limit(120s)
   tab = take_up(after_a_barge())
   var seen = Set<List<Int>>()
-  for _ in 0..3 {
+  for round in 0..3 {
     tab.reload()
     tab.click("New season")
+    if round == 0 { tab.click("Start a new season") }
     veins = json.decode<Save>(tab.stored(:local, "season") else "").lick.veins
     expect veins.all(vein => (vein.left, vein.middle, vein.right) == (12, 12, 12))
     expect seen.add(veins.map(vein => Int(vein.seam)))
@@ -142,4 +146,81 @@ test "a season from before she could lean keeps its 24 g, and her next landing h
   expect tab.texts(css(".tally dd"))[..2] == ["56 g", "3 of 7"]
   splash(tab, 5)
   expect tab.texts(css(".review > section tbody td:last-child"))[..3] == ["24 g", "32 g", "0 g"]
+}
+
+const question = "Give up this season?"
+
+test "a new season is asked about first, and declining keeps the saved one" {
+  set_time_limit(120s)
+  save = json.encode(Save(after_a_barge()))
+  tab = open_with(save)
+  tab.click("New season")
+  expect tab.is_visible(question) and tab.is_focused("Keep it")
+  expect tab.has_text(css("dialog"), "She’s on morning 2, with 56 g in all.")
+  if each(true, false) { tab.click("Keep it") } else { tab.press("escape") }
+  expect tab.count(css("dialog")) == 0 and tab.stored(:local, "season") == save
+
+  tab.click("Continue morning 2")
+  expect tab.texts(css(".tally dd"))[..2] == ["16 g", "2 of 7"]
+  reload_and_continue(tab, morning: 2)
+  expect tab.texts(css(".tally dd"))[..2] == ["16 g", "2 of 7"]
+}
+
+test "agreeing to a new season starts morning 1, and the one given up isn't her best" {
+  set_time_limit(120s)
+  tab = open_with(json.encode(Save(after_a_barge())))
+  tab.store(:local, "best", `{"grams":40,"season_grams":12}`)
+  tab.click("New season")
+  for (width, height) in phones {
+    tab.resize(width, height)
+    box = tab.bounding_box("Start a new season")
+    expect box.x + box.width <= F64(width) and box.y + box.height <= F64(height)
+  }
+
+  tab.click("Start a new season")
+  expect tab.is_visible("Morning 1 of 5 · Needs 40 g")
+  expect tab.stored(:local, "best") == `{"grams":40,"season_grams":12}`
+  tab.key_down("down")
+  expect tab.attribute("Dive", "aria-pressed") == "true"
+}
+
+type Stage = unflown | one_splash | at_dawn | won | lost
+
+fn season_at(stage: Stage) -> Season {
+  var played = match stage {
+    :at_dawn => season_of([[36, 4]])
+    :won => about_to_win()
+    else => Season(usual_seams, 1)
+  }
+
+  played.pass_night(1)
+  if stage is :one_splash | :won { fly(edit played, :splash) }
+  if stage == :lost {
+    for _ in 0..7 { fly(edit played, :splash) }
+  }
+
+  played
+}
+
+test "nothing is asked if the saved season is won or lost, or none of its swoops has ended" {
+  set_time_limit(120s)
+  stage = each(Stage.all)
+  tab = open_with(json.encode(Save(season_at(stage))))
+  tab.click("New season")
+  is_asked = stage is :one_splash | :at_dawn
+  expect tab.is_visible(question) == is_asked
+  expect tab.is_visible("Morning 1 of 5 · Needs 40 g") == not is_asked
+}
+
+test "while one tab asks about a new season, another plays on, and declining keeps its swoops" {
+  set_time_limit(120s)
+  playing = take_up(after_a_barge())
+  asking = open_tab("/")
+  asking.resize(390, 700)
+  asking.set_frame_rate(10)
+  asking.click("New season")
+  splash(playing, 1)
+  asking.click("Keep it")
+  asking.click("Continue morning 2")
+  expect asking.is_visible("3 of 7")
 }

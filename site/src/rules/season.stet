@@ -121,6 +121,13 @@ pub fn Season.fate(self) -> Fate? {
   if @morning_number() == mornings_a_season { :won } else { none }
 }
 
+// It's unfinished, and at least one of its swoops has ended.
+pub fn Season.is_under_way(self) -> Bool {
+  claim result == (@fate() is none and @past.sum(landings => landings.size) + @morning.visits.size > 0)
+
+  @fate() is none and not (@past.is_empty() and @morning.visits.is_empty())
+}
+
 pub fn Season.tick_flock(edit self) { @morning.tick_flock() }
 
 pub fn Season.tick_player(edit self, controls: Controls) -> Landing? {
