@@ -1,7 +1,8 @@
 import test_tabs { BoundingBox, BrowserTab, css, wait }
 import ./player {
-  after_four_barges, aim_at_a_full_ledge, aim_at_taken_white_clay, aim_beside_the_first_seam,
-  await_verdict, barged, continue_an_old_season, phones, cue_becomes, flare_at, hold, take_wing,
+  after_four_barges, aim_at_a_full_ledge, aim_at_taken_white_clay, aim_at_the_top_left_seam,
+  aim_beside_the_first_seam, await_verdict, barged, continue_an_old_season, phones, cue_becomes,
+  flare_at, hold, take_wing,
 }
 import ./rules/bank { Foothold, footholds }
 import ./rules/morning { set_out }
@@ -105,7 +106,9 @@ fn color_by(tab: BrowserTab, foothold: Foothold, offset: Vector) -> (Int, Int, I
 }
 
 fn white_lumps(tab: BrowserTab, foothold: Foothold) -> Int {
-  [-0.21, 0.0, 0.21].count(x => color_by(tab, foothold, Vector { x, y: -0.45 }) == (252, 246, 230))
+  [-0.225, 0.0, 0.225].count(
+    x => color_by(tab, foothold, Vector { x, y: -0.45 }) == (252, 246, 230)
+  )
 }
 
 // Whether her shoulder is that many meters to the right of her foothold, and clear of the card.
@@ -146,4 +149,25 @@ test "from the right of the white clay she's seen to lean to the left" {
   flare_at(tab, "Flare now!")
   wait(2s)
   expect is_seen_leaning(tab, -0.25) and not is_seen_leaning(tab, 0.25)
+}
+
+test "up close, her tail hangs in front of the hollows that she's left, which are lit from above" {
+  set_time_limit(120s)
+  tab = after_four_barges()
+  aim_at_the_top_left_seam(tab)
+  flare_at(tab, "Flare now!")
+  wait(2s)
+  tab.resize(1280, 800)
+  wait(100ms)
+  (tail, lump) = (color_near_her(tab, 0.18, -0.45), color_near_her(tab, 0.525, -0.45))
+  expect tail == (224, 40, 32) and lump == (232, 172, 68)
+  (roof, floor) = (color_near_her(tab, -0.225, -0.4), color_near_her(tab, -0.225, -0.5))
+  expect 100 < roof.0 < floor.0 - 40
+}
+
+// The color that many meters from her foothold, once the camera has settled on it.
+fn color_near_her(tab: BrowserTab, x: F64, y: F64) -> (Int, Int, Int) {
+  at = Camera { eye: Vector { z: -8.5 }, width: 1280.0, height: 800.0 }.project(Vector { x, y })
+  color = tab.color_at(css(".stage"), at.x, at.y)
+  (color.r, color.g, color.b)
 }

@@ -103,6 +103,7 @@ fn Plate.draw_ledges(self, pen: Pen, lick: Lick) {
     if lick.own_clay(at) == :red { continue }
     @on_face(pen, at.position(), () => {
       clay.draw_patch(pen, lick, at)
+      clay.draw_hollows(pen, lick, at)
       clay.draw_lumps(pen, lick, at)
     })
   }

@@ -123,7 +123,8 @@ pub fn Season.fate(self) -> Fate? {
 
 // It's unfinished, and at least one of its swoops has ended.
 pub fn Season.is_under_way(self) -> Bool {
-  claim result == (@fate() is none and @past.sum(landings => landings.size) + @morning.visits.size > 0)
+  claim result
+    == (@fate() is none and @past.sum(landings => landings.size) + @morning.visits.size > 0)
 
   @fate() is none and not (@past.is_empty() and @morning.visits.is_empty())
 }

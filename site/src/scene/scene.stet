@@ -104,7 +104,8 @@ pub fn Scene.draw(self, pen: Pen, morning: Morning, forecast: Forecast?, opening
   }
 }
 
-// The lumps of clay go in front of the perched birds' tails, and behind the birds who fly.
+// The perched birds' tails hang in front of the hollows, but behind the lumps, which have to be
+// read.
 fn Scene.draw_lick(self, pen: Pen, camera: Camera, morning: Morning) {
   lick = morning.lick
   deposits = footholds.filter(at => lick.own_clay(at) != :red and camera.can_see(at.position()))
@@ -116,7 +117,10 @@ fn Scene.draw_lick(self, pen: Pen, camera: Camera, morning: Morning) {
   })
 
   for at in deposits {
-    in_meters(pen, camera, at.position(), () => clay.draw_patch(pen, lick, at))
+    in_meters(pen, camera, at.position(), () => {
+      clay.draw_patch(pen, lick, at)
+      clay.draw_hollows(pen, lick, at)
+    })
   }
 
   for bird in birds[..perched] { @draw_bird(pen, camera, bird, is_wary: wary.has(bird)) }
