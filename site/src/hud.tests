@@ -3,8 +3,8 @@ import ./player {
   after_four_barges, aim_at_a_full_ledge, aim_at_taken_white_clay, aim_at_the_top_left_seam,
   cue_becomes, flare_at, hold, phones, reload_and_continue, take_up, take_wing,
 }
-import ./rules/bank { footholds }
-import ./rules/morning { set_out }
+import ./rules/bank { Foothold, footholds }
+import ./rules/morning { Side, set_out }
 import ./rules/pilot { steer }
 import ./rules/season { about_to_win }
 import ./scene/camera { Camera, eye_behind }
@@ -155,6 +155,31 @@ test "at 1280 by 800, the gauges hide no bird above the lowest ledges, wherever 
       }
 
       expect not bird.overlaps(gauges)
+    }
+  }
+}
+
+test "at 740 by 360, the footholds span over a third of the width as she aims, and hers is in sight" {
+  set_time_limit(120s)
+  tab = take_wing()
+  tab.resize(740, 360)
+  panels = tab.bounding_boxes(css(".tally, .gauges, .cue, .tools, .pads button"))
+  (leftmost, rightmost) = (Foothold { ledge: 2, step: 0 }, Foothold { ledge: 5, step: 6 })
+  (done, side) = (each(0, 6), each(Side.all))
+  for target in footholds.filter(at => at.step is 0 | 6) {
+    var swoop = set_out(done, side)
+    while swoop.flight().flare == 0.0 {
+      flight = swoop.flight()
+      camera = Camera { eye: eye_behind(flight), width: 740.0, height: 360.0 }.aiming_from(
+        flight.distance()
+      )
+      expect camera.project(rightmost.position()).x - camera.project(leftmost.position()).x
+        > 740.0 / 3.0
+
+      at = camera.project(target.position())
+      gap = BoundingBox { x: at.x - 4.0, y: at.y - 4.0, width: 8.0, height: 8.0 }
+      expect gap.y > 0.0 and not panels.any(panel => panel.overlaps(gap))
+      swoop.tick(steer(flight, target.position(), :gentle))
     }
   }
 }

@@ -5,6 +5,7 @@ import ./player {
   flare_at, hold, take_wing,
 }
 import ./rules/bank { Foothold, footholds }
+import ./rules/lick { uneaten }
 import ./rules/morning { set_out }
 import ./rules/vector { Vector }
 import ./scene/camera { Camera, eye_behind }
@@ -170,4 +171,20 @@ fn color_near_her(tab: BrowserTab, x: F64, y: F64) -> (Int, Int, Int) {
   at = Camera { eye: Vector { z: -8.5 }, width: 1280.0, height: 800.0 }.project(Vector { x, y })
   color = tab.color_at(css(".stage"), at.x, at.y)
   (color.r, color.g, color.b)
+}
+
+test "at 740 by 360, the ledges are drawn enlarged from her very start" {
+  set_time_limit(120s)
+  tab = take_wing()
+  tab.press("escape")
+  tab.resize(740, 360, pixel_ratio: 2.0)
+  wait(300ms)
+  start = set_out(0, :right).flight()
+  camera =
+    Camera { eye: eye_behind(start), width: 740.0, height: 360.0 }.aiming_from(start.distance())
+  for seam in footholds.filter(at => uneaten.own_clay(at) == :white) {
+    at = camera.project(seam.position() + Vector { y: -0.45 })
+    color = tab.color_at(css(".stage"), at.x, at.y)
+    expect (color.r, color.g, color.b) == (252, 246, 230)
+  }
 }

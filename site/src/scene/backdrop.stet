@@ -65,7 +65,7 @@ pub fn Backdrop.draw(self, pen: Pen, camera: Camera, seconds: F64, daylight: F64
 // Close in, the fine painting hides everything else, and that's when smooth frames matter most.
 fn is_all_lick(camera: Camera) -> Bool {
   scale = camera.scale_at(0.0)
-  edge = camera.eye.x.abs() + camera.width / 2.0 / scale
+  edge = camera.eye.x.abs() + (camera.width / 2.0 + camera.shift.x.abs()) / scale
   top = camera.eye.y + camera.horizon() / scale
   edge < close_up_width / 2.0 and top < cliff.rim(edge) and top > camera.height / scale
 }

@@ -5,11 +5,22 @@ import ../rules/vector { Vector }
 // In CSS pixels, with its margin, as verdict.css has it on a short screen.
 const card_width = 312.0
 
+// The ledges are enlarged from the middle of the bottom left one, so that they grow away from her
+// and from the gauges.
+const foot_of_the_lick = Vector { x: -2.75, y: 6.5 }
+
 // A place on the canvas, in CSS pixels.
 pub data Point { x: F64, y: F64 }
 pub Point is vector
 
-pub data Camera { eye: Vector, width: F64, height: F64 }
+// `zoom` lengthens its lens, and `shift` slides the whole picture across the canvas.
+pub data Camera {
+  eye: Vector,
+  width: F64,
+  height: F64,
+  zoom: F64 = 1.0,
+  shift: Point = Point { x: 0.0, y: 0.0 },
+}
 
 // The eye rides above her to see past her, and comes down level with her as she lands. The
 // faster she goes, the higher she can climb, so the further back it has to be to show her goal.
@@ -18,23 +29,37 @@ pub fn eye_behind(flight: Flight) -> Vector {
   flight.position + Vector { y: above, z: -8.5 - 0.35 * flight.speed }
 }
 
-pub fn Camera.horizon(self) -> F64 { @height * 0.4 }
+pub fn Camera.horizon(self) -> F64 { @height * 0.4 + @shift.y }
 
 // How many pixels a meter covers at a depth.
 pub fn Camera.scale_at(self, z: F64) -> F64 {
   focal_length = (@height * 1.75).clamp(@width * 0.7, @width * 2.6)
-  focal_length / max(z - @eye.z, 0.5)
+  @zoom * focal_length / max(z - @eye.z, 0.5)
 }
 
 pub fn Camera.project(self, place: Vector) -> Point {
   scale = @scale_at(place.z)
-  Point { x: @width / 2.0 + (place.x - @eye.x) * scale, y: @horizon() - (place.y - @eye.y) * scale }
+  Point {
+    x: @width / 2.0 + @shift.x + (place.x - @eye.x) * scale,
+    y: @horizon() - (place.y - @eye.y) * scale,
+  }
 }
 
 // Whether a bird at this place could show on the canvas.
 pub fn Camera.can_see(self, place: Vector) -> Bool {
   (at, margin) = (@project(place), @scale_at(place.z))
   place.z > @eye.z + 2.0 and -margin < at.x < @width + margin and -margin < at.y < @height + margin
+}
+
+// On a phone that's on its side, the ledges would be too small to aim at from afar. So the eye
+// backs away from them with a longer lens, which enlarges them while she keeps her size and her
+// place. She's `distance` meters from the cliff.
+pub fn Camera.aiming_from(self, distance: F64) -> Camera {
+  if @height > 544.0 or @height >= @width { return self }
+  zoom = 1.0 + distance / 25.0
+  retreat = (zoom - 1.0) * (1.0 + distance / @eye.z)
+  backed = Camera { ..self, eye: @eye + (@eye - foot_of_the_lick) * retreat, zoom }
+  Camera { ..backed, shift: @project(foot_of_the_lick) - backed.project(foot_of_the_lick) }
 }
 
 // On a short screen the card lies to her right, and would hide her leaning. This goes a `share` of
@@ -49,4 +74,20 @@ test "a place twice as far away is half as far from the middle" {
   camera = Camera { eye: Vector { y: 5.0, z: -10.0 }, width: 1280.0, height: 800.0 }
   expect camera.project(Vector { x: 1.0, y: 6.0 }) == Point { x: 780.0, y: 180.0 }
   expect camera.project(Vector { x: 1.0, y: 6.0, z: 10.0 }) == Point { x: 710.0, y: 250.0 }
+}
+
+test "aiming enlarges the cliff on a phone that's on its side, and leaves her as she was" {
+  flight = Flight { position: Vector { x: 4.0, y: 12.5, z: each(-52.0, -20.0) }, speed: 9.0 }
+  phone = Camera { eye: eye_behind(flight), width: 740.0, height: 360.0 }
+  aiming = phone.aiming_from(flight.distance())
+  expect aiming.scale_at(0.0) > 1.3 * phone.scale_at(0.0)
+  for place in [flight.position, flight.position + Vector { x: 1.0 }] {
+    moved = aiming.project(place) - phone.project(place)
+    expect moved.x.abs() < 0.01 and moved.y.abs() < 0.01
+  }
+
+  for (width, height) in [(1280.0, 800.0), (390.0, 700.0)] {
+    other = Camera { ..phone, width, height }
+    expect other.aiming_from(flight.distance()) == other
+  }
 }

@@ -28,8 +28,8 @@ pub fn draw_patch(pen: Pen, lick: Lick, at: Foothold) {
   pen.global_alpha = 1
 }
 
-// A lump leaves a hollow in the shelf's edge as it's eaten. That's the shelf's own color, with shade
-// under its roof and light on its floor.
+// A lump leaves a hollow in the shelf's edge as it's eaten. That's the shelf's own color, with
+// shade under its roof and light on its floor.
 pub fn draw_hollows(pen: Pen, lick: Lick, at: Foothold) {
   if lick.bites_left(at) == most_bites { return }
   depth = pen.create_linear_gradient(0, lump_height + 0.1, 0, lump_height - 0.11)

@@ -34,6 +34,8 @@ pub type Scene {
   crowd: Crowd,
   shot: Shot = :portrait,
   eye: Vector = Vector {},
+  // How far she's aiming from, which dwindles to nothing once her swoop has ended.
+  range: F64 = 0.0,
   clock: F64 = 0.0,
   last_flew_at: F64 = 0.0,
   // This goes to -1 or 1 as she leans over to the left or the right for a taste.
@@ -58,13 +60,21 @@ pub fn Scene.advance(edit self, morning: Morning, shot: Shot, seconds: F64) {
   }
 
   match shot {
-    :portrait => @eye = eye_behind(portrait_flight) + Vector { x: -0.6, y: 0.5 }
+    :portrait => {
+      @eye = eye_behind(portrait_flight) + Vector { x: -0.6, y: 0.5 }
+      @range = 0.0
+    }
     :chase(flight) => {
       @last_flew_at = @clock
       @crowd.pin_player(flight)
       @eye = eye_behind(flight)
+      @range = flight.distance()
     }
-    :aftermath => @eye += (eye_afterward(morning) - @eye) * min(2.5 * seconds, 1.0)
+    :aftermath => {
+      share = min(2.5 * seconds, 1.0)
+      @eye += (eye_afterward(morning) - @eye) * share
+      @range -= @range * share
+    }
   }
 }
 
@@ -84,7 +94,7 @@ fn eye_afterward(morning: Morning) -> Vector {
 
 pub fn Scene.draw(self, pen: Pen, morning: Morning, forecast: Forecast?, opening: Foothold?) {
   (width, height) = brush.fit(pen)
-  camera = Camera { eye: @eye, width, height }.clear_of_the_card(@leaning.abs())
+  camera = Camera { eye: @eye, width, height }.aiming_from(@range).clear_of_the_card(@leaning.abs())
   @backdrop.draw(pen, camera, @clock, F64(morning.swoop_number() - 1) / F64(swoops_a_morning))
   @draw_lick(pen, camera, morning)
   if forecast is some(ahead) { guide.draw(pen, camera, ahead) }
