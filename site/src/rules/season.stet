@@ -106,7 +106,7 @@ pub fn Season.scores(self) -> List<Int> {
 }
 
 pub fn Season.grams(self) -> Int {
-  prove every landings in @past { 0 <= grams_of(landings) <= 68 * 7 }
+  proof sum_bounds(@past, landings => grams_of(landings), 0, 68 * 7)
   @past.sum(landings => grams_of(landings)) + grams_of(@morning.landings())
 }
 
