@@ -27,6 +27,8 @@ It's written in Stet, whose pages are experimental. It has only been tried in Ch
 | Esc, G, M | Pause for help, fly without the ring, mute |
 
 The pads at the foot of the screen fly her by touch or mouse. Time slows as she nears the cliff.
+In a wide window that's at most 544 pixels tall, the ledges are enlarged while she aims, to about twice
+the size at the start of a swoop, and she keeps her own size.
 If the browser can't save something, a notice says so, clear of the controls and the cue.
 
 She grabs for the nearest foothold within 0.7 m of where she touches. With none, she's on bare clay.
@@ -60,7 +62,8 @@ A perfect, gentle or squeezed landing that leaves her on either step beside her 
 gets 2 bites of that white clay, for 8 g on top of her meal. On a ledge that was already wary it's 1 bite.
 A firm landing gets none. It doesn't matter who's on the white step, or whether her own ochre is eaten
 out. She leans over from her own foothold, which moves nobody and makes no ledge wary. The cue's grams
-include the taste, and the card gives it a line of its own.
+include the taste, and the card gives it a line of its own. If the card would hide her leaning, as on a
+phone that's on its side, the picture slides over.
 
 ### The season
 
@@ -76,8 +79,9 @@ A white or ochre foothold starts with 12 bites, and only her own bites use it up
 A meal's bites beyond what's left are red earth, which never runs out. An eaten-out foothold counts as red
 earth, also for the neighbors' liking. Overnight each regains 4 bites of its own clay, up to 12.
 
-Its patch shrinks as she eats. The ledge's edge has a lump for every four bites that are left, and a pit
-for each lump that has gone, drawn in front of any bird. The replay shows the clay as the morning left it.
+Its patch shrinks as she eats. The ledge's edge has a lump for every four bites that are left, drawn in
+front of any bird, and a hollow for each lump that has gone, drawn behind her. The replay shows the clay
+as the morning left it.
 
 ### The flock remembers
 
@@ -99,8 +103,9 @@ it. A season that was saved before she could lean still continues, and its swoop
 
 A reload at a card goes on to the next swoop, or to the replay. After a crash, the flock is still away.
 A season that has ended continues to its last replay. A save is impossible if its steering doesn't lead to
-its landings, its landings don't add up to its clay, or it goes on past a morning that fell short. If
-another tab plays on, this one goes back to the title, and offers that tab's season.
+its landings, its landings don't add up to its clay, or it goes on past a morning that fell short. A
+landing that lacks its taste is taken to be from before she could lean. If another tab plays on, this one
+goes back to the title, and offers that tab's season.
 
 ## The rules that it keeps
 
@@ -135,15 +140,22 @@ Those about nights and reloads are in season.stet and save.stet, beside it.
 - She eats if and only if she gets a foothold. She gets the table's bites, or half of them if the ledge
   was wary before she landed. They're of the clay where she ends up while it lasts, and then of red
   earth. Their grams are added to the morning's once. There's no eighth swoop.
+- **She has a taste just if she lands softly beside white clay that isn't eaten out.** That's a perfect,
+  gentle or squeezed landing, on the next step of the same ledge. It's 2 bites, or 1 on a ledge that was
+  wary, and never more than are left. Each adds 4 g, and leaves the bank. The rules above for who moves,
+  and below for wariness, hold with or without one.
 - A ledge is wary just if she has moved or driven off a neighbor there this morning, or her latest
   swoop this morning was a crash.
 - **Clay is never made or lost.** In every season, new or restored, a white or ochre foothold has 12
-  bites, plus what the nights restored, less her bites of it. That's always from 0 to 12.
+  bites, plus what the nights restored, less her bites and tastes of it. That's always from 0 to 12.
 - Each ledge has one white step, from 2 to 6, with ochre on both sides. No meal or night moves it.
 - A season is lost just if a morning's seven swoops fall short, and won just if the fifth's don't. A
   night passes only after seven swoops that met the need, and there's no sixth morning.
 - A save has the season's clay and landings, and a season that's restored from it has the same, and so
-  the same grams and wary ledges. That a true save is never refused is only tested.
+  the same grams and wary ledges. That a true save is never refused, even one from before she could
+  lean, is only tested.
+- A season counts as under way just if it's unfinished and a swoop of it has ended. That "New season"
+  then asks first is only tested.
 - A landing's counts of who moved along and who left are true. It's kept with the path that she flew,
   and neither is changed afterward.
 - The other birds never move her, and by themselves no two quit their footholds in the same tick.
@@ -171,7 +183,8 @@ ahead for the ring. They take these as given, and **these are only tested:**
 - That a bird is drawn perched just while she holds a foothold, and that a neighbor is drawn reaching
   hers as she gets it, or turning away.
 - The page: its clock, controls, figures, drawings, replay and saved scores, and that the cue, the card
-  and a notice fit nine sizes of phone. The tests read drawings at just a few pixels. They run the
+  and a notice fit nine sizes of phone. That includes her leaning, the hollows, and the size of the
+  ledges at 740 by 360. The tests read drawings at just a few pixels. They run the
   shelves, raised wings, trails and debris without checking them.
 - That nothing is heard while the sound is muted. test/mute.mjs plays the built site in Chromium, and
   measures what would reach the speakers from the wind, a chime, a splash, a stall and a crash. Nothing
