@@ -111,71 +111,84 @@ goes back to the title, and offers that tab's season.
 
 ### Proved
 
-These hold for every input. They're claimed of the flock itself, and of the three calls by which the
-game changes a morning: `tick_player`, `tick_flock` and `come_round`, in site/src/rules/morning.stet.
-Those about nights and reloads are in season.stet and save.stet, beside it.
+These hold for every input. They're about the game's rules, in site/src/rules. All that the page shows of
+them, and how it passes on the player's keys and the time, is only tested. A tick is a sixtieth of a second.
+
+#### The flock
 
 - **No two birds ever hold the same foothold.**
 - **The flock's count never changes.** The perched and the flying add up to 60, including her.
-- **No bird holds a foothold that she's still flying to.** A neighbor comes down only at the end of her
-  180 ticks on the way, on the foothold that she made for, and does unless another bird holds it.
+- **No bird holds a foothold that she's still flying to.** A neighbor takes three seconds to fly in. She
+  then gets the foothold that she made for, unless another bird holds it.
 - A morning opens calm, with 38 perched. The neighbors who are perched or on the way never outnumber
   that, plus two for each swoop after the first.
-- **A bumped bird takes the nearest opening or flies off.** Each bird between the hit and the ledge's
-  nearest opening moves one step toward it, and nobody else moves. Of two equal openings, the left
-  wins. On a full ledge the row moves toward the nearer end, and just the bird at that end flies off.
+- The other birds never move her. Left to themselves, no two leave their footholds in the same tick.
+
+#### A landing
+
 - **A landing is judged from speed and angle at first contact.** A swoop stops at the first tick that
   reaches the cliff, and is judged once, by the table above, with her speed to the nearest tenth.
   Coming in slower or squarer never turns gentle into firm, or firm into a crash.
-- The foothold that she hits is the nearest within 0.7 m, and she hits one whenever one is that near.
-- A firm arrival gets that foothold. A gentle one gets the ledge's nearest opening and moves nobody,
-  unless the ledge is full, when it's like a firm one.
-- **A landing pays the grams that were worked out for the cue,** if the flock is as it was. That's a
-  perfect landing on a free foothold, or a gentle or firm one on a taken foothold. A squeeze ends at the
-  opening that was found for the arrow. There are grams for every foothold, and an opening for a taken
-  one unless its ledge is full. Showing them is only tested.
-- A crash leaves nobody perched or on the way, and no neighbor sets out for 240 ticks, which is four
-  seconds. Nothing else that she does costs two birds their footholds.
+- She hits the nearest foothold within 0.7 m, whenever there is one.
+- A firm landing gets that foothold. A gentle one gets the ledge's nearest opening and moves nobody.
+  On a full ledge, a gentle one bumps the row as a firm one does.
+- **A bumped bird takes the nearest opening or flies off.** Each bird between the hit and the ledge's
+  nearest opening moves one step toward it, and nobody else moves. Of two equal openings, the left
+  wins. On a full ledge the row moves toward the nearer end, and just the bird at that end flies off.
+- A crash leaves nobody perched or on the way, and no neighbor sets out for four seconds. Any other
+  landing drives off one bird at most.
 - She disturbs nobody by flying, stalling, splashing, slipping off bare clay or coming round again.
-- She eats if and only if she gets a foothold. She gets the table's bites, or half of them if the ledge
-  was wary before she landed. They're of the clay where she ends up while it lasts, and then of red
-  earth. Their grams are added to the morning's once. There's no eighth swoop.
-- **She has a taste just if she lands softly beside white clay that isn't eaten out.** That's a perfect,
-  gentle or squeezed landing, on the next step of the same ledge. It's 2 bites, or 1 on a ledge that was
-  wary, and never more than are left. Each adds 4 g, and leaves the bank. The rules above for who moves,
-  and below for wariness, hold with or without one.
-- A ledge is wary just if she has moved or driven off a neighbor there this morning, or her latest
+- A landing's counts of who moved along and who left are true. Later swoops change neither the landing
+  nor the path that's kept with it.
+- A ledge is wary exactly when she has moved or driven off a neighbor there this morning, or her latest
   swoop this morning was a crash.
-- **Clay is never made or lost.** In every season, new or restored, a white or ochre foothold has 12
-  bites, plus what the nights restored, less her bites and tastes of it. That's always from 0 to 12.
-- Each ledge has one white step, from 2 to 6, with ochre on both sides. No meal or night moves it.
-- A season is lost just if a morning's seven swoops fall short, and won just if the fifth's don't. A
-  night passes only after seven swoops that met the need, and there's no sixth morning.
-- A save has the season's clay and landings, and a season that's restored from it has the same, and so
-  the same grams and wary ledges. That a true save is never refused, even one from before she could
-  lean, is only tested.
-- A season counts as under way just if it's unfinished and a swoop of it has ended. That "New season"
-  then asks first is only tested.
-- A landing's counts of who moved along and who left are true. It's kept with the path that she flew,
-  and neither is changed afterward.
-- The other birds never move her, and by themselves no two quit their footholds in the same tick.
-- Each of the three calls comes to an end. No index, sum or requirement in the rules' own code can
-  fail, short of the count of ticks overflowing.
 
-The compiler also checks that nothing on the page calls for a flush or a bump, except `tick_player`.
+#### The clay
+
+- She eats exactly when she gets a foothold. She gets the table's bites, or half of them if the ledge
+  was already wary. They're of the clay where she ends up while it lasts, and then of red earth. Their
+  grams are added to the morning's once.
+- **She has a taste exactly when she lands softly beside white clay that isn't eaten out.** Softly means
+  perfect, gentle or squeezed. It's 2 bites, or 1 on a ledge that was wary, and never more than are left.
+  Each bite adds 4 g. A taste moves nobody, and makes no ledge wary.
+- **A landing pays the grams that the cue works out for the foothold that she hits,** if the flock hasn't
+  changed. That covers a perfect landing on a free foothold, and a gentle or firm one on a taken foothold.
+  A squeeze ends at the opening that was found for the arrow. That she hits the foothold that the ring
+  marks is only tested.
+- **Clay is never made or lost.** A white or ochre foothold has 12 bites, plus what the nights restored,
+  less her bites and tastes of it. That's always from 0 to 12, even after a reload.
+- Each ledge has one white step, from 2 to 6, with ochre on both sides. No meal or night moves it.
+
+#### The season
+
+- A season is lost exactly when a morning's seven swoops fall short, and won exactly when the fifth
+  morning's meet its need. A night passes only after seven swoops that met the need. There's no eighth
+  swoop, and no sixth morning.
+- If a save is accepted, the season has the clay and landings that it was saved with, and so the same grams
+  and wary ledges. That a true save is always accepted, even one from before she could lean, is only tested.
+- A season counts as under way exactly when it's unfinished and a swoop of it has ended. That "New season"
+  then asks first is only tested.
+
+#### The code itself
+
+- A tick always comes to an end, and so does coming round again. No index, sum or requirement in the rules'
+  own code can fail, short of the count of ticks overflowing.
+- Nothing on the page can flush or bump the flock, except her own landing.
 
 ### Where the proofs stop
 
 They don't rule out a panic on the page, or an endless loop in seating a crowd or in looking
-ahead for the ring. They take these as given, and **these are only tested:**
+ahead for the ring. **These are only tested:**
 
 - How she flies, when she has stalled, and the measuring of her angle. From each of the 14 starts that
   a swoop can have, the tests' ways of flying lose energy at every tick, and end within half a minute.
 - Where the footholds are, that the seams are drawn evenly, and that the painted cliff is wherever she
   can touch.
 - Adding up a season's total.
-- That a save is written at each swoop's start and end, reads back from its text with the same paths and
-  the same start, and is refused if its steering or its counts are forged.
+- That a save is written at each swoop's start and end, and reads back with the same paths and the same
+  start. After a reload, that the bank has that swoop's crowd, or is still empty after a crash.
+- That a save is refused if this morning's steering doesn't lead to its landings, or a count of birds is
+  out of range. A careful edit by hand can still pass, such as one that calms a wary ledge.
 - The ring. A scripted pilot follows it to a gentle landing on all 56 footholds from all 14 starts, and
   once it has a color, a level flare lands where and how it says.
 - That the other birds do shuffle, favor white clay, come back after a crash, and crowd in by two more
