@@ -38,3 +38,53 @@ All of it was on the built site, in Chromium. Nothing was listened to, and no se
 5. **At 568 by 280, the cue lies across the lowest ledges** at a swoop's start, and the gauges can cover part of a
    ledge that she isn't aiming at.
 6. **G does nothing on a Russian layout** (tried as a simulated key). The help has a switch for the ring.
+
+## 2027-01-08, a second look, at b727560
+
+**Two bugs found.** Neither touches the score or the save.
+
+### Bugs
+
+1. **After a graphics reset, the cliff is gone and the replay is blank.** A browser wipes its canvases when its
+   graphics process restarts, as after a driver reset, and the page goes on running.
+   - **Input.** Start Chromium with GPU canvases (here `--enable-gpu --use-gl=angle --use-angle=swiftshader
+     --enable-gpu-rasterization --ignore-gpu-blocklist --enable-unsafe-swiftshader`). During a swoop, send the
+     DevTools command `Browser.crashGpuProcess`. The canvas gets `contextlost` and then `contextrestored`. Do the
+     same at a replay that has finished drawing, and press "Save picture".
+   - **Right answer.** The picture comes back as it was. She can't aim at ledges that aren't drawn, and a saved
+     picture should show the morning.
+   - **What it did.** The cliff, its ledges and the forest vanished, and the birds sat in midair over the hills. Up
+     close, each frame was smeared over the last. The next swoop had no cliff either, and a reload brought it back.
+     The replay stayed blank until "Replay" was pressed, and "Save picture" gave a wholly transparent PNG, with no
+     warning.
+2. **Leaving the replay just after "Save picture" panics, and saves nothing.** It takes a quick hand and a slow device.
+   - **Input.** At 1280 by 800 and double density, with the CPU throttled 4 or 6 times, wait a second into a replay.
+     Click "Save picture", and 0.3 s later, "Fly the next morning". That failed 5 times of 5, and a gap of 0.6 s
+     worked. Unthrottled, it failed with no gap, and worked with 0.1 s.
+   - **Right answer.** The picture is saved, since that morning's replay can't be reached again.
+   - **What it did.** No file came, and the next swoop began under "Something went wrong." The console had
+     `nothing matches the CSS selector canvas#plate`. Play went on.
+
+### What else was tried
+
+All of it was on the built site, in Chromium, and much of the flying was on a scripted clock. Nothing was listened to.
+
+- **A won season,** of 730 g, by a pilot who reloaded for better gaps. The finale and both best scores were right,
+  also after a reload.
+- **The ring.** 120 swoops steered at random and then flared level. Each landed as the ring and the last cue said,
+  with 60 birds in all. In a separate model of her flight, all 56 footholds allow a perfect landing from all 14 starts.
+- **Time.** A glide took the same 747 ticks at 30, 60, 144 and 240 frames a second. Half an hour of game time at a
+  card kept the crowd and the memory steady. A season outlasted a restart of the browser.
+- **Input.** Two fingers on the pads, a finger slid off one, Caps Lock, a key held through a pause, and Escape 22 times.
+- **Damaged best scores and settings,** of eight kinds. The season continued, and both were saved afresh.
+- **The replay.** Ticking and unticking swoops, and a morning of crashes, splashes and stalls from four angles.
+- **Looks.** A long card with a taste on laptop, tablet and square windows, aiming on three phones, and large text.
+
+### For the owner to decide
+
+1. **With the browser's text at 24 pixels,** the sound button covers the morning's need at 390 by 700. At 740 by 360,
+   the card hides her.
+2. **Escape doesn't pause while a tooltip shows,** as when the mouse rests on the sound button. She flies on until a
+   second press.
+3. **On a Turkish F layout, the flare key at W also switches the ring,** since it types a G (tried as a simulated key).
+4. **A swoop that banks all the way runs off the replay's edge,** so its last shape isn't seen from the opening angle.
