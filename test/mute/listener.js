@@ -117,9 +117,3 @@ async function measure() {
     return { name, isHeard, peak: part.reduce((peak, sample) => Math.max(peak, Math.abs(sample)), 0) }
   })
 }
-
-addEventListener("load", async () => {
-  while (!document.querySelector(".title")) await new Promise(resolve => setTimeout(resolve, 50))
-  const report = await measure().then(stretches => ({ stretches }), error => ({ error: error.message }))
-  fetch("/", { method: "POST", body: JSON.stringify(report) })
-})
