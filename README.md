@@ -11,12 +11,6 @@ It's written in Stet, whose pages are experimental. It has only been tried in Ch
     stet prove
     stet test --scripts # the page tests and the script need Chromium
 
-## Open questions
-
-- What should a taste be once the white step has fewer than its 2 bites? The ticket gives 8 g whenever she's
-  beside it, but clay is never made or lost. So a taste comes out of that step's 12 bites, and she gets
-  just what's left: 4 g for a last bite, and then nothing. It isn't made up with red earth, as a meal is.
-
 ## How to play
 
 | Keys | |
@@ -60,6 +54,7 @@ bumped or driven off. One who shuffles a step, or is bumped, holds her new footh
 
 A perfect, gentle or squeezed landing that leaves her on either step beside her ledge's white step also
 gets 2 bites of that white clay, for 8 g on top of her meal. On a ledge that was already wary it's 1 bite.
+It comes out of that step's bites, so it's just what's left there, and no red earth makes it up.
 A firm landing gets none. It doesn't matter who's on the white step, or whether her own ochre is eaten
 out. She leans over from her own foothold, which moves nobody and makes no ledge wary. The cue's grams
 include the taste, and the card gives it a line of its own. If the card would hide her leaning, as on a
@@ -106,6 +101,13 @@ A season that has ended continues to its last replay. A save is impossible if it
 its landings, its landings don't add up to its clay, or it goes on past a morning that fell short. A
 landing that lacks its taste is taken to be from before she could lean. If another tab plays on, this one
 goes back to the title, and offers that tab's season.
+
+## Limits
+
+- Panels may overlap the ledges at 568 by 280.
+- With the browser's text at 24 pixels on a phone, panels may also cover her or the morning's need.
+- A swoop that banks far off the lick may run off the replay's edge.
+- A careful edit of a save by hand may pass, and an older version of the game may not read a newer save.
 
 ## The rules that it keeps
 
