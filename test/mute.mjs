@@ -7,8 +7,7 @@ import { check, withPage } from "./support/chromium.mjs"
 const loudestSilence = 0.00001
 const quietestSound = 0.005
 
-const preload = new URL("mute/listener.js", import.meta.url)
-const stretches = await withPage({ preload }, page => page.evaluate("measure()"))
+const stretches = await withPage({ preloads: ["mute/listener.js"] }, page => page.evaluate("measure()"))
 
 check(stretches.length > 0, `${stretches.length} stretches were measured`)
 for (const { name, isHeard, peak } of stretches) {

@@ -62,7 +62,7 @@ function connect(chromium) {
   }
 }
 
-async function openPage(sendToBrowser, address, preload) {
+async function openPage(sendToBrowser, address, preloads) {
   const { targetId } = await sendToBrowser("Target.createTarget", { url: "about:blank" })
   const { sessionId } = await sendToBrowser("Target.attachToTarget", { targetId, flatten: true })
   const send = (method, params) => sendToBrowser(method, params, sessionId)
@@ -75,7 +75,11 @@ async function openPage(sendToBrowser, address, preload) {
   }
 
   await send("Page.enable")
-  await send("Page.addScriptToEvaluateOnNewDocument", { source: readFileSync(preload, "utf8") })
+  for (const preload of preloads) {
+    const source = readFileSync(join(import.meta.dirname, "..", preload), "utf8")
+    await send("Page.addScriptToEvaluateOnNewDocument", { source })
+  }
+
   await send("Page.navigate", { url: address })
   while (!await evaluate(`document.querySelector(".title") !== null`)) {
     await new Promise(resolve => setTimeout(resolve, 50))
@@ -84,8 +88,9 @@ async function openPage(sendToBrowser, address, preload) {
   return { send, evaluate }
 }
 
-// Runs `steps` on the page, once its title shows. The file `preload` runs there before the game does.
-export async function withPage({ preload, flags = [] }, steps) {
+// Runs `steps` on the page, once its title shows. `preloads` are files in test/, which run
+// there before the game does.
+export async function withPage({ preloads, flags = [] }, steps) {
   const server = await serveSite()
   const { address, port } = server.address()
   const profile = mkdtempSync(join(tmpdir(), "clay-lick-"))
@@ -100,7 +105,7 @@ export async function withPage({ preload, flags = [] }, steps) {
   })
 
   try {
-    const opened = openPage(connect(chromium), `http://${address}:${port}/`, preload)
+    const opened = openPage(connect(chromium), `http://${address}:${port}/`, preloads)
     return await Promise.race([opened.then(steps), stopped])
   } finally {
     chromium.kill()

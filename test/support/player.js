@@ -1,0 +1,59 @@
+// Runs in the page, before the game does. It steps the frames itself, so that a script can hold the
+// game still, and so that what it sees doesn't depend on the machine's speed.
+const frameRequests = new Map()
+let now = 0, lastRequest = 0
+
+window.requestAnimationFrame = callback => (frameRequests.set(++lastRequest, callback), lastRequest)
+window.cancelAnimationFrame = request => frameRequests.delete(request)
+
+// Every run gets the same season.
+let seed = 1
+crypto.getRandomValues = numbers => {
+  for (const i of numbers.keys()) numbers[i] = seed = seed * 48271 % 2147483647
+  return numbers
+}
+
+const sleep = milliseconds => new Promise(resolve => setTimeout(resolve, milliseconds))
+
+async function playAFrame(milliseconds = 100) {
+  now += milliseconds
+  const callbacks = [...frameRequests.values()]
+  frameRequests.clear()
+  for (const callback of callbacks) callback(now)
+  await sleep(0)
+}
+
+async function wait(seconds) {
+  for (let i = 0; i < Math.round(seconds * 10); i++) await playAFrame()
+}
+
+async function waitFor(selector, pattern = /./) {
+  for (let i = 0; !pattern.test(document.querySelector(selector)?.textContent ?? ""); i++) {
+    if (i === 200) throw new Error(`No ${selector} with ${pattern} in: ${document.body.innerText}`)
+    await playAFrame()
+  }
+}
+
+function sendKey(type, code) {
+  document.querySelector(".game").dispatchEvent(new KeyboardEvent(type, { code, key: code, bubbles: true }))
+}
+
+async function hold(code, steps) {
+  sendKey("keydown", code)
+  await steps()
+  sendKey("keyup", code)
+}
+
+async function press(label) {
+  const buttons = [...document.querySelectorAll("button")]
+  buttons.find(button => (button.ariaLabel ?? button.textContent) === label).click()
+  await sleep(0)
+}
+
+// Dives into the river until the morning is over, and goes on to its replay.
+async function splashToTheReplay() {
+  while (!document.querySelector(".review")) {
+    await hold("ArrowDown", () => waitFor(".verdict"))
+    await press(document.querySelector(".verdict button").textContent)
+  }
+}
