@@ -13,6 +13,15 @@ crypto.getRandomValues = numbers => {
   return numbers
 }
 
+// The stage is drawn afresh at each frame, so to save time, it's left out while nobody looks.
+let isLooking = false
+for (const name of ["fill", "fillRect", "stroke", "drawImage"]) {
+  const draw = CanvasRenderingContext2D.prototype[name]
+  CanvasRenderingContext2D.prototype[name] = function (...shape) {
+    if (isLooking || !this.canvas.classList.contains("stage")) draw.apply(this, shape)
+  }
+}
+
 const sleep = milliseconds => new Promise(resolve => setTimeout(resolve, milliseconds))
 
 async function playAFrame(milliseconds = 100) {
@@ -56,4 +65,32 @@ async function splashToTheReplay() {
     await hold("ArrowDown", () => waitFor(".verdict"))
     await press(document.querySelector(".verdict button").textContent)
   }
+}
+
+async function tick(swoop) {
+  document.querySelectorAll(".review > section tbody input")[swoop - 1].click()
+  await sleep(0)
+}
+
+async function turnTo(degrees) {
+  const slider = document.querySelector("input[type=range]")
+  slider.value = degrees
+  slider.dispatchEvent(new Event("input", { bubbles: true }))
+  await sleep(0)
+}
+
+// A frame that takes no time draws the same picture as the one before.
+async function picture() {
+  isLooking = true
+  await playAFrame(0)
+  isLooking = false
+  return document.querySelector("canvas").toDataURL()
+}
+
+async function pixelsOf(address) {
+  const image = Object.assign(new Image(), { src: address })
+  await image.decode()
+  const pen = new OffscreenCanvas(image.width, image.height).getContext("2d", { willReadFrequently: true })
+  pen.drawImage(image, 0, 0)
+  return pen.getImageData(0, 0, image.width, image.height).data
 }
