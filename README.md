@@ -9,7 +9,7 @@ It's written in Stet, whose pages are experimental. It has only been tried in Ch
 
     stet run --watch    # serves the page, and needs Node 22.15 or later
     stet prove
-    stet test --scripts # the page tests and the script need Chromium
+    stet test --scripts # the page tests and the scripts need Chromium
 
 ## How to play
 
@@ -24,6 +24,7 @@ The pads at the foot of the screen fly her by touch or mouse. Time slows as she 
 In a wide window that's at most 544 pixels tall, the ledges are enlarged while she aims, to about twice
 the size at the start of a swoop, and she keeps her own size.
 If the browser can't save something, a notice says so, clear of the controls and the cue.
+If the browser's graphics restart, every picture comes back by itself, as it was.
 
 She grabs for the nearest foothold within 0.7 m of where she touches. With none, she's on bare clay.
 
@@ -204,6 +205,8 @@ ahead for the ring. **These are only tested:**
 - That nothing is heard while the sound is muted. test/mute.mjs plays the built site in Chromium, and
   measures what would reach the speakers from the wind, a chime, a splash, a stall and a crash. Nothing
   checks how they sound, and nobody has listened.
+- That every picture comes back after the graphics restart. test/graphics.mjs crashes Chromium's graphics
+  process on each screen, and compares the picture with that of a morning that had no crash.
 
 A save is checked each time that it's read. No other rule rests on a check at run time. On the page, Stet
 guards any index or sum that it hasn't proved.

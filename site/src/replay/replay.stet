@@ -31,9 +31,11 @@ pub view Replay(exposures: List<Exposure>, lick: Lick, caption: Str) {
   }
 
   // The paint builds up, so a frame only adds its new shapes. They're all drawn again if the plate
-  // has moved, or if a change in the canvas's pixels has wiped it.
+  // has moved, or if it's been wiped by a change in the canvas's pixels or a restart of the
+  // graphics.
   fn develop(canvas: HTMLCanvasElement) {
     pen = canvas.get_context("2d") else return
+    canvas.on_contextrestored(_ => @drawn = 0)
     var last_plate: Plate? = none
     var last_pixels = (canvas.width, canvas.height)
     var last_frame = await Window.next_frame()

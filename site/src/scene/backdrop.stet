@@ -23,19 +23,29 @@ pub fn Backdrop.new() -> Backdrop? {
   Backdrop { whole, close_up: try paint_bank(close_up_width, 19.0, fine_pixels) }
 }
 
+// A browser wipes its canvases when its graphics restart, and then this one paints itself again.
 fn paint_bank(width: F64, height: F64, pixels_a_meter: F64) -> Painting? {
-  canvas = try document.create_element("canvas").as<HTMLCanvasElement>()
-  canvas.width = (width * pixels_a_meter).to_int_clamped()
-  canvas.height = (height * pixels_a_meter).to_int_clamped()
-  pen = try canvas.get_context("2d")
-  pen.scale(pixels_a_meter, pixels_a_meter)
-  pen.translate(width / 2.0, 0)
+  across = (width * pixels_a_meter).to_int_clamped()
+  pen = try brush.new_pen(across, (height * pixels_a_meter).to_int_clamped())
+  pen.canvas.on_contextrestored(_ => paint(pen, width, pixels_a_meter))
+  paint(pen, width, pixels_a_meter)
+  Painting { canvas: pen.canvas, width, height }
+}
+
+// So many strokes can take a slow graphics process half a minute, so it's only handed the result.
+fn paint(pen: Pen, width: F64, pixels_a_meter: F64) {
+  draft = brush.new_pen(pen.canvas.width, pen.canvas.height, is_in_memory: true) else return
+  draft.scale(pixels_a_meter, pixels_a_meter)
+  draft.translate(width / 2.0, 0)
 
   var rng = random.new(11)
-  forest.paint_trees(pen, edit rng)
-  cliff.paint(pen, edit rng)
-  forest.paint_fringe(pen, edit rng)
-  Painting { canvas, width, height }
+  forest.paint_trees(draft, edit rng)
+  cliff.paint(draft, edit rng)
+  forest.paint_fringe(draft, edit rng)
+  pen.draw_image(draft.canvas, 0, 0)
+
+  // This frees the draft's pixels at once.
+  draft.canvas.width = 0
 }
 
 fn Painting.draw(self, pen: Pen) { pen.draw_image(@canvas, -@width / 2.0, 0, @width, @height) }

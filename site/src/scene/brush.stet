@@ -7,6 +7,14 @@ import ./camera { Camera }
 
 pub type Pen = CanvasRenderingContext2D
 
+// A pen on a canvas that isn't in the page. One that's in memory draws without the graphics card.
+pub fn new_pen(across: Int, down: Int, is_in_memory: Bool = false) -> Pen? {
+  canvas = try document.create_element("canvas").as<HTMLCanvasElement>()
+  canvas.width = across
+  canvas.height = down
+  canvas.get_context("2d", will_read_frequently: is_in_memory)
+}
+
 // Draws in meters from `origin`, with y pointing up.
 pub fn in_meters(pen: Pen, camera: Camera, origin: Vector, draw: fn()) {
   at = camera.project(origin)
