@@ -32,7 +32,7 @@ const stops = {
 function playAMorning(atStop) {
   return withPage({ preloads, flags }, async page => {
     for (const [name, steps] of Object.entries(stops)) {
-      await page.evaluate(`(async () => { ${steps} })()`)
+      await page.run(steps)
       await atStop(page, name)
     }
   })

@@ -1,10 +1,11 @@
 // Opens the built site in Chromium, for the scripts that check what a page test can't.
 import { spawn, spawnSync } from "node:child_process"
 import { once } from "node:events"
-import { existsSync, mkdtempSync, readFileSync, rmSync } from "node:fs"
+import { existsSync, mkdirSync, mkdtempSync, readdirSync, readFileSync, rmSync } from "node:fs"
 import { createServer } from "node:http"
 import { tmpdir } from "node:os"
 import { extname, join } from "node:path"
+import { setTimeout as sleep } from "node:timers/promises"
 
 const timeLimit = 180_000
 const types = { ".html": "text/html", ".js": "text/javascript", ".css": "text/css" }
@@ -62,7 +63,7 @@ function connect(chromium) {
   }
 }
 
-async function openPage(sendToBrowser, address, preloads) {
+async function openPage(sendToBrowser, address, preloads, downloadPath) {
   const { targetId } = await sendToBrowser("Target.createTarget", { url: "about:blank" })
   const { sessionId } = await sendToBrowser("Target.attachToTarget", { targetId, flatten: true })
   const send = (method, params) => sendToBrowser(method, params, sessionId)
@@ -74,18 +75,36 @@ async function openPage(sendToBrowser, address, preloads) {
     return result.value
   }
 
+  const run = steps => evaluate(`(async () => { ${steps} })()`)
+
+  // Loads the page afresh, and waits for its title.
+  async function load() {
+    await send("Page.navigate", { url: address })
+    while (!await evaluate(`document.querySelector(".title") !== null`)) await sleep(50)
+  }
+
+  // Takes the pictures that have been saved, as data URLs. It waits up to `seconds` for the first.
+  async function takeDownloads(seconds = 10) {
+    const saved = () => readdirSync(downloadPath).filter(name => name.endsWith(".png"))
+    for (let i = 0; i < 10 * seconds && saved().length === 0; i++) await sleep(100)
+    await sleep(200)
+    return saved().map(name => {
+      const contents = readFileSync(join(downloadPath, name), "base64")
+      rmSync(join(downloadPath, name))
+      return `data:image/png;base64,${contents}`
+    })
+  }
+
+  mkdirSync(downloadPath)
+  await sendToBrowser("Browser.setDownloadBehavior", { behavior: "allow", downloadPath })
   await send("Page.enable")
   for (const preload of preloads) {
     const source = readFileSync(join(import.meta.dirname, "..", preload), "utf8")
     await send("Page.addScriptToEvaluateOnNewDocument", { source })
   }
 
-  await send("Page.navigate", { url: address })
-  while (!await evaluate(`document.querySelector(".title") !== null`)) {
-    await new Promise(resolve => setTimeout(resolve, 50))
-  }
-
-  return { send, evaluate }
+  await load()
+  return { send, evaluate, run, load, takeDownloads }
 }
 
 // Runs `steps` on the page, once its title shows. `preloads` are files in test/, which run
@@ -105,7 +124,7 @@ export async function withPage({ preloads, flags = [] }, steps) {
   })
 
   try {
-    const opened = openPage(connect(chromium), `http://${address}:${port}/`, preloads)
+    const opened = openPage(connect(chromium), `http://${address}:${port}/`, preloads, join(profile, "saved"))
     return await Promise.race([opened.then(steps), stopped])
   } finally {
     chromium.kill()
