@@ -29,18 +29,26 @@ const stops = {
   "a finished replay of swoop 3, turned": `await tick(3); await turnTo(120); await wait(2)`,
 }
 
+async function savePicture(page) {
+  await page.run(`await press("Save picture"); await wait(0.3)`)
+  return page.takeDownloads()
+}
+
+// Gives the pictures that are saved at the end.
 function playAMorning(atStop) {
   return withPage({ preloads, flags }, async page => {
     for (const [name, steps] of Object.entries(stops)) {
       await page.run(steps)
       await atStop(page, name)
     }
+
+    return savePicture(page)
   })
 }
 
 const pictures = {}
-await playAMorning(async (page, name) => { pictures[name] = await page.evaluate("picture()") })
-await playAMorning(async (page, name) => {
+const savedBefore = await playAMorning(async (page, name) => { pictures[name] = await page.evaluate("picture()") })
+const savedAfter = await playAMorning(async (page, name) => {
   const expected = JSON.stringify(pictures[name])
   check(await page.evaluate(`shows(${expected})`), `${name} should look as it would with no crash`)
 
@@ -52,3 +60,5 @@ await playAMorning(async (page, name) => {
   const survives = await page.evaluate(`survivesTheLossOfEachCanvas(${expected})`)
   check(survives, `${name} should come back after the loss of any one canvas`)
 })
+
+check(savedAfter.length === 1 && savedAfter[0] === savedBefore[0], "the crashes shouldn't change the saved picture")

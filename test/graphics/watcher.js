@@ -1,12 +1,6 @@
 // Runs in the page, after support/player.js, and watches the picture come back.
 
-// The graphics process doesn't smooth edges quite the same way twice, even with no crash. The
-// river's lines vary by up to 10 levels of 255, and a pixel or two of her outline by more.
-async function shows(expected) {
-  const [shown, wanted] = [await pixelsOf(await picture()), await pixelsOf(expected)]
-  const strays = shown.filter((level, i) => Math.abs(level - wanted[i]) > 16)
-  return shown.length === wanted.length && strays.length <= 8
-}
+const shows = async expected => looksLike(await picture(), expected)
 
 let restoration
 

@@ -94,3 +94,11 @@ async function pixelsOf(address) {
   pen.drawImage(image, 0, 0)
   return pen.getImageData(0, 0, image.width, image.height).data
 }
+
+// The graphics process doesn't smooth edges quite the same way twice, even with no crash. The
+// river's lines vary by up to 10 levels of 255, and a pixel or two of her outline by more.
+async function looksLike(actual, expected) {
+  const [shown, wanted] = [await pixelsOf(actual), await pixelsOf(expected)]
+  const strays = shown.filter((level, i) => Math.abs(level - wanted[i]) > 16)
+  return shown.length === wanted.length && strays.length <= 8
+}
