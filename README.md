@@ -25,6 +25,8 @@ In a wide window that's at most 544 pixels tall, the ledges are enlarged while s
 the size at the start of a swoop, and she keeps her own size.
 If the browser can't save something, a notice says so, clear of the controls and the cue.
 If the browser's graphics restart, every picture comes back by itself, as it was.
+"Save picture" gives the whole replay as it was chosen at the press, however soon it's left, or says that
+it couldn't.
 
 She grabs for the nearest foothold within 0.7 m of where she touches. With none, she's on bare clay.
 
@@ -207,8 +209,10 @@ ahead for the ring. **These are only tested:**
   checks how they sound, and nobody has listened.
 - That every picture comes back after the graphics restart. test/graphics.mjs crashes Chromium's graphics
   process on each screen, and compares the picture with that of a morning that had no crash.
+- That a saved picture is the whole replay. test/picture.mjs leaves or changes the replay just after the
+  press, and has the browser fail in four ways.
 
-A save is checked each time that it's read. No other rule rests on a check at run time. On the page, Stet
+A save is checked each time that it's read, and a picture is checked for paint before it's saved. No other rule rests on a check at run time. On the page, Stet
 guards any index or sum that it hasn't proved.
 
 ## Where the brief was silent
@@ -230,6 +234,6 @@ In site/src, rules/ knows nothing about the page, scene/ draws the game, and rep
 game.stet has the state and the clock, and the files beside it are the views and their input. A save keeps
 each swoop's steering and flies it again, so a change to how she flies would refuse saved seasons.
 
-It uses Stet's look, data table, dialog, shortcuts, tooltips, notices, gestures and icons. The flying
+It uses Stet's look, data table, dialog, shortcuts, tooltips, notices, toasts, gestures and icons. The flying
 keys don't use shortcuts, which hears a press but not a release. Verdicts aren't toasts, since they have
 to stay until the player goes on. The replay isn't a zoomable, since a drag turns it in three dimensions.

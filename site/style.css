@@ -72,3 +72,11 @@ button.primary {
   font-size: inherit;
   text-decoration: underline;
 }
+
+/* A toast goes under the tools, since at the foot of the window it would cover the pads. */
+.toasts {
+  --toasts-inset: var(--under-tally) var(--edge) auto auto;
+  width: min(11rem, 100vw - 13.2rem);
+}
+
+.toast { gap: 0.2rem; padding: 0.35rem 0.2rem 0.35rem 0.6rem; font-size: 0.75rem; line-height: 1.2 }

@@ -74,6 +74,18 @@ await withPage({ preloads: ["support/player.js"] }, async page => {
     check((await page.takeDownloads(0)).length === 0 && await says(apology), `with ${name}, it should just apologize`)
   }
 
+  for (const [width, height] of [[320, 568], [390, 700], [568, 280], [740, 360]]) {
+    await page.send("Emulation.setDeviceMetricsOverride", { width, height, deviceScaleFactor: 1, mobile: false })
+    const isClear = await page.run(`
+      const toast = document.querySelector(".toast").getBoundingClientRect()
+      return [...document.querySelectorAll(".pads, .tools, .cue, .tally, .gauges")]
+        .map(part => part.getBoundingClientRect())
+        .every(box => box.left >= toast.right || box.right <= toast.left || box.top >= toast.bottom || box.bottom <= toast.top)`)
+    check(isClear, `at ${width} by ${height}, the apology should cover no control, cue or figure`)
+  }
+
+  await page.send("Emulation.clearDeviceMetricsOverride")
+
   // Whether this one can be drawn depends on how soon the browser notices the crash.
   await openReplay(whole)
   await page.send("Browser.crashGpuProcess")

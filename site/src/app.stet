@@ -1,6 +1,7 @@
 import icons { Icon }
 import notices { Notices }
 import widgets/dialog
+import widgets/toasts
 import widgets/tooltips
 import ./best
 import ./commands
@@ -37,6 +38,7 @@ view Page() {
   <main class="game dark" on.keydown={press_key(event)} on.keyup={controls.release_key(event)}>
     if game.phase == :review { <Review/> } else { <Riverbank/> }
     <dialog.ConfirmDialog/>
+    <toasts.ToastList/>
   </main>
 }
 

@@ -5,6 +5,7 @@ import extra/gestures
 import ../rules/lick { Lick }
 import ../scene/brush
 import ./exposures { Exposure }
+import ./picture
 import ./plate { Plate }
 
 const exposures_a_second = 24.0
@@ -44,7 +45,7 @@ pub view Replay(exposures: List<Exposure>, lick: Lick, caption: Str) {
       @due += min(now - last_frame, 100.0) / 1000.0 * exposures_a_second
       last_frame = now
 
-      (width, height) = brush.fit(pen)
+      (width, height) = brush.fit(pen, canvas)
       plate = Plate { width, height, turn: @degrees.to_radians() }
       pixels = (canvas.width, canvas.height)
       if last_plate != plate or last_pixels != pixels { @drawn = 0 }
@@ -63,10 +64,7 @@ pub view Replay(exposures: List<Exposure>, lick: Lick, caption: Str) {
 
   fn finish_and_save() {
     @due = F64(exposures.size)
-
-    // The next frame draws whatever is left, but it may wake this before it wakes `develop`.
-    for _ in 0..2 { _ = await Window.next_frame() }
-    await save_picture()
+    picture.save(document.element("canvas#plate"), @degrees.to_radians(), exposures, lick, caption)
   }
 
   fn drag(event: PointerEvent) {
@@ -90,15 +88,9 @@ pub view Replay(exposures: List<Exposure>, lick: Lick, caption: Str) {
         "Turn the view" <input type="range" min={least_turn} max={most_turn} value={edit @degrees}/>
       </label>
       <button class="ghost end" on.click={rewind()}><Icon name={icons.rotate_ccw}/>"Replay"</button>
-      <button class="ghost" on.click={await finish_and_save()}>
+      <button class="ghost" on.click={finish_and_save()}>
         <Icon name={icons.download}/>"Save picture"
       </button>
     </div>
   </div>
-}
-
-fn save_picture() {
-  canvas = document.element("canvas#plate")
-  picture = (await canvas.blob("image/png")) else return
-  Files.download(File([picture], "clay-lick.png", type: "image/png"))
 }

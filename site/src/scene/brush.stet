@@ -42,10 +42,11 @@ pub fn wobble(x: F64) -> F64 {
   0.55 * x.sin() + 0.3 * (2.3 * x + 1.7).sin() + 0.15 * (5.9 * x + 0.4).sin()
 }
 
-// Matches the canvas's pixels to its size on the screen, and has the pen draw in CSS pixels.
-pub fn fit(pen: Pen) -> (F64, F64) {
+// Matches the canvas's pixels to the size of `shown` on the screen, and has the pen draw in CSS
+// pixels.
+pub fn fit(pen: Pen, shown: HTMLCanvasElement) -> (F64, F64) {
   canvas = pen.canvas
-  (width, height) = (F64(canvas.client_width), F64(canvas.client_height))
+  (width, height) = (F64(shown.client_width), F64(shown.client_height))
   ratio = min(window.device_pixel_ratio, 2.0)
   across = (width * ratio).to_int_clamped(1, 8192)
   down = (height * ratio).to_int_clamped(1, 8192)

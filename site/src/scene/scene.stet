@@ -93,7 +93,7 @@ fn eye_afterward(morning: Morning) -> Vector {
 }
 
 pub fn Scene.draw(self, pen: Pen, morning: Morning, forecast: Forecast?, opening: Foothold?) {
-  (width, height) = brush.fit(pen)
+  (width, height) = brush.fit(pen, pen.canvas)
   camera = Camera { eye: @eye, width, height }.aiming_from(@range).clear_of_the_card(@leaning.abs())
   @backdrop.draw(pen, camera, @clock, F64(morning.swoop_number() - 1) / F64(swoops_a_morning))
   @draw_lick(pen, camera, morning)
