@@ -2,7 +2,7 @@ import json
 import test_tabs { BrowserTab, css, open_tab, role, wait }
 import ./player {
   after_four_barges, aim_at_the_top_left_seam, await_verdict, flare_at, hold, open_with, phones,
-  splash, take_wing, with_the_longest_card,
+  splash, take_wing, unsaved, with_the_longest_card,
 }
 import ./rules/save { Save, after_a_barge }
 
@@ -104,8 +104,6 @@ test "on a phone, either way up, all of a verdict shows" {
   flare_at(tab, "Flare now!")
   expect_panel_to_fit_phones(tab)
 }
-
-const unsaved = "Your changes couldn't be saved on this device."
 
 test "with storage full, she can mute the sound, fly and come round again under its notice" {
   set_time_limit(120s)

@@ -11,6 +11,8 @@ pub const phones = [
   (390, 700),
 ]
 
+pub const unsaved = "Your changes couldn't be saved on this device."
+
 // A small window and a low frame rate keep the tests quick.
 pub fn open_with(save: Str) -> BrowserTab {
   tab = open_blank_tab()
