@@ -94,7 +94,9 @@ Wary birds stop eating and hold their wings up, each under an exclamation mark.
 The title offers to continue it or start a new one. A swoop that has ended stays, with its grams, its
 effects and its replay. One in flight is flown again, and the neighbors are seated afresh. A save that
 can't be read, or is impossible, starts a new season. The best scores and the two settings survive that.
-With storage full, play goes on under the notice.
+With storage full, play goes on under the notice. Once there's room, the best scores and the settings are
+saved no later than the season next is, and the notice goes when nothing is left unsaved. A saved best score
+never goes down, and a setting that only another tab has changed stays as that tab left it.
 
 "New season" asks first, if the saved season is unfinished and any swoop of it has ended. Declining keeps
 it. A season that was saved before she could lean still continues, and its swoops keep their grams.
@@ -110,6 +112,8 @@ goes back to the title, and offers that tab's season.
 - Panels may overlap the ledges at 568 by 280.
 - With the browser's text at 24 pixels on a phone, panels may also cover her or the morning's need.
 - A swoop that banks far off the lick may run off the replay's edge.
+- While its own season is unsaved, a tab doesn't notice another tab playing on, and its next save replaces
+  that tab's season.
 - A careful edit of a save by hand may pass, and an older version of the game may not read a newer save.
 
 ## The rules that it keeps
@@ -192,6 +196,7 @@ ahead for the ring. **These are only tested:**
 - Adding up a season's total.
 - That a save is written at each swoop's start and end, and reads back with the same paths and the same
   start. After a reload, that the bank has that swoop's crowd, or is still empty after a crash.
+- That the best scores and the settings are saved once there's room, and undo nothing of another tab's.
 - That a save is refused if this morning's steering doesn't lead to its landings, or a count of birds is
   out of range. A careful edit by hand can still pass, such as one that calms a wary ledge.
 - The ring. A scripted pilot follows it to a gentle landing on all 56 footholds from all 14 starts, and

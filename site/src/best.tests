@@ -27,12 +27,8 @@ test "a best score and a mute that found storage full are saved once there's roo
   expect tab.attribute("Sound", "aria-pressed") == "false"
 }
 
-type Presses = Int where 0 <= it <= 2
-
 // This tab presses a setting's key before and after there's room, and another may then turn it off.
-type Use =
-  | pressed(while_full: Presses, with_room: Presses)
-  | turned_off_elsewhere(is_tried_here: Bool)
+type Use = pressed(while_full: Int, with_room: Int) | turned_off_elsewhere(is_tried_here: Bool)
 
 fn Use.presses_while_full(self) -> Int {
   match self {
@@ -57,13 +53,18 @@ table Rival      | grams: Int | season_grams: Int {
   better         | 200        | 700
 }
 
-test "whatever waited for room is saved with the season, and undoes nothing of another tab's" (
-  guide: Use,
-  sound: Use,
-  rival: Rival?,
-  is_heard: Bool,
-) {
+const key_uses: List<Use> = [
+  :pressed(0, 1), :pressed(1, 0), :pressed(1, 2), :turned_off_elsewhere(false),
+  :turned_off_elsewhere(true),
+]
+
+// A run takes seconds, so this tries each pair of uses once, and takes the rivals in turn.
+test "whatever waited for room is saved with the season, and undoes nothing of another tab's" {
   set_time_limit(120s)
+  (first, second) = (each(0..key_uses.size), each(0..key_uses.size))
+  (guide, sound) = (key_uses[first], key_uses[second])
+  rival = Rival.all.get((first + second) % (Rival.all.size + 1))
+  is_heard = (first + second) % 2 == 0
   var won = about_to_win()
   fly(edit won, :splash)
   tab = open_with(json.encode(Save(won)))

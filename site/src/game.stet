@@ -66,7 +66,13 @@ fn new_seed() -> Int { Random.below(1_000_000_000) }
 fn new_season() -> Season { Season(draw_seams(new_seed()), new_seed()) }
 
 fn read_save() -> Season? { (try @saved.value).restored(new_seed()) }
-fn save() { @saved.set(Save(@season)) }
+
+// The season goes first, since a shorter one makes room for anything else that's waiting.
+fn save() {
+  @saved.set(Save(@season))
+  best.retry_save()
+  preferences.retry_save()
+}
 
 // Another tab has played on. This one goes back to the title, or its next save would undo that.
 fn follow_other_tab() {
