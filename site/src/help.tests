@@ -93,3 +93,17 @@ test "G works in the help that lists it" {
   tab.press("g")
   expect not tab.is_checked("Show the ring and cues")
 }
+
+test "one Escape pauses her while a tooltip shows, and a second lets her fly on" {
+  tab = take_wing()
+  tab.hover(each("Sound", "Pause and help"))
+  wait(500ms)
+  expect tab.is_visible(role(:tooltip))
+  tab.press("escape")
+  expect tab.is_visible(role(:dialog, "How to land"))
+
+  tab.press("escape")
+  gauges = tab.texts(css(".gauges dd"))
+  wait(500ms)
+  expect tab.count(role(:dialog)) == 0 and tab.texts(css(".gauges dd")) != gauges
+}
