@@ -1,4 +1,4 @@
-import test_tabs { BrowserTab, css }
+import test_tabs { BrowserTab, css, role, wait }
 import ./player { take_wing }
 
 with test_tabs
@@ -33,4 +33,63 @@ test "Space that's still held for a flare doesn't close the help" {
   tab.key_repeat("space")
   tab.key_up("space")
   expect is_on(tab, :pause)
+}
+
+type Distraction =
+  | nothing
+  | hovered_tip
+  | focused_tip
+  | tip_on_its_way
+  | focused_notice
+  | held_pad
+  | held_shift
+  | held_ctrl
+
+fn distract(tab: BrowserTab, distraction: Distraction) {
+  match distraction {
+    :nothing => {}
+    :hovered_tip => {
+      tab.hover("Sound")
+      wait(500ms)
+      expect tab.is_visible(role(:tooltip))
+    }
+    :focused_tip => {
+      tab.press_in("Sound", "tab")
+      wait(500ms)
+      expect tab.is_visible(role(:tooltip))
+    }
+    :tip_on_its_way => tab.hover("Pause and help")
+    :focused_notice => {
+      tab.set_storage_full(true)
+      tab.press("m")
+      tab.focus("Dismiss")
+    }
+    :held_pad => tab.finger_down("Bank left", 30.0, 30.0)
+    :held_shift => tab.key_down("shift")
+    :held_ctrl => tab.key_down("ctrl")
+  }
+}
+
+test "whatever else is going on in flight, each press of Escape pauses her or lets her fly on" {
+  set_time_limit(120s)
+  tab = take_wing()
+  distract(tab, each(Distraction.all))
+  for repeats in [0, 0, 1, 1, 0] {
+    was_paused = is_on(tab, :pause)
+    tab.key_down("escape")
+    for _ in 0..repeats { tab.key_repeat("escape") }
+    tab.key_up("escape")
+    expect is_on(tab, :pause) != was_paused
+    wait(400ms)
+  }
+}
+
+test "one Escape closes the help, even if a tooltip showed when she was paused by looking away" {
+  tab = take_wing()
+  distract(tab, each(Distraction.hovered_tip, Distraction.focused_tip))
+  tab.hide()
+  tab.show()
+  expect is_on(tab, :pause)
+  tab.press("escape")
+  expect not is_on(tab, :pause)
 }
