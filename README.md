@@ -20,6 +20,8 @@ It's written in Stet, whose pages are experimental. It has only been tried in Ch
 | ↑, W or Space | Flare. Start when the ring turns green, and hold it until she lands |
 | Esc, G, M | Pause for help, fly without the ring, mute |
 
+One press of Escape always pauses her in flight, even while a tooltip shows.
+
 The pads at the foot of the screen fly her by touch or mouse. Time slows as she nears the cliff.
 In a wide window that's at most 544 pixels tall, the ledges are enlarged while she aims, to about twice
 the size at the start of a swoop, and she keeps her own size.
@@ -240,5 +242,6 @@ game.stet has the state and the clock, and the files beside it are the views and
 each swoop's steering and flies it again, so a change to how she flies would refuse saved seasons.
 
 It uses Stet's look, data table, dialog, shortcuts, tooltips, notices, toasts, gestures and icons. The flying
-keys don't use shortcuts, which hears a press but not a release. Verdicts aren't toasts, since they have
+keys don't use shortcuts, which hears a press but not a release. Nor does Escape, which a tooltip would
+take first. Verdicts aren't toasts, since they have
 to stay until the player goes on. The replay isn't a zoomable, since a drag turns it in three dimensions.

@@ -35,7 +35,12 @@ fn press_key(event: KeyEvent) {
 }
 
 view Page() {
-  <main class="game dark" on.keydown={press_key(event)} on.keyup={controls.release_key(event)}>
+  <main
+    class="game dark"
+    on.mount={commands.listen_for_escape()}
+    on.keydown={press_key(event)}
+    on.keyup={controls.release_key(event)}
+  >
     if game.phase == :review { <Review/> } else { <Riverbank/> }
     <dialog.ConfirmDialog/>
     <toasts.ToastList/>

@@ -1,4 +1,6 @@
 // The keys that aren't for flying.
+import browser
+import page
 import widgets/shortcuts { Command }
 import ./game
 import ./preferences
@@ -19,7 +21,22 @@ pub fn press_key(event: KeyEvent) {
   if event.code == "Space" and event.repeat { event.prevent_default() }
 
   action = @listener.press(event, all) else return
-  if event.repeat { return }
+  if not event.repeat { run(action) }
+}
+
+// A tooltip keeps Escape from the page's handlers, so this hears it first, at the window.
+pub fn listen_for_escape() {
+  window.on_keydown(event => press_escape(event), capture: true)
+}
+
+fn press_escape(event: KeyboardEvent) {
+  if event.key != "Escape" or game.phase == :review or page.exists("dialog.confirm") { return }
+  event.prevent_default()
+  event.stop_propagation()
+  if not event.repeat { run(:pause) }
+}
+
+fn run(action: Action) {
   match action {
     :pause => if game.is_paused { game.resume() } else { game.pause() }
     :toggle_guide => preferences.toggle_guide()
