@@ -2,6 +2,7 @@
 import browser
 import page
 import widgets/shortcuts { Command }
+import ./controls
 import ./game
 import ./preferences
 
@@ -17,12 +18,19 @@ var listener = shortcuts.Listener()
 
 // A key doesn't leave a dialog, so the help has to call this too.
 pub fn press_key(event: KeyEvent) {
+  // A flying key never changes a setting, whatever it types.
+  claim if controls.move_for(event.code) is not none {
+    preferences.toggle_guide never called and preferences.toggle_sound never called
+  }
+
   // Space may still be held for the flare when a button takes the focus.
   if event.code == "Space" and event.repeat { event.prevent_default() }
 
-  action = @listener.press(event, all) else return
+  action = action_for(event) else return
   if not event.repeat { run(action) }
 }
+
+fn action_for(event: KeyEvent) -> Action? { @listener.press(event, all) }
 
 // A tooltip keeps Escape from the page's handlers, so this hears it first, at the window.
 pub fn listen_for_escape() {

@@ -1,15 +1,15 @@
 // What the player is holding down, on the keyboard and on the pads at the foot of the screen.
 import ./rules/flight { Bank, Controls, Wings }
 
-table Move | label: Str   | key_cap: Str {
-  left     | "Bank left"  | "←"
-  right    | "Bank right" | "→"
-  dive     | "Dive"       | "↓"
-  flare    | "Flare"      | "↑"
+pub table Move | label: Str   | key_cap: Str {
+  left         | "Bank left"  | "←"
+  right        | "Bank right" | "→"
+  dive         | "Dive"       | "↓"
+  flare        | "Flare"      | "↑"
 }
 
 // Keys go by their place on the keyboard, so that Shift and the layout make no difference.
-table move_for(code: Str) -> Move? {
+pub table move_for(code: Str) -> Move? {
   "ArrowLeft" or "KeyA"          => :left
   "ArrowRight" or "KeyD"         => :right
   "ArrowDown" or "KeyS"          => :dive
