@@ -20,7 +20,10 @@ It's written in Stet, whose pages are experimental. It has only been tried in Ch
 | ↑, W or Space | Flare. Start when the ring turns green, and hold it until she lands |
 | Esc, G, M | Pause for help, fly without the ring, mute |
 
-One press of Escape always pauses her in flight, even while a tooltip shows.
+The flying keys go by their places, and never switch the ring or the sound, so Turkish F has just the help's
+switch for the ring. Otherwise G and M go by the letter typed. Where the keys in their places type letters
+of another alphabet, as on Russian, those keys serve. Outside a swoop, Space still presses a button or a
+switch that has the focus. One press of Escape always pauses her in flight, even while a tooltip shows.
 
 The pads at the foot of the screen fly her by touch or mouse. Time slows as she nears the cliff.
 In a wide window that's at most 544 pixels tall, the ledges are enlarged while she aims, to about twice
@@ -122,8 +125,8 @@ goes back to the title, and offers that tab's season.
 
 ### Proved
 
-These hold for every input. They're about the game's rules, in site/src/rules. All that the page shows of
-them, and how it passes on the player's keys and the time, is only tested. A tick is a sixtieth of a second.
+These hold for every input. All but the last two are about the game's rules, in site/src/rules. All that the
+page shows of them, and how it passes on the player's keys and the time, is only tested. A tick is a sixtieth of a second.
 
 #### The flock
 
@@ -185,6 +188,7 @@ them, and how it passes on the player's keys and the time, is only tested. A tic
 - A tick always comes to an end, and so does coming round again. No index, sum or requirement in the rules'
   own code can fail, short of the count of ticks overflowing.
 - Nothing on the page can flush or bump the flock, except her own landing.
+- The code that hears G and M changes no setting for a key in a flying key's place, whatever it types.
 
 ### Where the proofs stop
 
@@ -214,6 +218,7 @@ ahead for the ring. **These are only tested:**
 - That nothing is heard while the sound is muted. test/mute.mjs plays the built site in Chromium, and
   measures what would reach the speakers from the wind, a chime, a splash, a stall and a crash. Nothing
   checks how they sound, and nobody has listened.
+- Which keys do switch the settings, which test/keys.mjs tries on eleven layouts, and that Escape pauses.
 - That every picture comes back after the graphics restart. test/graphics.mjs crashes Chromium's graphics
   process on each screen, and compares the picture with that of a morning that had no crash.
 - That a saved picture is the whole replay. test/picture.mjs leaves or changes the replay just after the

@@ -26,11 +26,23 @@ pub fn press_key(event: KeyEvent) {
   // Space may still be held for the flare when a button takes the focus.
   if event.code == "Space" and event.repeat { event.prevent_default() }
 
+  if controls.move_for(event.code) is not none { return }
   action = action_for(event) else return
   if not event.repeat { run(action) }
 }
 
-fn action_for(event: KeyEvent) -> Action? { @listener.press(event, all) }
+fn action_for(event: KeyEvent) -> Action? { @listener.press(in_latin(event), all) }
+
+// Another alphabet has no G or M, so its letters go by their places, such as "KeyG".
+fn in_latin(event: KeyEvent) -> KeyEvent {
+  place = event.code.strip_prefix("Key") else return event
+  if is_other_alphabet(event.key) { KeyEvent { ..event, key: place.lower_ascii() } } else { event }
+}
+
+// Digits, punctuation and accents are Common or Inherited.
+fn is_other_alphabet(typed: Str) -> Bool {
+  RegExp(`[^\p{Script=Latin}\p{Script=Common}\p{Script=Inherited}]`, "u").test(typed)
+}
 
 // A tooltip keeps Escape from the page's handlers, so this hears it first, at the window.
 pub fn listen_for_escape() {

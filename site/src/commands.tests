@@ -93,3 +93,12 @@ test "one Escape closes the help, even if a tooltip showed when she was paused b
   tab.press("escape")
   expect not is_on(tab, :pause)
 }
+
+test "after the sound button has been used in flight, Space flares and doesn't press it again" {
+  tab = take_wing()
+  tab.click("Sound")
+  tab.key_down("space")
+  expect tab.attribute("Flare", "aria-pressed") == "true"
+  tab.key_up("space")
+  expect not is_on(tab, :toggle_sound)
+}
