@@ -126,7 +126,8 @@ goes back to the title, and offers that tab's season.
 ### Proved
 
 These hold for every input. All but the last two are about the game's rules, in site/src/rules. All that the
-page shows of them, and how it passes on the player's keys and the time, is only tested. A tick is a sixtieth of a second.
+page shows of them, and how it passes on the player's keys and the time, is only tested. A tick is a
+sixtieth of a second.
 
 #### The flock
 
@@ -189,6 +190,7 @@ page shows of them, and how it passes on the player's keys and the time, is only
   own code can fail, short of the count of ticks overflowing.
 - Nothing on the page can flush or bump the flock, except her own landing.
 - The code that hears G and M changes no setting for a key in a flying key's place, whatever it types.
+  Which places those are is only tested.
 
 ### Where the proofs stop
 
@@ -224,8 +226,8 @@ ahead for the ring. **These are only tested:**
 - That a saved picture is the whole replay. test/picture.mjs leaves or changes the replay just after the
   press, and has the browser fail in four ways.
 
-A save is checked each time that it's read, and a picture is checked for paint before it's saved. No other rule rests on a check at run time. On the page, Stet
-guards any index or sum that it hasn't proved.
+A save is checked each time that it's read, and a picture is checked for paint before it's saved. No other
+rule rests on a check at run time. On the page, Stet guards any index or sum that it hasn't proved.
 
 ## Where the brief was silent
 
@@ -248,5 +250,5 @@ each swoop's steering and flies it again, so a change to how she flies would ref
 
 It uses Stet's look, data table, dialog, shortcuts, tooltips, notices, toasts, gestures and icons. The flying
 keys don't use shortcuts, which hears a press but not a release. Nor does Escape, which a tooltip would
-take first. Verdicts aren't toasts, since they have
-to stay until the player goes on. The replay isn't a zoomable, since a drag turns it in three dimensions.
+take first. Verdicts aren't toasts, since they have to stay until the player goes on. The replay isn't a
+zoomable, since a drag turns it in three dimensions.
