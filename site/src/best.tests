@@ -112,3 +112,14 @@ test "a setting that's changed once there's room spares another tab's, and ends 
   expect tab.stored(:local, "preferences") == `{"shows_guide":false,"has_sound":true}`
   expect tab.count(role(:alert)) == 0
 }
+
+test "a season of seven splashes shows both best scores, and changes neither" {
+  set_time_limit(120s)
+  scores = `{"grams":90,"season_grams":300}`
+  tab = open_with("")
+  tab.store(:local, "best", scores)
+  tab.click("Take wing")
+  splash(tab, 7)
+  expect tab.is_visible("Your best is 90 g.") and tab.is_visible("Your best season is 300 g.")
+  expect tab.stored(:local, "best") == scores
+}

@@ -1,5 +1,5 @@
 import test_tabs { BrowserTab, css, role, wait }
-import ./player { take_wing }
+import ./player { splash, take_wing }
 
 with test_tabs
 
@@ -101,4 +101,32 @@ test "after the sound button has been used in flight, Space flares and doesn't p
   expect tab.attribute("Flare", "aria-pressed") == "true"
   tab.key_up("space")
   expect not is_on(tab, :toggle_sound)
+}
+
+test "S dives with Shift held, but not with Ctrl, Alt or Meta" {
+  set_time_limit(120s)
+  modifier = each("shift", "ctrl", "alt", "meta")
+  tab = take_wing()
+  tab.key_down(modifier)
+  tab.key_down("s")
+  wait(1050ms)
+  does_dive = modifier == "shift"
+  expect tab.attribute("Dive", "aria-pressed") == "{does_dive}"
+
+  // These are the gauges after a second's glide.
+  expect (tab.texts(css(".gauges dd")) != ["9.0 m/s", "12.2 m"]) == does_dive
+}
+
+test "at the replay, G, M and Escape change no setting and open no help" {
+  set_time_limit(120s)
+  tab = take_wing()
+  splash(tab, 7)
+  for key in ["g", "m", "escape"] {
+    tab.press(key)
+    expect tab.count(css(".review")) == 1 and not is_on(tab, :pause)
+    expect tab.stored(:local, "preferences") is none
+  }
+
+  tab.click("Start a new season")
+  expect Action.all.map(action => is_on(tab, action)) == [false, true, true]
 }

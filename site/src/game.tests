@@ -224,3 +224,25 @@ test "while one tab asks about a new season, another plays on, and declining kee
   asking.click("Continue morning 2")
   expect asking.is_visible("3 of 7")
 }
+
+test "damaged best scores and settings spare the season" {
+  tab = open_with(json.encode(Save(after_a_barge())))
+  tab.store(:local, "best", "\{")
+  tab.store(:local, "preferences", "[1]")
+  tab.reload()
+  expect tab.is_visible("Continue morning 2") and not tab.has_text(css(".title"), "Your best")
+  expect tab.attribute("Sound", "aria-pressed") == "true"
+}
+
+test "another tab's damaged season leaves this one at its card, and is then saved over" {
+  set_time_limit(120s)
+  tab = take_wing()
+  splash(tab, 2)
+  await_verdict(tab)
+  tab.store(:local, "season", "\{")
+  wait(1s)
+  expect tab.count(css(".verdict")) == 1 and tab.is_visible("3 of 7")
+  tab.click("Come round again")
+  reload_and_continue(tab)
+  expect tab.is_visible("4 of 7")
+}

@@ -1,4 +1,4 @@
-import test_tabs { css, role, wait }
+import test_tabs { css, open_tab, role, wait }
 import ./player { reload_and_continue, take_wing }
 
 with test_tabs
@@ -106,4 +106,13 @@ test "one Escape pauses her while a tooltip shows, and a second lets her fly on"
   gauges = tab.texts(css(".gauges dd"))
   wait(500ms)
   expect tab.count(role(:dialog)) == 0 and tab.texts(css(".gauges dd")) != gauges
+}
+
+test "the help at the title leads back to the title, and saves no season" {
+  tab = open_tab("/")
+  tab.click("How to land")
+  expect tab.is_visible(role(:dialog, "How to land"))
+  tab.click("Got it")
+  expect tab.count(role(:dialog)) == 0 and tab.is_visible("Take wing")
+  expect tab.stored(:local, "season") is none
 }

@@ -136,3 +136,18 @@ test "a season that's won lists its five mornings, and its total is kept beside 
   tab.reload()
   expect tab.is_visible("Your best morning is 200 g, and your best season 560 g.")
 }
+
+test "a drag turns the view from 55, and stops at 170 and at 10" {
+  set_time_limit(120s)
+  tab = take_wing()
+  splash(tab, 7)
+  tab.resize(1280, 800)
+  expect tab.value("Turn the view") == "55"
+  for (from, to, degrees) in [(720.0, 20.0, "170"), (20.0, 720.0, "10")] {
+    tab.point_at(css("#plate"), from, 300.0)
+    tab.pointer_down()
+    tab.point_at(css("#plate"), to, 300.0)
+    tab.pointer_up()
+    expect tab.value("Turn the view") == degrees
+  }
+}

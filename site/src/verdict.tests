@@ -117,3 +117,35 @@ test "after a crash, the cue and the card both halve her bites" {
     "A wary ledge: half her bites.",
   ]
 }
+
+test "with both dive and flare held, the flare wins, and she falls short" {
+  set_time_limit(120s)
+  tab = take_wing()
+  for key in each(["down", "up"], ["up", "down"]) { tab.key_down(key) }
+  expect ["Dive", "Flare"].all(pad => tab.attribute(pad, "aria-pressed") == "true")
+  expect tab.texts(css(".cue strong")) == ["Too early. Let go!"]
+  await_verdict(tab)
+  expect tab.texts(css(".verdict :is(h2, p)"))
+    == ["Fell short", "She ran out of speed before she got there. Flare later."]
+}
+
+test "a dive that's held is warned of the river, and ends in a splash" {
+  set_time_limit(120s)
+  tab = take_wing()
+  tab.key_down("down")
+  expect cue_becomes(tab, "Mind the river!")
+  await_verdict(tab)
+  expect tab.texts(css(".verdict :is(h2, p)"))
+    == ["Splash", "She hit the river. Pull out of the dive sooner."]
+}
+
+test "a gentle touch on bare clay gets no foothold, and its card still has her speed and angle" {
+  set_time_limit(120s)
+  tab = take_wing()
+  flare_at(tab, "Flare now!")
+  expect tab.texts(css(".verdict :is(header, p)")) == [
+    "No foothold No clay",
+    "There was nothing to grip. Aim at a ledge. A late flare arrives lower.",
+  ]
+  expect tab.texts(css(".verdict dd")) == ["2.1 m/s", "11°"]
+}
