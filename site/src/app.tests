@@ -1,10 +1,11 @@
 import json
 import test_tabs { BrowserTab, css, open_tab, role, wait }
-import ./player {
+import ./rules/save { Save }
+import ./support/player {
   after_four_barges, aim_at_the_top_left_seam, await_verdict, flare_at, hold, open_with, phones,
   splash, take_wing, unsaved, with_the_longest_card,
 }
-import ./rules/save { Save, after_a_barge }
+import ./support/setups { after_a_barge }
 
 with test_tabs
 

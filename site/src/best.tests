@@ -1,8 +1,9 @@
 import json
 import test_tabs { css, role }
-import ./player { fly_a_morning, open_with, splash, take_wing, unsaved }
 import ./rules/save { Save }
-import ./rules/season { about_to_win, fly }
+import ./support/pilot { fly }
+import ./support/player { fly_a_morning, open_with, splash, take_wing, unsaved }
+import ./support/setups { about_to_win }
 
 with test_tabs
 

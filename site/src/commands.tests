@@ -1,5 +1,5 @@
 import test_tabs { BrowserTab, css, role, wait }
-import ./player { splash, take_wing }
+import ./support/player { splash, take_wing }
 
 with test_tabs
 

@@ -1,12 +1,11 @@
 import json
 import test_tabs { becomes_true, css, open_tab, wait }
-import ./player {
+import ./support/pilot { fly }
+import ./support/player {
   aim_beside_the_first_seam, await_verdict, continue_an_old_season, hold, phones,
   last_cue_of_a_flare, open_with, reload_and_continue, splash, take_up, take_wing,
 }
-import ./rules/lick { usual_seams }
-import ./rules/save { after_a_barge }
-import ./rules/season { about_to_win, fly, season_of }
+import ./support/setups { about_to_win, after_a_barge, season_of, usual_seams }
 
 with test_tabs
 

@@ -1,5 +1,5 @@
 import test_tabs { css, open_tab, role, wait }
-import ./player { reload_and_continue, take_wing }
+import ./support/player { reload_and_continue, take_wing }
 
 with test_tabs
 

@@ -1,13 +1,13 @@
 import test_tabs { BoundingBox, BrowserTab, becomes_true, css, wait }
-import ./player {
+import ./rules/bank { Foothold, footholds }
+import ./rules/morning { Side, set_out }
+import ./scene/camera { Camera, eye_behind }
+import ./support/pilot { steer }
+import ./support/player {
   after_four_barges, aim_at_a_full_ledge, aim_at_taken_white_clay, aim_at_the_top_left_seam,
   cue_becomes, flare_at, hold, phones, reload_and_continue, take_up, take_wing,
 }
-import ./rules/bank { Foothold, footholds }
-import ./rules/morning { Side, set_out }
-import ./rules/pilot { steer }
-import ./rules/season { about_to_win }
-import ./scene/camera { Camera, eye_behind }
+import ./support/setups { about_to_win }
 
 with test_tabs
 

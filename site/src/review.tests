@@ -1,10 +1,11 @@
 import test_tabs { BrowserTab, TestColor, css, wait }
-import ./player { fly_a_morning, reload_and_continue, splash, take_up, take_wing }
 import ./replay/plate { Plate, shortened }
 import ./rules/bank { Foothold }
-import ./rules/lick { usual_seams }
-import ./rules/season { Season, about_to_win, fly }
+import ./rules/season { Season }
 import ./rules/vector { Vector }
+import ./support/pilot { fly }
+import ./support/player { fly_a_morning, reload_and_continue, splash, take_up, take_wing }
+import ./support/setups { about_to_win, usual_seams }
 
 with test_tabs
 

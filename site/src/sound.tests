@@ -1,6 +1,6 @@
 import random
 import test_tabs { wait }
-import ./player { await_verdict, hold, reload_and_continue, take_wing }
+import ./support/player { await_verdict, hold, reload_and_continue, take_wing }
 
 type FakeSpeakers {}
 

@@ -1,14 +1,14 @@
 import test_tabs { BoundingBox, BrowserTab, css, wait }
-import ./player {
+import ./rules/bank { Foothold, footholds }
+import ./rules/morning { set_out }
+import ./rules/vector { Vector }
+import ./scene/camera { Camera, eye_behind }
+import ./support/player {
   after_four_barges, aim_at_a_full_ledge, aim_at_taken_white_clay, aim_at_the_top_left_seam,
   aim_beside_the_first_seam, await_verdict, barged, continue_an_old_season, phones, cue_becomes,
   flare_at, hold, take_wing,
 }
-import ./rules/bank { Foothold, footholds }
-import ./rules/lick { uneaten }
-import ./rules/morning { set_out }
-import ./rules/vector { Vector }
-import ./scene/camera { Camera, eye_behind }
+import ./support/setups { uneaten }
 
 with test_tabs
 

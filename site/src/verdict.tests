@@ -1,5 +1,7 @@
 import test_tabs { becomes_true, css, wait }
-import ./player { await_verdict, cue_becomes, flare_at, hold, last_cue_of_a_flare, take_wing }
+import ./support/player {
+  await_verdict, cue_becomes, flare_at, hold, last_cue_of_a_flare, take_wing,
+}
 
 with test_tabs
 

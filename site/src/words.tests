@@ -1,6 +1,7 @@
 import ./rules/bank { Foothold }
 import ./rules/landing { Taste }
-import ./rules/lick { Meal, uneaten }
+import ./rules/lick { Meal }
+import ./support/setups { uneaten }
 
 test "the target says what the clay is, and whether anyone's on it" {
   seam = Foothold { ledge: 0, step: 2 }

@@ -1,5 +1,5 @@
+import ../support/setups { uneaten }
 import ./bank { Foothold }
-import ./lick { uneaten }
 
 test "a bird on ochre clay steps onto the white twice as often as the red, or now and then leaves" {
   var rng = random.new(1), to_white = 0, to_red = 0, left = 0

@@ -1,8 +1,7 @@
+import ../support/pilot { steer }
+import ../support/setups { real_starts, uneaten }
 import ./bank { foothold_near, footholds }
-import ./lick { uneaten }
 import ./morning { Morning }
-import ./pilot { steer }
-import ./starts { real_starts }
 import ./swoop { Swoop }
 
 const start = Flight { position: Vector { y: 12.5, z: -50.0 }, speed: 9.0 }

@@ -1,5 +1,5 @@
+import ../support/setups { uneaten }
 import ./bank { Step }
-import ./lick { uneaten }
 
 // The first ledge has white clay at step 2, and ochre at steps 1 and 3.
 fn flock_on(held: [Step]) -> Flock {

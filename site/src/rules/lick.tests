@@ -1,8 +1,5 @@
+import ../support/setups { uneaten }
 import ./bank { footholds }
-
-// The first ledge is red, ochre, white, ochre, red, red and red.
-pub const usual_seams: [Seam; 8] = [2, 3, 4, 5, 1, 2, 3, 4]
-pub const uneaten = Lick(usual_seams)
 
 const steps = [0, 1, 2, 3, 4, 5, 6].map(step => Foothold { ledge: 0, step })
 

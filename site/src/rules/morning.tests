@@ -1,9 +1,9 @@
+import ../support/pilot { steer }
+import ../support/setups { real_starts, uneaten }
 import ./bank { Foothold }
 import ./flight { Wings }
 import ./flock { ticks_to_fly_in }
 import ./landing { Outcome }
-import ./lick { uneaten }
-import ./pilot { steer }
 
 fn finish(edit morning: Morning, controls: fn(Flight) -> Controls) -> Landing {
   loop {
@@ -171,4 +171,15 @@ test "a morning that's taken up again has that swoop's crowd, unless she has jus
   }
 
   expect crowds == [40, 42, 0, 46, 48, 50, 50]
+}
+
+test "each of the seven swoops starts from either side, and faster, nearer and wider than the last" {
+  starts = real_starts().sorted_by(start => (start.speed, start.position.x))
+  expect starts.size == 14
+  for pair in starts.chunks(2) { expect pair[0].position.x == -pair[1].position.x }
+  for i in 2..starts.size {
+    (earlier, later) = (starts[i - 2], starts[i])
+    expect later.speed > earlier.speed and later.distance() < earlier.distance()
+    expect later.position.x.abs() > earlier.position.x.abs()
+  }
 }

@@ -1,23 +1,17 @@
+import ../support/pilot { Plan, fly }
+import ../support/setups {
+  after_a_barge, eat_at_least, moves_of, save_from_before_tastes, uneaten, usual_seams,
+}
 import ./bank { Foothold }
 import ./flock { Flock }
 import ./judging { Contact }
 import ./landing { Taste, land }
-import ./lick { Seam, uneaten, usual_seams }
-import ./season { Plan, eat_at_least, fly, season_of }
+import ./lick { Seam }
 
 fn read(text: Str) -> Season? { (try json.try_decode<Save>(text)).restored(77) }
 fn reloaded(season: Season) -> Season { read(json.encode(Save(season))) else panic("it's refused") }
 
 const seam = Foothold { ledge: 5, step: 2 }
-
-// She's on the second swoop of the second morning, after a barge.
-pub fn after_a_barge() -> Season {
-  var season = season_of([[36, 4]])
-  season.pass_night(1)
-  fly(edit season, :barge(seam))
-  season.come_round()
-  season
-}
 
 test "a reload in flight keeps the barge before it, and starts the same swoop again" {
   var season = after_a_barge()
@@ -122,25 +116,6 @@ test "a season can be won with a reload after every swoop and every night" {
   }
 
   expect season.fate() == :won
-}
-
-fn moves_of(runs: [(Move, Int)]) -> List<Move> {
-  runs.flat_map(((move, ticks)) => List.filled(ticks, move))
-}
-
-// The game wrote this before she could lean, after a perfect landing beside the first ledge's white
-// clay.
-pub fn save_from_before_tastes() -> Text {
-  moves = moves_of([(4, 120), (0, 90), (3, 142), (5, 195)]).map(move => "{move}").join(",")
-  `{"lick":{"veins":[{"seam":2,"left":0,"middle":12,"right":12},`
-    + `{"seam":3,"left":12,"middle":12,"right":12},{"seam":4,"left":12,"middle":12,"right":12},`
-    + `{"seam":5,"left":12,"middle":12,"right":12},{"seam":1,"left":12,"middle":12,"right":12},`
-    + `{"seam":2,"left":12,"middle":12,"right":12},{"seam":3,"left":12,"middle":12,"right":12},`
-    + `{"seam":4,"left":12,"middle":12,"right":12}]},"past":[],"swoops":[{"side":"right","moves":[`
-    + moves
-    + `],"landing":{"outcome":"perfect","contact":{"speed":20,"angle":11},`
-    + `"foothold":{"ledge":0,"step":1},"bumped":0,"flown":0,"was_wary":false,`
-    + `"meal":{"clay":"ochre","clay_bites":12,"earth_bites":0}}}],"side":"right"}`
 }
 
 // That season, after a perfect landing on the other side of the white clay.

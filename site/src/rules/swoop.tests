@@ -1,5 +1,5 @@
+import ../support/setups { real_starts }
 import ./flight { Wings }
-import ./starts { real_starts }
 import ./vector { Vector }
 
 // Flies for half a minute, with the controls that are given for each tick.

@@ -1,10 +1,9 @@
 import ../rules/flight { Bank, Controls }
 import ../rules/forecast { forecast }
-import ../rules/lick { uneaten }
 import ../rules/morning { Morning }
-import ../rules/starts { real_starts }
 import ../rules/swoop { Swoop }
 import ../rules/vector { Vector }
+import ../support/setups { real_starts, uneaten }
 
 // The bushes on the rim are solid for at least three meters.
 fn is_solid(place: Vector) -> Bool { place.y < rim(place.x) + 3.0 }

@@ -1,8 +1,8 @@
 import ../rules/bank { Foothold, footholds }
 import ../rules/flight { Controls }
-import ../rules/lick { uneaten }
 import ../rules/morning { Morning }
-import ../rules/pilot { steer }
+import ../support/pilot { steer }
+import ../support/setups { uneaten }
 
 fn follow_for(edit crowd: Crowd, flock: Flock, frames: Int, frames_a_second: Int) {
   seconds = 1.0 / F64(frames_a_second)

@@ -1,10 +1,11 @@
 // What a player does at the page, for the page tests to share.
 import json
 import test_tabs { BrowserTab, becomes_true, css, open_blank_tab, wait }
-import ./rules/bank { Foothold }
-import ./rules/lick { uneaten, usual_seams }
-import ./rules/save { Save, save_from_before_tastes }
-import ./rules/season { Season, fly }
+import ../rules/bank { Foothold }
+import ../rules/save { Save }
+import ../rules/season { Season }
+import ./pilot { fly }
+import ./setups { save_from_before_tastes, uneaten, usual_seams }
 
 pub const phones = [
   (720, 340), (568, 280), (780, 280), (844, 390), (740, 360), (667, 375), (320, 568), (340, 600),
