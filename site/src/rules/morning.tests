@@ -1,91 +1,76 @@
-import ../support/pilot { steer }
-import ../support/setups { real_starts, uneaten }
+import ../support/pilot { Plan, fly }
+import ../support/setups { real_starts, uneaten, usual_seams }
 import ./bank { Foothold }
-import ./flight { Wings }
 import ./flock { ticks_to_fly_in }
 import ./landing { Outcome }
-
-fn finish(edit morning: Morning, controls: fn(Flight) -> Controls) -> Landing {
-  loop {
-    morning.tick_flock()
-    if morning.tick_player(controls(morning.swoop.flight())) is some(landing) { return landing }
-  }
-}
+import ./season { Season }
 
 test "seven firm landings on white clay are 52 grams, and there's no eighth" {
-  var morning = Morning(1, uneaten)
+  var season = Season(usual_seams, 1)
   seam = Foothold { ledge: 5, step: 2 }
   for number in 1..=7 {
-    expect morning.swoop_number() == number and not morning.is_over()
-    landing =
-      finish(edit morning, flight => steer(flight, seam.position() + Vector { y: 0.4 }, :firm))
+    expect season.morning.swoop_number() == number and not season.morning.is_over()
+    landing = fly(edit season, :barge(seam), is_bustling: true)
     expect (landing.outcome, landing.foothold) == (:firm, seam)
-    morning.come_round()
+    season.come_round()
   }
 
-  expect morning.is_over() and not morning.is_flying()
-  expect morning.grams() == 16 + 4 * 8 + 2 * 2
+  expect season.morning.is_over() and not season.morning.is_flying()
+  expect season.morning.grams() == 16 + 4 * 8 + 2 * 2
 
   // The crowd comes and goes by a few birds, so this watches it for a while.
   var largest = 0
   for _ in 0..900 {
-    morning.tick_flock()
-    largest = max(largest, morning.flock.perched_count())
+    season.tick_flock()
+    largest = max(largest, season.morning.flock.perched_count())
   }
 
   expect largest >= 49
 }
 
 test "the bank holds 38 neighbors on the first swoop, and two more on each after it" {
-  var morning = Morning(6, uneaten), crowds = List<Int>()
-  while not morning.is_over() {
+  var season = Season(usual_seams, 6), crowds = List<Int>()
+  while not season.morning.is_over() {
     var largest = 0
     for _ in 0..1800 {
-      morning.tick_flock()
-      largest = max(largest, morning.flock.perched_count())
+      season.tick_flock()
+      largest = max(largest, season.morning.flock.perched_count())
     }
 
     crowds.push(largest)
-    _ = finish(edit morning, _ => Controls { wings: :diving })
-    morning.come_round()
+    fly(edit season, :splash, is_bustling: true)
+    season.come_round()
   }
 
   expect crowds == [38, 40, 42, 44, 46, 48, 50]
 }
 
 test "after a crash the bank stays empty for four seconds, and then fills again" {
-  var morning = Morning(2, uneaten)
-  expect finish(edit morning, _ => Controls {}).outcome == :crashed
-  for _ in 0..239 { morning.tick_flock() }
-  expect morning.flock.perched_count() == 0
-  for _ in 0..240 + ticks_to_fly_in { morning.tick_flock() }
-  expect morning.flock.perched_count() >= 37
-}
-
-// Flies out the swoop while the other birds keep still, so that whatever moves them is her doing.
-fn finish_alone(edit morning: Morning, controls: fn(Flight) -> Controls) -> Landing {
-  loop {
-    if morning.tick_player(controls(morning.swoop.flight())) is some(landing) { return landing }
-  }
+  var season = Season(usual_seams, 2)
+  expect fly(edit season, :crash, is_bustling: true).outcome == :crashed
+  for _ in 0..239 { season.tick_flock() }
+  expect season.morning.flock.perched_count() == 0
+  for _ in 0..240 + ticks_to_fly_in { season.tick_flock() }
+  expect season.morning.flock.perched_count() >= 37
 }
 
 test "a crash turns back the two who are on the way, and the bank then fills to 42 and no further" {
-  var morning = Morning(6, uneaten)
+  var season = Season(usual_seams, 6)
   for crowd in [38, 40] {
-    while morning.flock.perched_count() < crowd { morning.tick_flock() }
-    _ = finish_alone(edit morning, _ => Controls { wings: :diving })
-    morning.come_round()
+    while season.morning.flock.perched_count() < crowd { season.tick_flock() }
+    fly(edit season, :splash)
+    season.come_round()
   }
 
-  while morning.flock.expected_count() < 42 { morning.tick_flock() }
-  expect morning.flock.perched_count() == 40
-  landing = finish_alone(edit morning, _ => Controls {})
+  while season.morning.flock.expected_count() < 42 { season.tick_flock() }
+  expect season.morning.flock.perched_count() == 40
+  landing = fly(edit season, :crash)
   expect (landing.outcome, landing.bumped, landing.flown) == (:crashed, 0, 40)
 
   var counts = List<(Int, Int)>()
   for _ in 0..3600 {
-    morning.tick_flock()
-    counts.push((morning.flock.perched_count(), morning.flock.flying_count()))
+    season.tick_flock()
+    counts.push((season.morning.flock.perched_count(), season.morning.flock.flying_count()))
   }
 
   expect counts[..240].all(count => count == (0, 60))
@@ -93,31 +78,31 @@ test "a crash turns back the two who are on the way, and the bank then fills to 
 }
 
 test "a stall or a splash disturbs nobody" {
-  (wings, outcome) = each((Wings.flaring, Outcome.stalled), (Wings.diving, Outcome.splashed))
-  var morning = Morning(5, uneaten)
-  expect finish_alone(edit morning, _ => Controls { wings }) == Landing { outcome }
-  expect morning.flock == Morning(5, uneaten).flock
+  (plan, outcome) = each((Plan.stall, Outcome.stalled), (Plan.splash, Outcome.splashed))
+  var season = Season(usual_seams, 5)
+  expect fly(edit season, plan) == Landing { outcome }
+  expect season.morning.flock == Morning(5, uneaten).flock
 }
 
 test "a squeeze onto a crowded bank moves nobody but her" {
-  var morning = Morning(5, uneaten)
-  taken = morning.flock.perches
+  var season = Season(usual_seams, 5)
+  taken = season.morning.flock.perches
       .filter_map(perch => perch)
-      .first_where(perch => morning.flock.nearest_opening(perch) is not none)
+      .first_where(perch => season.morning.flock.nearest_opening(perch) is not none)
     else panic("every ledge is full")
-  landing = finish_alone(edit morning, flight => steer(flight, taken.position(), :gentle))
+  landing = fly(edit season, :settle(taken))
   expect landing.outcome == :squeezed and landing.foothold?.ledge == taken.ledge
-  expect morning.flock.perches[1..] == Morning(5, uneaten).flock.perches[1..]
+  expect season.morning.flock.perches[1..] == Morning(5, uneaten).flock.perches[1..]
 }
 
 test "when she comes round again, hers is the only foothold that's given up" {
-  var morning = Morning(5, uneaten)
+  var season = Season(usual_seams, 5)
   seam = Foothold { ledge: 5, step: 2 }
-  _ = finish(edit morning, flight => steer(flight, seam.position(), :gentle))
-  before = copy morning.flock.perches
-  morning.come_round()
-  expect before[player] is not none and morning.flock.perches[player] is none
-  expect morning.flock.perches[1..] == before[1..]
+  fly(edit season, :settle(seam), is_bustling: true)
+  before = copy season.morning.flock.perches
+  season.come_round()
+  expect before[player] is not none and season.morning.flock.perches[player] is none
+  expect season.morning.flock.perches[1..] == before[1..]
 }
 
 test "a swoop can't be started over halfway" {
@@ -160,13 +145,14 @@ test "the ledges keep stirring as the morning ticks by" {
 }
 
 test "a morning that's taken up again has that swoop's crowd, unless she has just crashed" {
-  var morning = Morning(5, uneaten), ended = List<(Swoop, Landing)>(), crowds = List<Int>()
-  for wings in [Wings.diving, :diving, :gliding, :diving, :diving, :diving, :diving] {
-    landing = finish_alone(edit morning, _ => Controls { wings })
-    ended.push((morning.swoop, landing))
-    morning.come_round()
+  var season = Season(usual_seams, 5), ended = List<(Swoop, Landing)>(), crowds = List<Int>()
+  for plan in [Plan.splash, :splash, :crash, :splash, :splash, :splash, :splash] {
+    landing = fly(edit season, plan)
+    ended.push((season.morning.swoop, landing))
+    season.come_round()
     resumed = Morning.resume(9, uneaten, ended, :left)
-    expect resumed.visits == morning.visits and resumed.is_flying() == morning.is_flying()
+    expect resumed.visits == season.morning.visits
+      and resumed.is_flying() == season.morning.is_flying()
     crowds.push(resumed.flock.perched_count())
   }
 

@@ -1,8 +1,9 @@
 import ../rules/bank { Foothold, footholds }
 import ../rules/flight { Controls }
 import ../rules/morning { Morning }
-import ../support/pilot { steer }
-import ../support/setups { uneaten }
+import ../rules/season { Season }
+import ../support/pilot { Plan, fly }
+import ../support/setups { uneaten, usual_seams }
 
 fn follow_for(edit crowd: Crowd, flock: Flock, frames: Int, frames_a_second: Int) {
   seconds = 1.0 / F64(frames_a_second)
@@ -99,21 +100,17 @@ test "between any two footholds, a figure walks just if it's one step, and other
 
 test "a soft landing on a gap isn't called a squeeze, though a newcomer is heading for it" {
   gap = Foothold { ledge: 7, step: 5 }
-  var morning = Morning(4, uneaten)
-  var crowd = Crowd(morning.flock)
-  while morning.is_flying() { _ = morning.tick_player(Controls { wings: :diving }) }
-  morning.come_round()
+  var season = Season(usual_seams, 4)
+  var crowd = Crowd(season.morning.flock)
+  fly(edit season, :splash)
+  season.come_round()
   for _ in 0..30 {
-    morning.tick_flock()
-    follow_for(edit crowd, morning.flock, 1, 60)
+    season.tick_flock()
+    follow_for(edit crowd, season.morning.flock, 1, 60)
   }
 
   expect crowd.figures.all(figure => (figure.position - gap.position()).length() > 0.7)
-  while morning.is_flying() {
-    _ = morning.tick_player(steer(morning.swoop.flight(), gap.position(), :gentle))
-  }
-
-  landing = morning.visits[1].landing
+  landing = fly(edit season, :settle(gap))
   expect (landing.outcome, landing.foothold) == (:gentle, gap)
 }
 
@@ -153,17 +150,6 @@ fn watch_a_frame(
   }
 }
 
-type Plan = crash | splash | barge | flare_on_cue
-
-fn controls_for(plan: Plan, flight: Flight, target: Foothold) -> Controls {
-  match plan {
-    :crash => Controls {}
-    :splash => Controls { wings: :diving }
-    :barge => steer(flight, target.position() + Vector { y: 0.4 }, :firm)
-    :flare_on_cue => steer(flight, target.position(), :gentle)
-  }
-}
-
 test "in every frame of a morning, a bird holds a foothold just if she's seen to have reached it" (
   seed: u16,
   target: Foothold,
@@ -172,10 +158,10 @@ test "in every frame of a morning, a bird holds a foothold just if she's seen to
   rate = [10, 60, 144][seed % 3]
   var morning = Morning(seed, uneaten), frame = 0
   var crowd = Crowd(morning.flock)
-  for plan in Plan.all {
+  for plan in [Plan.crash, :splash, :barge(target), :settle(target)] {
     var frames_since_landing = 0
     while frames_since_landing < rate {
-      controls = controls_for(plan, morning.swoop.flight(), target)
+      controls = plan.controls(morning.swoop.flight())
       watch_a_frame(edit morning, edit crowd, controls, frame, rate)
       frame += 1
       if not morning.is_flying() { frames_since_landing += 1 }

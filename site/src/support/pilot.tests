@@ -3,6 +3,7 @@ import ../rules/bank { Foothold }
 import ../rules/flight { Bank, Controls, Flight }
 import ../rules/forecast { forecast }
 import ../rules/judging { Arrival }
+import ../rules/landing { Landing }
 import ../rules/season { Season }
 import ../rules/vector { Vector }
 
@@ -16,9 +17,10 @@ pub fn steer(flight: Flight, target: Vector, wanted: Arrival) -> Controls {
   Controls { bank, wings: if error.y > 0.2 { :diving } else { :gliding } }
 }
 
+// How a whole swoop should go.
 pub type Plan = crash | splash | stall | slip | barge(Foothold) | settle(Foothold)
 
-fn Plan.controls(self, flight: Flight) -> Controls {
+pub fn Plan.controls(self, flight: Flight) -> Controls {
   match self {
     :crash => Controls {}
     :splash => Controls { wings: :diving }
@@ -29,10 +31,14 @@ fn Plan.controls(self, flight: Flight) -> Controls {
   }
 }
 
-// Flies her next swoop, while the neighbors keep still.
-pub fn fly(edit season: Season, plan: Plan) {
+// Flies out the swoop that she's on, or else her next. Unless `is_bustling`, the neighbors keep
+// still, so that whatever moves them is her doing.
+pub fn fly(edit season: Season, plan: Plan, is_bustling: Bool = false) -> ignorable Landing {
   season.come_round()
-  while season.morning.is_flying() {
-    _ = season.tick_player(plan.controls(season.morning.swoop.flight()))
+  expect season.morning.is_flying()
+  loop {
+    if is_bustling { season.tick_flock() }
+    controls = plan.controls(season.morning.swoop.flight())
+    if season.tick_player(controls) is some(landing) { return landing }
   }
 }

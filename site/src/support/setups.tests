@@ -20,11 +20,11 @@ pub const uneaten = Lick(usual_seams)
 pub fn real_starts() -> List<Flight> {
   var starts = List<Flight>()
   for seed in 0..12 {
-    var morning = Morning(seed, uneaten)
-    while not morning.is_over() {
-      if not starts.has(morning.swoop.flight()) { starts.push(morning.swoop.flight()) }
-      while morning.is_flying() { _ = morning.tick_player(Controls { wings: :diving }) }
-      morning.come_round()
+    var season = Season(usual_seams, seed)
+    while not season.morning.is_over() {
+      fly(edit season, :splash)
+      start = season.morning.swoop.path[0]
+      if not starts.has(start) { starts.push(start) }
     }
   }
 
