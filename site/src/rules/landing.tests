@@ -1,19 +1,34 @@
 import ../support/setups { uneaten }
 import ./bank { Step }
 
-// The first ledge has white clay at step 2, and ochre at steps 1 and 3.
+// These are all on the first ledge, as the neighbors are.
+const seam = Foothold { ledge: 0, step: 2 }
+const left_ochre = Foothold { ledge: 0, step: 1 }
+const right_ochre = Foothold { ledge: 0, step: 3 }
+const red_earth = Foothold { ledge: 0, step: 4 }
+
 fn flock_on(held: [Step]) -> Flock {
   var flock = Flock()
   for taken in held { flock.settle(taken + 1, Foothold { ledge: 0, step: taken }) }
   flock
 }
 
-fn on_ledge(held: [Step], step: Step?, speed: Size, angle: u8 = 11) -> Landing {
-  var flock = flock_on(held), lick = uneaten
-  land(edit flock, edit lick, [], Contact { speed, angle: Int(angle) }, step.map(hit => Foothold {
-    ledge: 0,
-    step: hit,
-  }))
+// The bank, over several swoops. The neighbors are seated as each swoop needs them.
+type Site { lick: Lick = uneaten, landings: List<Landing> = [] }
+
+fn Site.offer(self, held: [Step], at: Foothold) -> Offer? {
+  offer_for(flock_on(held), @lick, @landings, at)
+}
+
+fn Site.hit(edit self, held: [Step], at: Foothold?, speed: Size, angle: u8 = 11) -> Landing {
+  var flock = flock_on(held)
+  landing = land(edit flock, edit @lick, @landings, Contact { speed, angle: Int(angle) }, at)
+  @landings.push(landing)
+  landing
+}
+
+fn Site.wary_ledges(self) -> List<Int> {
+  [0, 1, 2, 3, 4, 5, 6, 7].filter(ledge => is_wary_after(@landings, ledge))
 }
 
 fn summed_up(landing: Landing) -> (Outcome, Int, Int, Int) {
@@ -21,31 +36,30 @@ fn summed_up(landing: Landing) -> (Outcome, Int, Int, Int) {
 }
 
 test "the softer the landing and the paler the clay, the more she eats" {
-  expect summed_up(on_ledge([], 2, 22)) == (:perfect, 48, 0, 0)
-  expect summed_up(on_ledge([], 2, 23)) == (:gentle, 36, 0, 0)
-  expect summed_up(on_ledge([], 3, 23)) == (:gentle, 18 + 8, 0, 0)
-  expect summed_up(on_ledge([], 4, 50)) == (:firm, 4, 0, 0)
+  expect summed_up(Site {}.hit([], seam, 22)) == (:perfect, 48, 0, 0)
+  expect summed_up(Site {}.hit([], seam, 23)) == (:gentle, 36, 0, 0)
+  expect summed_up(Site {}.hit([], right_ochre, 23)) == (:gentle, 18 + 8, 0, 0)
+  expect summed_up(Site {}.hit([], red_earth, 50)) == (:firm, 4, 0, 0)
 }
 
 test "a bird who squeezes in eats the clay where she ends up" {
-  expect summed_up(on_ledge([1, 2], 2, 20)) == (:squeezed, 12 + 8, 0, 0)
+  expect summed_up(Site {}.hit([1, 2], seam, 20)) == (:squeezed, 12 + 8, 0, 0)
 }
 
 test "a firm arrival wins the foothold, and her neighbors are counted" {
-  expect summed_up(on_ledge([0, 1, 2, 3, 4], 2, 50)) == (:firm, 16, 3, 0)
-  expect summed_up(on_ledge([0, 1, 2, 3, 4, 5, 6], 2, 50)) == (:firm, 16, 2, 1)
+  expect summed_up(Site {}.hit([0, 1, 2, 3, 4], seam, 50)) == (:firm, 16, 3, 0)
+  expect summed_up(Site {}.hit([0, 1, 2, 3, 4, 5, 6], seam, 50)) == (:firm, 16, 2, 1)
 }
 
 test "a crash flushes everyone, even if it's on bare clay" {
-  expect summed_up(on_ledge([0, 5], 2, 71)) == (:crashed, 0, 0, 2)
-  expect summed_up(on_ledge([0, 5], none, 20, angle: 61)) == (:crashed, 0, 0, 2)
+  expect summed_up(Site {}.hit([0, 5], seam, 71)) == (:crashed, 0, 0, 2)
+  expect summed_up(Site {}.hit([0, 5], none, 20, angle: 61)) == (:crashed, 0, 0, 2)
 }
 
 test "with nothing to grip, she slips off and nobody minds" {
-  expect summed_up(on_ledge([0, 5], none, 20)) == (:slipped, 0, 0, 0)
+  expect summed_up(Site {}.hit([0, 5], none, 20)) == (:slipped, 0, 0, 0)
 }
 
-const seam = Foothold { ledge: 0, step: 2 }
 const newcomer = 20
 
 // The newcomer is one tick away from her step.
@@ -101,24 +115,6 @@ test "a neighbor on the way neither takes a foothold nor fills a ledge" {
     == seam.along(4)
 }
 
-// The bank, over several swoops. The neighbors are seated as each swoop needs them.
-type Site { lick: Lick = uneaten, landings: List<Landing> = [] }
-
-fn Site.offer(self, held: [Step], at: Foothold) -> Offer? {
-  offer_for(flock_on(held), @lick, @landings, at)
-}
-
-fn Site.hit(edit self, held: [Step], at: Foothold, speed: Size) -> Landing {
-  var flock = flock_on(held)
-  landing = land(edit flock, edit @lick, @landings, Contact { speed, angle: 11 }, at)
-  @landings.push(landing)
-  landing
-}
-
-fn Site.wary_ledges(self) -> List<Int> {
-  [0, 1, 2, 3, 4, 5, 6, 7].filter(ledge => is_wary_after(@landings, ledge))
-}
-
 test "white clay pays 36 g, then 21 g for its last three bites, and then only as red earth" {
   var site = Site {}
   expect site.hit([], seam, 30).grams() == 36 and site.lick.bites_left(seam) == 3
@@ -167,8 +163,6 @@ test "a crash makes every ledge wary for one swoop, and bites are never halved t
   expect site.wary_ledges() == [0]
 }
 
-const left_ochre = Foothold { ledge: 0, step: 1 }
-const right_ochre = Foothold { ledge: 0, step: 3 }
 const whole_taste = Taste { from: seam, bites: 2 }
 
 test "beside white clay she leans over for 8 g, and the neighbor on it stays, and stays calm" {
@@ -179,7 +173,7 @@ test "beside white clay she leans over for 8 g, and the neighbor on it stays, an
   expect flock.perches[player] == left_ochre and flock.perches[1..] == flock_on([2]).perches[1..]
   expect not is_wary_after([landing], 0) and lick.bites_left(seam) == 10
 
-  from_the_right = on_ledge([], 3, 30)
+  from_the_right = Site {}.hit([], right_ochre, 30)
   expect from_the_right.grams() == 26 and from_the_right.taste == whole_taste
 }
 
@@ -188,12 +182,16 @@ test "a squeeze has a taste just if it ends beside the white clay" {
   expect site.offer([0, 1, 2], seam) == :taken(20, 16, right_ochre)
   beside = site.hit([0, 1, 2], seam, 30)
   expect (beside.foothold, beside.grams()) == (right_ochre, 20)
-  further = on_ledge([1, 2, 3], 2, 30)
+  further = Site {}.hit([1, 2, 3], seam, 30)
   expect (further.foothold, further.grams()) == (seam.along(-2), 6)
 }
 
 test "there's no taste for a firm landing, on the white clay itself, or two steps from it" {
-  landings = [on_ledge([], 3, 50), on_ledge([], 2, 20), on_ledge([], 4, 20)]
+  landings = [
+    Site {}.hit([], right_ochre, 50),
+    Site {}.hit([], seam, 20),
+    Site {}.hit([], red_earth, 20),
+  ]
   expect landings.map(landing => landing.grams()) == [8, 48, 12]
   expect landings.all(landing => landing.taste is none)
 }
