@@ -7,7 +7,8 @@ import { check, withPage } from "./support/chromium.mjs"
 const loudestSilence = 0.00001
 const quietestSound = 0.005
 
-const stretches = await withPage({ preloads: ["mute/listener.js"] }, page => page.evaluate("measure()"))
+const preloads = ["support/player.js", "mute/listener.js"]
+const stretches = await withPage({ preloads }, page => page.evaluate("measure()"))
 
 check(stretches.length > 0, `${stretches.length} stretches were measured`)
 for (const { name, isHeard, peak } of stretches) {

@@ -1,56 +1,18 @@
-// Runs in the page, before the game does. It gives the game an audio context that records what
-// would reach the speakers, and steps the frames and the recording together, so that the result
+// Runs in the page, after support/player.js. It gives the game an audio context that records what
+// would reach the speakers, and keeps the recording in step with the frames, so that the result
 // doesn't depend on the machine's speed.
-const sampleRate = 25600
-const framesASecond = 10
-const recorder = new OfflineAudioContext(1, 120 * sampleRate, sampleRate)
-const frameRequests = new Map()
+const samplesASecond = 25600
+const recorder = new OfflineAudioContext(1, 120 * samplesASecond, samplesASecond)
 const stretches = []
-let frame = 0, lastRequest = 0, recording
+let recording
 
 window.AudioContext = function () { return recorder }
-window.requestAnimationFrame = callback => (frameRequests.set(++lastRequest, callback), lastRequest)
-window.cancelAnimationFrame = request => frameRequests.delete(request)
 
-// Every run gets the same morning.
-let seed = 1
-crypto.getRandomValues = numbers => {
-  for (const i of numbers.keys()) numbers[i] = seed = seed * 48271 % 2147483647
-  return numbers
-}
-
-async function playAFrame() {
-  frame += 1
-  const reached = recorder.suspend(frame / framesASecond)
+beforeEachFrame = async () => {
+  const reached = recorder.suspend(now / 1000)
   if (recording) recorder.resume()
   else recording = recorder.startRendering()
   await reached
-
-  const callbacks = [...frameRequests.values()]
-  frameRequests.clear()
-  for (const callback of callbacks) callback(frame * 1000 / framesASecond)
-  await new Promise(resolve => setTimeout(resolve))
-}
-
-async function wait(seconds) {
-  for (let i = 0; i < Math.round(seconds * framesASecond); i++) await playAFrame()
-}
-
-async function waitFor(selector, pattern) {
-  for (let i = 0; !pattern.test(document.querySelector(selector)?.textContent ?? ""); i++) {
-    if (i === 20 * framesASecond) throw new Error(`No ${pattern} in: ${document.body.innerText}`)
-    await playAFrame()
-  }
-}
-
-function sendKey(type, code) {
-  document.querySelector(".game").dispatchEvent(new KeyboardEvent(type, { code, key: code, bubbles: true }))
-}
-
-async function hold(code, steps) {
-  sendKey("keydown", code)
-  await steps()
-  sendKey("keyup", code)
 }
 
 // The wait lets the master volume fade.
@@ -64,9 +26,9 @@ const setOut = () => click(".panel .primary")
 const verdict = title => waitFor(".verdict h2", title)
 
 async function listen(name, isHeard, steps) {
-  const from = frame
+  const from = now
   await steps()
-  stretches.push({ name, isHeard, from, to: frame })
+  stretches.push({ name, isHeard, from, to: now })
 }
 
 // The last squawk ends within two seconds.
@@ -111,9 +73,9 @@ async function measure() {
   await playAMorning()
   recorder.resume()
   const samples = (await recording).getChannelData(0)
-  const samplesAFrame = sampleRate / framesASecond
+  const sampleAt = milliseconds => milliseconds * samplesASecond / 1000
   return stretches.map(({ name, isHeard, from, to }) => {
-    const part = samples.subarray(from * samplesAFrame, to * samplesAFrame)
+    const part = samples.subarray(sampleAt(from), sampleAt(to))
     return { name, isHeard, peak: part.reduce((peak, sample) => Math.max(peak, Math.abs(sample)), 0) }
   })
 }

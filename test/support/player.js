@@ -24,8 +24,12 @@ for (const name of ["fill", "fillRect", "stroke", "drawImage"]) {
 
 const sleep = milliseconds => new Promise(resolve => setTimeout(resolve, milliseconds))
 
+// A script with a clock of its own sets this, to bring that clock up to `now`.
+let beforeEachFrame = null
+
 async function playAFrame(milliseconds = 100) {
   now += milliseconds
+  if (beforeEachFrame) await beforeEachFrame()
   const callbacks = [...frameRequests.values()]
   frameRequests.clear()
   for (const callback of callbacks) callback(now)
