@@ -1,10 +1,12 @@
 import json
 import test_tabs { BrowserTab, css, open_tab, role, wait }
 import ./rules/save { Save }
+import ./scene/camera { Point }
 import ./support/player {
-  after_four_barges, aim_at_the_top_left_seam, await_verdict, flare_at, hold, open_with, phones,
-  splash, take_wing, unsaved, with_the_longest_card,
+  after_four_barges, aim_at_the_top_left_seam, await_verdict, flare_at, hold, open_with, splash,
+  take_wing, unsaved, with_the_longest_card,
 }
+import ./support/screen { is_on_screen, phones, scarlet, stage_color }
 import ./support/setups { after_a_barge }
 
 with test_tabs
@@ -13,17 +15,16 @@ test "a swoop starts in sight of red clay under a blue sky" {
   tab = open_tab("/")
   tab.click("Take wing")
   wait(100ms)
-  sky = tab.color_at(css(".stage"), 1270.0, 4.0)
-  clay = tab.color_at(css(".stage"), 860.0, 560.0)
-  expect sky.b > sky.r and clay.r > clay.g > clay.b
+  sky = stage_color(tab, Point { x: 1270.0, y: 4.0 })
+  clay = stage_color(tab, Point { x: 860.0, y: 560.0 })
+  expect sky.blue > sky.red and clay.red > clay.green > clay.blue
 }
 
 test "she's drawn in scarlet, below the middle of the screen" {
   tab = open_tab("/")
   tab.click("Take wing")
   wait(100ms)
-  back = tab.color_at(css(".stage"), 640.0, 587.0)
-  expect (back.r, back.g, back.b) == (232, 40, 30)
+  expect stage_color(tab, Point { x: 640.0, y: 587.0 }) == scarlet
 }
 
 test "a move lasts until every key that holds it is let go" {
@@ -85,8 +86,7 @@ fn expect_panel_to_fit_phones(tab: BrowserTab) {
     tab.resize(width, height)
     others = tab.bounding_boxes(css(".tools, .tally"))
     for box in tab.bounding_boxes(css(".panel :is(h1, h2, p, strong, small, dl, button)")) {
-      expect box.x >= 0.0 and box.x + box.width <= F64(width)
-      expect box.y >= 0.0 and box.y + box.height <= F64(height)
+      expect is_on_screen(box, width, height)
       expect not others.any(other => other.overlaps(box))
     }
   }
@@ -138,8 +138,7 @@ fn expect_notice_to_cover_none(tab: BrowserTab, parts: Str) {
     tab.resize(width, height)
     expect tab.is_visible(unsaved)
     notice = tab.bounding_box(role(:alert))
-    expect notice.x >= 0.0 and notice.x + notice.width <= F64(width)
-    expect notice.y >= 0.0 and notice.y + notice.height <= F64(height)
+    expect is_on_screen(notice, width, height)
     covered = tab.bounding_boxes(css(":is({parts}):not([role=alert] *)"))
       .filter(box => box.overlaps(notice))
     expect (width, covered) == (width, [])

@@ -2,9 +2,10 @@ import json
 import test_tabs { becomes_true, css, open_tab, wait }
 import ./support/pilot { fly }
 import ./support/player {
-  aim_beside_the_first_seam, await_verdict, continue_an_old_season, hold, phones,
-  last_cue_of_a_flare, open_with, reload_and_continue, splash, take_up, take_wing,
+  aim_beside_the_first_seam, await_verdict, continue_an_old_season, hold, last_cue_of_a_flare,
+  open_with, reload_and_continue, splash, take_up, take_wing,
 }
+import ./support/screen { is_on_screen, phones }
 import ./support/setups { about_to_win, after_a_barge, season_of, usual_seams }
 
 with test_tabs
@@ -172,8 +173,7 @@ test "agreeing to a new season starts morning 1, and the one given up isn't her 
   tab.click("New season")
   for (width, height) in phones {
     tab.resize(width, height)
-    box = tab.bounding_box("Start a new season")
-    expect box.x + box.width <= F64(width) and box.y + box.height <= F64(height)
+    expect is_on_screen(tab.bounding_box("Start a new season"), width, height)
   }
 
   tab.click("Start a new season")

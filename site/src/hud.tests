@@ -5,8 +5,9 @@ import ./scene/camera { Camera, eye_behind }
 import ./support/pilot { steer }
 import ./support/player {
   after_four_barges, aim_at_a_full_ledge, aim_at_taken_white_clay, aim_at_the_top_left_seam,
-  cue_becomes, flare_at, hold, phones, reload_and_continue, take_up, take_wing,
+  cue_becomes, flare_at, hold, reload_and_continue, take_up, take_wing,
 }
+import ./support/screen { is_on_screen, phones }
 import ./support/setups { about_to_win }
 
 with test_tabs
@@ -68,7 +69,7 @@ fn expect_to_fit_phones(tab: BrowserTab) {
     tab.resize(width, height)
     boxes = tab.bounding_boxes(css(".tally, .gauges, .cue, .tools, .pads button, .notices"))
     for i, box in boxes {
-      expect box.x >= 0.0 and box.x + box.width <= F64(width)
+      expect is_on_screen(box, width, height)
       expect not boxes[..i].any(other => other.overlaps(box))
     }
 

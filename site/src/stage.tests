@@ -1,33 +1,60 @@
 import test_tabs { BoundingBox, BrowserTab, css, wait }
 import ./rules/bank { Foothold, footholds }
+import ./rules/flight { Flight }
 import ./rules/morning { set_out }
 import ./rules/vector { Vector }
-import ./scene/camera { Camera, eye_behind }
+import ./scene/camera { Camera, Point, eye_behind }
 import ./support/player {
   after_four_barges, aim_at_a_full_ledge, aim_at_taken_white_clay, aim_at_the_top_left_seam,
-  aim_beside_the_first_seam, await_verdict, barged, continue_an_old_season, phones, cue_becomes,
-  flare_at, hold, take_wing,
+  aim_beside_the_first_seam, await_verdict, barged, continue_an_old_season, cue_becomes, flare_at,
+  hold, take_wing,
 }
+import ./support/screen { Color, phones, scarlet, stage_color }
 import ./support/setups { uneaten }
 
 with test_tabs
 
+const ring_green = Color { red: 109, green: 255, blue: 156 }
+const ring_amber = Color { red: 255, green: 194, blue: 51 }
+const arrow_pink = Color { red: 255, green: 110, blue: 240 }
+const alarm_yellow = Color { red: 255, green: 244, blue: 92 }
+const wing_yellow = Color { red: 255, green: 203, blue: 31 }
+const tail_red = Color { red: 224, green: 40, blue: 32 }
+const white_clay = Color { red: 252, green: 246, blue: 230 }
+const ochre_clay = Color { red: 232, green: 172, blue: 68 }
+
+// The lumps of clay lie this far below their foothold, in meters.
+const lump_height = -0.45
+
 // Looks down the middle of the picture, where the ring and her foothold are if she flies straight.
-fn middle_has(tab: BrowserTab, red: Int, green: Int, blue: Int) -> Bool {
+fn middle_has(tab: BrowserTab, color: Color) -> Bool {
   for y in 150..330 by 4 {
-    color = tab.color_at(css(".stage"), 195.0, F64(y))
-    if (color.r, color.g, color.b) == (red, green, blue) { return true }
+    if stage_color(tab, Point { x: 195.0, y: F64(y) }) == color { return true }
   }
 
   false
 }
 
+fn camera_at(tab: BrowserTab, eye: Vector) -> Camera {
+  stage = tab.bounding_box(css(".stage"))
+  Camera { eye, width: stage.width, height: stage.height }
+}
+
+fn camera_behind(tab: BrowserTab, flight: Flight) -> Camera { camera_at(tab, eye_behind(flight)) }
+
+// Once she has landed, the camera settles 8.5 m in front of her. This measures from her foothold.
+fn close_up(tab: BrowserTab) -> Camera { camera_at(tab, Vector { z: -8.5 }) }
+
+fn color_of(tab: BrowserTab, camera: Camera, place: Vector) -> Color {
+  stage_color(tab, camera.project(place))
+}
+
 test "the ring turns green with the cue to flare, and amber with the cue to barge in" {
   set_time_limit(120s)
   tab = take_wing()
-  expect cue_becomes(tab, "Get ready to flare…") and not middle_has(tab, 109, 255, 156)
-  expect cue_becomes(tab, "Flare now!") and middle_has(tab, 109, 255, 156)
-  expect cue_becomes(tab, "Flare now to barge in!") and middle_has(tab, 255, 194, 51)
+  expect cue_becomes(tab, "Get ready to flare…") and not middle_has(tab, ring_green)
+  expect cue_becomes(tab, "Flare now!") and middle_has(tab, ring_green)
+  expect cue_becomes(tab, "Flare now to barge in!") and middle_has(tab, ring_amber)
 }
 
 test "she squeezes in beside a taken foothold, and the camera finds the yellow of her wing" {
@@ -39,17 +66,16 @@ test "she squeezes in beside a taken foothold, and the camera finds the yellow o
   flare_at(tab, "Flare now!")
   wait(2s)
   expect tab.texts(css(".verdict header")) == ["Squeezed in +6 g"]
-  expect middle_has(tab, 255, 203, 31)
+  expect middle_has(tab, wing_yellow)
   expect not is_seen_leaning(tab, -0.25) and not is_seen_leaning(tab, 0.25)
 }
 
 // The steps that show the arrow's pink, of a ledge whose first step is at `left` and `y`, in
 // pixels.
 fn marked_steps(tab: BrowserTab, left: F64, y: F64, spacing: F64) -> List<Int> {
-  [0, 1, 2, 3, 4, 5, 6].filter(step => {
-    color = tab.color_at(css(".stage"), left + F64(step) * spacing, y)
-    (color.r, color.g, color.b) == (255, 110, 240)
-  })
+  [0, 1, 2, 3, 4, 5, 6].filter(
+    step => stage_color(tab, Point { x: left + F64(step) * spacing, y }) == arrow_pink
+  )
 }
 
 // The ring is on step 2, in the middle of the picture, and steps 1 to 3 are held.
@@ -93,34 +119,26 @@ test "from her very start, the cliff shows which ledge is wary, and the clay und
   tab.press("escape")
   tab.resize(1280, 800, pixel_ratio: 2.0)
   wait(300ms)
-  wary = footholds.filter(at => color_by(tab, at, Vector { y: 0.95 }) == (255, 244, 92))
+  camera = camera_behind(tab, set_out(4, :right).flight())
+  wary = footholds.filter(
+    at => color_of(tab, camera, at.position() + Vector { y: 0.95 }) == alarm_yellow
+  )
   expect wary.has(barged) and wary.all(at => at.ledge == barged.ledge)
-  expect white_lumps(tab, barged) == 1 and white_lumps(tab, Foothold { ledge: 4, step: 1 }) == 3
+  expect white_lumps(tab, camera, barged) == 1
+  expect white_lumps(tab, camera, Foothold { ledge: 4, step: 1 }) == 3
 }
 
-// The color that far from a foothold, as her fifth swoop starts.
-fn color_by(tab: BrowserTab, foothold: Foothold, offset: Vector) -> (Int, Int, Int) {
-  camera = Camera { eye: eye_behind(set_out(4, :right).flight()), width: 1280.0, height: 800.0 }
-  at = camera.project(foothold.position() + offset)
-  color = tab.color_at(css(".stage"), at.x, at.y)
-  (color.r, color.g, color.b)
-}
-
-fn white_lumps(tab: BrowserTab, foothold: Foothold) -> Int {
+fn white_lumps(tab: BrowserTab, camera: Camera, foothold: Foothold) -> Int {
   [-0.225, 0.0, 0.225].count(
-    x => color_by(tab, foothold, Vector { x, y: -0.45 }) == (252, 246, 230)
+    x => color_of(tab, camera, foothold.position() + Vector { x, y: lump_height }) == white_clay
   )
 }
 
 // Whether her shoulder is that many meters to the right of her foothold, and clear of the card.
 fn is_seen_leaning(tab: BrowserTab, meters: F64) -> Bool {
-  stage = tab.bounding_box(css(".stage"))
-  camera = Camera { eye: Vector { z: -8.5 }, width: stage.width, height: stage.height }
-  at = camera.clear_of_the_card(1.0).project(Vector { x: meters, y: 0.1 })
-  color = tab.color_at(css(".stage"), at.x, at.y)
+  at = close_up(tab).clear_of_the_card(1.0).project(Vector { x: meters, y: 0.1 })
   around = BoundingBox { x: at.x - 30.0, y: at.y - 30.0, width: 60.0, height: 60.0 }
-  (color.r, color.g, color.b) == (232, 40, 30)
-    and not around.overlaps(tab.bounding_box(css(".verdict")))
+  stage_color(tab, at) == scarlet and not around.overlaps(tab.bounding_box(css(".verdict")))
 }
 
 test "from the left of the white clay she's seen to lean to the right, on any phone" {
@@ -160,17 +178,12 @@ test "up close, her tail hangs in front of the hollows that she's left, which ar
   wait(2s)
   tab.resize(1280, 800)
   wait(100ms)
-  (tail, lump) = (color_near_her(tab, 0.18, -0.45), color_near_her(tab, 0.525, -0.45))
-  expect tail == (224, 40, 32) and lump == (232, 172, 68)
-  (roof, floor) = (color_near_her(tab, -0.225, -0.4), color_near_her(tab, -0.225, -0.5))
-  expect 100 < roof.0 < floor.0 - 40
-}
-
-// The color that many meters from her foothold, once the camera has settled on it.
-fn color_near_her(tab: BrowserTab, x: F64, y: F64) -> (Int, Int, Int) {
-  at = Camera { eye: Vector { z: -8.5 }, width: 1280.0, height: 800.0 }.project(Vector { x, y })
-  color = tab.color_at(css(".stage"), at.x, at.y)
-  (color.r, color.g, color.b)
+  camera = close_up(tab)
+  expect color_of(tab, camera, Vector { x: 0.18, y: lump_height }) == tail_red
+  expect color_of(tab, camera, Vector { x: 0.525, y: lump_height }) == ochre_clay
+  roof = color_of(tab, camera, Vector { x: -0.225, y: lump_height + 0.05 })
+  floor = color_of(tab, camera, Vector { x: -0.225, y: lump_height - 0.05 })
+  expect 100 < roof.red < floor.red - 40
 }
 
 test "at 740 by 360, the ledges are drawn enlarged from her very start" {
@@ -180,11 +193,8 @@ test "at 740 by 360, the ledges are drawn enlarged from her very start" {
   tab.resize(740, 360, pixel_ratio: 2.0)
   wait(300ms)
   start = set_out(0, :right).flight()
-  camera =
-    Camera { eye: eye_behind(start), width: 740.0, height: 360.0 }.aiming_from(start.distance())
+  camera = camera_behind(tab, start).aiming_from(start.distance())
   for seam in footholds.filter(at => uneaten.own_clay(at) == :white) {
-    at = camera.project(seam.position() + Vector { y: -0.45 })
-    color = tab.color_at(css(".stage"), at.x, at.y)
-    expect (color.r, color.g, color.b) == (252, 246, 230)
+    expect color_of(tab, camera, seam.position() + Vector { y: lump_height }) == white_clay
   }
 }

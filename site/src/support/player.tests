@@ -7,11 +7,6 @@ import ../rules/season { Season }
 import ./pilot { fly }
 import ./setups { save_from_before_tastes, uneaten, usual_seams }
 
-pub const phones = [
-  (720, 340), (568, 280), (780, 280), (844, 390), (740, 360), (667, 375), (320, 568), (340, 600),
-  (390, 700),
-]
-
 pub const unsaved = "Your changes couldn't be saved on this device."
 
 // A small window and a low frame rate keep the tests quick.
