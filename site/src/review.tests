@@ -1,11 +1,9 @@
 import test_tabs { BrowserTab, TestColor, css, wait }
 import ./replay/plate { Plate, shortened }
 import ./rules/bank { Foothold }
-import ./rules/season { Season }
 import ./rules/vector { Vector }
-import ./support/pilot { fly }
 import ./support/player { fly_a_morning, reload_and_continue, splash, take_up, take_wing }
-import ./support/setups { about_to_win, usual_seams }
+import ./support/setups { about_to_win, after_barges }
 
 with test_tabs
 
@@ -104,9 +102,7 @@ fn has_white_lump(tab: BrowserTab, at: Foothold) -> Bool {
 test "a reload comes back to the replay, which shows the clay that's left, and then a night passes" {
   set_time_limit(120s)
   eaten = Foothold { ledge: 5, step: 2 }
-  var season = Season(usual_seams, 1)
-  for _ in 0..7 { fly(edit season, :barge(eaten)) }
-  tab = take_up(season)
+  tab = take_up(after_barges(7, eaten))
   reload_and_continue(tab)
   tab.resize(1280, 800)
   wait(300ms)

@@ -1,6 +1,7 @@
 import ../support/pilot { Plan, fly }
 import ../support/setups {
-  after_a_barge, eat_at_least, moves_of, save_from_before_tastes, uneaten, usual_seams,
+  after_a_barge, after_barges, eat_at_least, moves_of, save_from_before_tastes, uneaten,
+  usual_seams,
 }
 import ./bank { Foothold }
 import ./flock { Flock }
@@ -25,9 +26,7 @@ test "a reload in flight keeps the barge before it, and starts the same swoop ag
 }
 
 test "reloads on either side of a night leave it restoring 4 bites just once" {
-  var season = Season(usual_seams, 1)
-  for _ in 0..7 { fly(edit season, :barge(seam)) }
-  season = reloaded(reloaded(season))
+  var season = reloaded(reloaded(after_barges(7, seam)))
   expect season.morning.is_over() and season.morning.lick.bites_left(seam) == 0
   season.pass_night(2)
   expect reloaded(reloaded(season)).morning.lick.bites_left(seam) == 4

@@ -4,8 +4,7 @@ import test_tabs { BrowserTab, becomes_true, css, open_blank_tab, wait }
 import ../rules/bank { Foothold }
 import ../rules/save { Save }
 import ../rules/season { Season }
-import ./pilot { fly }
-import ./setups { save_from_before_tastes, uneaten, usual_seams }
+import ./setups { after_barges, save_from_before_tastes, uneaten, usual_seams }
 
 pub const unsaved = "Your changes couldn't be saved on this device."
 
@@ -110,9 +109,7 @@ pub const barged = Foothold { ledge: 6, step: 3 }
 
 // The second reload happens to seat the neighbors so that they fill that ledge.
 pub fn after_four_barges(at: Foothold = barged) -> BrowserTab {
-  var season = Season(usual_seams, 1)
-  for _ in 0..4 { fly(edit season, :barge(at)) }
-  tab = open_with(json.encode(Save { ..Save(season), side: :right }))
+  tab = open_with(json.encode(Save { ..Save(after_barges(4, at)), side: :right }))
   tab.reload()
   reload_and_continue(tab)
   tab

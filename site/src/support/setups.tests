@@ -15,6 +15,9 @@ import ./pilot { Plan, fly }
 pub const usual_seams: [Seam; 8] = [2, 3, 4, 5, 1, 2, 3, 4]
 pub const uneaten = Lick(usual_seams)
 
+// This is an hour, in ticks.
+const longest_wait = 60 * 60 * 60
+
 // The flights that swoops begin with. These are gathered by playing, so that they follow any change
 // to how she sets out.
 pub fn real_starts() -> List<Flight> {
@@ -31,13 +34,20 @@ pub fn real_starts() -> List<Flight> {
   starts
 }
 
-// Lets the neighbors shuffle until one of the richest footholds is free.
-fn await_a_rich_gap(edit season: Season) -> Foothold {
-  richest = footholds.sorted_by(at => -season.morning.lick.meal(at, 9).grams())
-  loop {
-    if richest[..3].first_where(at => season.morning.flock.is_free(at)) is some(gap) { return gap }
+// Lets the neighbors shuffle until one of these footholds is free, or else held.
+fn await_any(edit season: Season, wanted: [Foothold], is_free: Bool) -> ignorable Foothold {
+  for _ in 0..longest_wait {
+    flock = season.morning.flock
+    if wanted.first_where(at => flock.is_free(at) == is_free) is some(found) { return found }
     season.tick_flock()
   }
+
+  panic("the neighbors never left the foothold as this setup needs it")
+}
+
+fn await_a_rich_gap(edit season: Season) -> Foothold {
+  richest = footholds.sorted_by(at => -season.morning.lick.meal(at, 9).grams())
+  await_any(edit season, richest[..3], is_free: true)
 }
 
 // Lands on rich clay until she has that much, and splashes from then on.
@@ -82,19 +92,37 @@ pub fn season_of(mornings: [List<Int>]) -> Season {
   Season.resume(past, Morning.resume(1, lick, ended, none)) else panic("it's impossible")
 }
 
-// She has one swoop left, and has already eaten enough.
+// She has one swoop left, and has already eaten 180 g, by five gentle landings on white clay.
 pub fn about_to_win() -> Season {
-  var season = season_of([[36, 4], [48, 24, 8], [24, 24, 24, 24, 24], [48, 48, 36, 8]])
+  var season = season_of([[36, 4], [48, 24, 8], [24, 24, 24, 24, 24], [24, 24, 24, 24, 18, 18, 8]])
   season.pass_night(1)
-  eat_at_least(edit season, 160, swoops: 6)
+  for ledge in 3..8 {
+    gap = await_any(edit season, [Foothold { ledge, step: usual_seams[ledge] }], is_free: true)
+    expect fly(edit season, :settle(gap)).grams() == 36
+  }
+
+  fly(edit season, :splash)
   season
 }
 
-// She's on the second swoop of the second morning, after a barge.
+// Her first barge bumps a neighbor, so the ledge is wary for the rest.
+fn barge_in(edit season: Season, at: Foothold, times: Int) {
+  await_any(edit season, [at], is_free: false)
+  for _ in 0..times { expect fly(edit season, :barge(at)).foothold == at }
+  expect season.morning.is_wary(at.ledge)
+}
+
+pub fn after_barges(times: Int, at: Foothold) -> Season {
+  var season = Season(usual_seams, 1)
+  barge_in(edit season, at, times)
+  season
+}
+
+// She's on the second swoop of the second morning, after a barge for 16 g.
 pub fn after_a_barge() -> Season {
   var season = season_of([[36, 4]])
   season.pass_night(1)
-  fly(edit season, :barge(Foothold { ledge: 5, step: 2 }))
+  barge_in(edit season, Foothold { ledge: 5, step: 2 }, 1)
   season.come_round()
   season
 }
