@@ -14,11 +14,13 @@ import ./review { Review }
 import ./rules/flock { Flock }
 import ./rules/morning { Morning }
 import ./rules/season { Season }
+import ./seeds { RandomSeeds, Seeds }
 import ./sound { Speakers }
 import ./stage { Stage }
 import ./synthesizer { Synthesizer }
 import ./verdict { Verdict }
 
+with Seeds = RandomSeeds {}
 with Speakers = Synthesizer {}
 
 // Whatever is added to the page, only her landings may flush or bump the flock.

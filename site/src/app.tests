@@ -2,14 +2,16 @@ import json
 import test_tabs { BrowserTab, css, open_tab, role, wait }
 import ./rules/save { Save }
 import ./scene/camera { Point }
+import ./seeds { Seeds }
 import ./support/player {
-  after_four_barges, aim_at_the_top_left_seam, await_verdict, flare_at, hold, open_with, splash,
-  take_wing, unsaved, with_the_longest_card,
+  after_four_barges, at_the_top_left_seam, await_verdict, flare_at, full_top_left_ledge, hold,
+  open_with, splash, take_aim, take_wing, unsaved, with_the_longest_card,
 }
 import ./support/screen { is_on_screen, phones, scarlet, stage_color }
+import ./support/seating { ChosenSeeds }
 import ./support/setups { after_a_barge }
 
-with test_tabs
+with test_tabs, Seeds = ChosenSeeds {}
 
 test "a swoop starts in sight of red clay under a blue sky" {
   tab = open_tab("/")
@@ -170,9 +172,9 @@ test "on a phone, either way up, a notice covers no control, cue or figure on an
 
 test "the card for a mixed meal on a full and wary ledge fits a phone" {
   set_time_limit(120s)
-  tab = after_four_barges()
+  tab = after_four_barges([full_top_left_ledge])
   tab.set_storage_full(true)
-  aim_at_the_top_left_seam(tab)
+  take_aim(tab, at_the_top_left_seam)
   flare_at(tab, "Flare now!")
   expect tab.texts(css(".verdict :is(header, p, small)")) == [
     "Squeezed in +9 g",

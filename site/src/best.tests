@@ -1,15 +1,19 @@
 import json
 import test_tabs { css, role }
 import ./rules/save { Save }
+import ./seeds { Seeds }
 import ./support/pilot { fly }
-import ./support/player { fly_a_morning, open_with, splash, take_wing, unsaved }
+import ./support/player {
+  fly_a_morning, free_red_earth, open_with, splash, take_wing_among, unsaved,
+}
+import ./support/seating { ChosenSeeds }
 import ./support/setups { about_to_win }
 
-with test_tabs
+with test_tabs, Seeds = ChosenSeeds {}
 
 test "a best score and a mute that found storage full are saved once there's room" {
   set_time_limit(120s)
-  tab = take_wing()
+  tab = take_wing_among([free_red_earth])
   tab.set_storage_full(true)
   tab.click("Sound")
   fly_a_morning(tab)

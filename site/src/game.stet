@@ -9,6 +9,7 @@ import ./rules/lick { draw_seams }
 import ./rules/save { Save }
 import ./rules/season { Season }
 import ./rules/swoop { tick_seconds, ticked }
+import ./seeds { Seeds }
 import ./sound { Speakers }
 
 // Without this wait, a flare that came a moment too late would press the verdict's button.
@@ -62,10 +63,9 @@ pub live landing: Landing? = if @has_landed and not @awaits_verdict {
   none
 }
 
-fn new_seed() -> Int { Random.below(1_000_000_000) }
-fn new_season() -> Season { Season(draw_seams(new_seed()), new_seed()) }
+fn new_season() -> Season { Season(draw_seams(Seeds.draw()), Seeds.draw()) }
 
-fn read_save() -> Season? { (try @saved.value).restored(new_seed()) }
+fn read_save() -> Season? { (try @saved.value).restored(Seeds.draw()) }
 
 // The season goes first, since a shorter one makes room for anything else that's waiting.
 fn save() {
@@ -111,7 +111,7 @@ pub fn go_on() {
 }
 
 pub fn pass_night() {
-  @season.pass_night(new_seed())
+  @season.pass_night(Seeds.draw())
   start()
 }
 

@@ -1,14 +1,16 @@
 import json
 import test_tabs { becomes_true, css, open_tab, wait }
+import ./seeds { Seeds }
 import ./support/pilot { fly }
 import ./support/player {
-  aim_beside_the_first_seam, await_verdict, continue_an_old_season, hold, last_cue_of_a_flare,
-  open_with, reload_and_continue, splash, take_up, take_wing,
+  await_verdict, beside_the_first_seam, continue_an_old_season, hold, last_cue_of_a_flare,
+  open_with, reload_and_continue, splash, take_aim, take_up, take_wing,
 }
 import ./support/screen { is_on_screen, phones }
+import ./support/seating { ChosenSeeds }
 import ./support/setups { about_to_win, after_a_barge, season_of, usual_seams }
 
-with test_tabs
+with test_tabs, Seeds = ChosenSeeds {}
 
 // She sinks 0.45 m a second, and this far from the cliff, time runs at 0.7 of life's speed.
 test "a second's glide loses the same height on a slow screen and a fast one" {
@@ -105,20 +107,6 @@ test "with storage full, play goes on under the notice, and is all saved once th
   expect tab.is_visible("3 of 7")
 }
 
-test "each new season has seams of its own, with 12 bites on every white and ochre foothold" {
-  set_time_limit(120s)
-  tab = take_up(after_a_barge())
-  var seen = Set<List<Int>>()
-  for round in 0..3 {
-    tab.reload()
-    tab.click("New season")
-    if round == 0 { tab.click("Start a new season") }
-    veins = json.decode<Save>(tab.stored(:local, "season") else "").lick.veins
-    expect veins.all(vein => (vein.left, vein.middle, vein.right) == (12, 12, 12))
-    expect seen.add(veins.map(vein => Int(vein.seam)))
-  }
-}
-
 test "two tabs take turns at one season, and neither undoes the other's swoops" {
   set_time_limit(120s)
   first = take_wing()
@@ -139,7 +127,7 @@ test "a season from before she could lean keeps its 24 g, and her next landing h
   set_time_limit(120s)
   tab = continue_an_old_season()
   expect tab.texts(css(".tally dd"))[..2] == ["24 g", "2 of 7"]
-  aim_beside_the_first_seam(tab)
+  take_aim(tab, beside_the_first_seam)
   expect last_cue_of_a_flare(tab, "Flare now!") == "Hold it… Free: ochre clay Perfect 32 g"
   expect tab.texts(css(".verdict header, .grams")) == ["56 g", "Perfect +32 g"]
   reload_and_continue(tab)

@@ -2,15 +2,18 @@ import test_tabs { BoundingBox, BrowserTab, becomes_true, css, wait }
 import ./rules/bank { Foothold, footholds }
 import ./rules/morning { Side, set_out }
 import ./scene/camera { Camera, eye_behind }
+import ./seeds { Seeds }
 import ./support/pilot { steer }
 import ./support/player {
-  after_four_barges, aim_at_a_full_ledge, aim_at_taken_white_clay, aim_at_the_top_left_seam,
-  cue_becomes, flare_at, hold, reload_and_continue, take_up, take_wing,
+  after_four_barges, at_the_right_seam, at_the_top_left_seam, before_a_full_ledge, cue_becomes,
+  flare_at, free_red_earth, full_top_left_ledge, hold, take_aim, take_up, take_wing,
+  take_wing_among, taken_right_seam,
 }
 import ./support/screen { is_on_screen, phones }
+import ./support/seating { ChosenSeeds, row }
 import ./support/setups { about_to_win }
 
-with test_tabs
+with test_tabs, Seeds = ChosenSeeds {}
 
 test "the gauges show a dive trading height for speed" {
   tab = take_wing()
@@ -85,8 +88,8 @@ test "on a small phone, either way up, nothing covers anything else" {
 
 test "the cue gives the grams for a taken foothold, and a squeeze then pays them" {
   set_time_limit(120s)
-  tab = take_wing()
-  aim_at_taken_white_clay(tab)
+  tab = take_wing_among([taken_right_seam])
+  take_aim(tab, at_the_right_seam)
   expect cue_becomes(tab, "Flare now!")
   expect tab.texts(css(".cue")) == ["Flare now! Taken: white clay Gentle 6 g · Firm 16 g"]
   flare_at(tab, "Flare now!")
@@ -95,7 +98,7 @@ test "the cue gives the grams for a taken foothold, and a squeeze then pays them
 
 test "the cue gives no grams for bare clay, and a perfect landing's for a free foothold" {
   set_time_limit(120s)
-  tab = take_wing()
+  tab = take_wing_among([free_red_earth])
   expect tab.texts(css(".cue")) == ["Dive and bank to aim the ring No foothold there"]
   hold(tab, "down", 1400ms)
   expect cue_becomes(tab, "Flare now!")
@@ -104,24 +107,28 @@ test "the cue gives no grams for bare clay, and a perfect landing's for a free f
 
 test "the longest cue is for a full ledge, and it fits a phone, even with a notice showing" {
   set_time_limit(120s)
-  tab = take_wing()
+  tab = before_a_full_ledge()
   tab.set_storage_full(true)
   tab.press("m")
-  aim_at_a_full_ledge(tab)
+  take_aim(tab, at_the_top_left_seam)
   expect tab.texts(css(".cue > *"))
     == ["Dive and bank to aim the ring", "Ledge full: white clay", "Gentle 24 g · Firm 16 g"]
   expect tab.is_visible(css(".notices"))
   expect_to_fit_phones(tab)
 }
 
-test "the cue for a wary ledge fits a phone too" {
+test "the cue for a full and wary ledge fits a phone too" {
   set_time_limit(120s)
-  tab = after_four_barges()
-  aim_at_the_top_left_seam(tab)
+  tab = after_four_barges([full_top_left_ledge])
+  take_aim(tab, at_the_top_left_seam)
   expect tab.texts(css(".cue :is(span, b)")) == ["Full, wary: white clay", "Gentle 9 g · Firm 8 g"]
   expect_to_fit_phones(tab)
-  reload_and_continue(tab)
-  aim_at_the_top_left_seam(tab)
+}
+
+test "the cue for a taken foothold on a wary ledge fits a phone too" {
+  set_time_limit(120s)
+  tab = after_four_barges([row(6, "??.#???")])
+  take_aim(tab, at_the_top_left_seam)
   expect tab.is_visible("Taken, wary: white clay")
   expect_to_fit_phones(tab)
 }

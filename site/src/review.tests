@@ -2,10 +2,14 @@ import test_tabs { BrowserTab, TestColor, css, wait }
 import ./replay/plate { Plate, shortened }
 import ./rules/bank { Foothold }
 import ./rules/vector { Vector }
-import ./support/player { fly_a_morning, reload_and_continue, splash, take_up, take_wing }
+import ./seeds { Seeds }
+import ./support/player {
+  fly_a_morning, free_red_earth, reload_and_continue, splash, take_up, take_wing, take_wing_among,
+}
+import ./support/seating { ChosenSeeds }
 import ./support/setups { about_to_win, after_barges }
 
-with test_tabs
+with test_tabs, Seeds = ChosenSeeds {}
 
 fn color_at(tab: BrowserTab, place: Vector) -> TestColor {
   box = tab.bounding_box(css("#plate"))
@@ -24,7 +28,7 @@ fn shows_first_swoop(tab: BrowserTab) -> Bool {
 
 test "a morning ends in a replay that can be filtered, turned and saved, and then a new season begins" {
   set_time_limit(120s)
-  tab = take_wing()
+  tab = take_wing_among([free_red_earth])
   fly_a_morning(tab)
   tab.resize(1280, 800)
   expect tab.texts(css("h1")) == ["This morning she ate 12 g of clay"]
@@ -81,7 +85,7 @@ test "a first morning with no clay isn't called her best" {
 
 test "the replay is still there after any change to its window's size or sharpness" {
   set_time_limit(120s)
-  tab = take_wing()
+  tab = take_wing_among([free_red_earth])
   fly_a_morning(tab)
   tab.resize(1280, 800)
   wait(2s)

@@ -1,18 +1,20 @@
 import test_tabs { BoundingBox, BrowserTab, css, wait }
-import ./rules/bank { Foothold, footholds }
-import ./rules/flight { Flight }
+import ./rules/bank { Foothold, Ledge, Step, footholds }
+import ./rules/flight { Controls, Flight }
 import ./rules/morning { set_out }
 import ./rules/vector { Vector }
 import ./scene/camera { Camera, Point, eye_behind }
+import ./seeds { Seeds }
 import ./support/player {
-  after_four_barges, aim_at_a_full_ledge, aim_at_taken_white_clay, aim_at_the_top_left_seam,
-  aim_beside_the_first_seam, await_verdict, barged, continue_an_old_season, cue_becomes, flare_at,
-  hold, take_wing,
+  Aim, after_four_barges, at_the_right_seam, at_the_top_left_seam, await_verdict,
+  before_a_full_ledge, beside_the_first_seam, continue_an_old_season, cue_becomes, flare_at,
+  full_top_left_ledge, hold, take_aim, take_wing, take_wing_among, taken_right_seam, top_left_seam,
 }
 import ./support/screen { Color, phones, scarlet, stage_color }
+import ./support/seating { ChosenSeeds, row, ticks_in }
 import ./support/setups { uneaten }
 
-with test_tabs
+with test_tabs, Seeds = ChosenSeeds {}
 
 const ring_green = Color { red: 109, green: 255, blue: 156 }
 const ring_amber = Color { red: 255, green: 194, blue: 51 }
@@ -59,7 +61,7 @@ test "the ring turns green with the cue to flare, and amber with the cue to barg
 
 test "she squeezes in beside a taken foothold, and the camera finds the yellow of her wing" {
   set_time_limit(120s)
-  tab = take_wing()
+  tab = take_wing_among([row(3, ".#?????")])
   hold(tab, "down", 1400ms)
   hold(tab, "left", 200ms)
   expect cue_becomes(tab, "Flare now!") and tab.is_visible("Taken: red earth")
@@ -70,32 +72,47 @@ test "she squeezes in beside a taken foothold, and the camera finds the yellow o
   expect not is_seen_leaning(tab, -0.25) and not is_seen_leaning(tab, 0.25)
 }
 
-// The steps that show the arrow's pink, of a ledge whose first step is at `left` and `y`, in
-// pixels.
-fn marked_steps(tab: BrowserTab, left: F64, y: F64, spacing: F64) -> List<Int> {
-  [0, 1, 2, 3, 4, 5, 6].filter(
-    step => stage_color(tab, Point { x: left + F64(step) * spacing, y }) == arrow_pink
-  )
+// Her flight once she has taken that aim from the right, and then glided for a while.
+fn flight_after(swoops_done: Int, aim: Aim, glide: Duration = 0s) -> Flight {
+  var swoop = set_out(swoops_done, :right)
+  for _ in 0..ticks_in(aim.dive_for) { swoop.tick(Controls { wings: :diving }) }
+  for _ in 0..ticks_in(aim.bank_for) { swoop.tick(Controls { bank: aim.bank }) }
+  for _ in 0..ticks_in(glide) { swoop.tick(Controls {}) }
+  swoop.flight()
 }
 
-// The ring is on step 2, in the middle of the picture, and steps 1 to 3 are held.
+// The steps of a ledge that have the arrow over them, as they're seen from behind that flight.
+fn marked_steps(tab: BrowserTab, flight: Flight, ledge: Ledge) -> List<Step> {
+  // If the page has flown her differently, this would look in the wrong places.
+  expect tab.texts(css(".gauges dd"))
+    == ["{flight.speed.to_fixed(1)} m/s", "{flight.position.y.to_fixed(1)} m"]
+
+  camera = camera_behind(tab, flight)
+  footholds
+    .filter(at => at.ledge == ledge)
+    .filter(at => color_of(tab, camera, at.position() + Vector { y: 0.1 }) == arrow_pink)
+    .map(at => at.step)
+}
+
 test "an arrow marks the opening where she'd squeeze in, unless the ring is turned off" {
   set_time_limit(120s)
-  tab = take_wing()
-  aim_at_taken_white_clay(tab)
+  tab = take_wing_among([taken_right_seam])
+  take_aim(tab, at_the_right_seam)
   shows_ring = each(true, false)
   wait(3800ms)
   if not shows_ring { tab.press("g") }
   wait(100ms)
-  expect marked_steps(tab, 135.0, 248.0, 30.0) == if shows_ring { [0] } else { [] }
+  flight = flight_after(0, at_the_right_seam, glide: 3900ms)
+  expect marked_steps(tab, flight, 5) == if shows_ring { [0] } else { [] }
   expect tab.count(css(".cue b")) == if shows_ring { 1 } else { 0 }
 }
 
 test "no arrow marks a full ledge" {
   set_time_limit(120s)
-  tab = take_wing()
-  aim_at_a_full_ledge(tab)
-  expect tab.is_visible("Ledge full: white clay") and marked_steps(tab, 96.0, 291.0, 20.3) == []
+  tab = before_a_full_ledge()
+  take_aim(tab, at_the_top_left_seam)
+  expect tab.is_visible("Ledge full: white clay")
+  expect marked_steps(tab, flight_after(4, at_the_top_left_seam), top_left_seam.ledge) == []
 }
 
 test "a finger that's still on a pad as the swoop ends holds nothing in the next" {
@@ -115,7 +132,7 @@ test "pressing things at random breaks nothing" {
 
 test "from her very start, the cliff shows which ledge is wary, and the clay under a perched bird" {
   set_time_limit(120s)
-  tab = after_four_barges()
+  tab = after_four_barges([full_top_left_ledge, row(4, "?#?????")])
   tab.press("escape")
   tab.resize(1280, 800, pixel_ratio: 2.0)
   wait(300ms)
@@ -123,8 +140,8 @@ test "from her very start, the cliff shows which ledge is wary, and the clay und
   wary = footholds.filter(
     at => color_of(tab, camera, at.position() + Vector { y: 0.95 }) == alarm_yellow
   )
-  expect wary.has(barged) and wary.all(at => at.ledge == barged.ledge)
-  expect white_lumps(tab, camera, barged) == 1
+  expect wary.has(top_left_seam) and wary.all(at => at.ledge == top_left_seam.ledge)
+  expect white_lumps(tab, camera, top_left_seam) == 1
   expect white_lumps(tab, camera, Foothold { ledge: 4, step: 1 }) == 3
 }
 
@@ -143,7 +160,7 @@ fn is_seen_leaning(tab: BrowserTab, meters: F64) -> Bool {
 
 test "from the left of the white clay she's seen to lean to the right, on any phone" {
   set_time_limit(120s)
-  tab = take_wing()
+  tab = take_wing_among([row(0, "?.?????")])
   hold(tab, "down", 2000ms)
   hold(tab, "left", 1600ms)
   flare_at(tab, "Flare now!")
@@ -164,7 +181,7 @@ test "from the left of the white clay she's seen to lean to the right, on any ph
 test "from the right of the white clay she's seen to lean to the left" {
   set_time_limit(120s)
   tab = continue_an_old_season()
-  aim_beside_the_first_seam(tab)
+  take_aim(tab, beside_the_first_seam)
   flare_at(tab, "Flare now!")
   wait(2s)
   expect is_seen_leaning(tab, -0.25) and not is_seen_leaning(tab, 0.25)
@@ -172,8 +189,8 @@ test "from the right of the white clay she's seen to lean to the left" {
 
 test "up close, her tail hangs in front of the hollows that she's left, which are lit from above" {
   set_time_limit(120s)
-  tab = after_four_barges()
-  aim_at_the_top_left_seam(tab)
+  tab = after_four_barges([full_top_left_ledge])
+  take_aim(tab, at_the_top_left_seam)
   flare_at(tab, "Flare now!")
   wait(2s)
   tab.resize(1280, 800)

@@ -1,16 +1,22 @@
 import test_tabs { becomes_true, css, wait }
+import ./rules/season { Season }
+import ./seeds { Seeds }
+import ./support/pilot { fly }
 import ./support/player {
-  await_verdict, cue_becomes, flare_at, hold, last_cue_of_a_flare, take_wing,
+  await_verdict, cue_becomes, flare_at, free_red_earth, hold, last_cue_of_a_flare, take_up_among,
+  take_wing, take_wing_among,
 }
+import ./support/seating { ChosenSeeds, one_on_the_way, row }
+import ./support/setups { usual_seams }
 
-with test_tabs
+with test_tabs, Seeds = ChosenSeeds {}
 
 test "a flare on cue lands gently, and letting go of Space doesn't dismiss the card" {
   set_time_limit(120s)
-  tab = take_wing()
-  hold(tab, "down", 1400ms)
 
-  // One of the 38 neighbors has left by now, and nobody has yet flown in to replace her.
+  // These are the times of the cue, and of her landing and its card.
+  tab = take_wing_among([free_red_earth, one_on_the_way(6.4s, 6.8s), one_on_the_way(9.6s, 10.8s)])
+  hold(tab, "down", 1400ms)
   expect cue_becomes(tab, "Flare now!") and tab.texts(css(".tally dd"))[2..] == ["37", "23"]
   flare_at(tab, "Flare now!")
   expect tab.texts(css(".verdict header")) == ["Perfect +12 g"]
@@ -33,7 +39,9 @@ test "a later flare is firm" {
 
 test "a flare just after she hits neither saves the crash nor skips its card" {
   set_time_limit(120s)
-  tab = take_wing()
+
+  // That's from the last cue until she hits.
+  tab = take_wing_among([one_on_the_way(11s, 12.6s)])
   expect cue_becomes(tab, "Too late!") and tab.texts(css(".tally dd"))[2..] == ["37", "23"]
   expect becomes_true(20s, () => tab.count(css(".pads")) == 0)
   tab.press("space")
@@ -109,6 +117,18 @@ test "after a crash, the cue and the card both halve her bites" {
   // This lets the flock come back.
   wait(8s)
   tab.click("Come round again")
+  hold(tab, "down", 1400ms)
+  expect last_cue_of_a_flare(tab, "Flare now!").contains(", wary: ")
+  expect tab.has_text(css(".verdict .wary"), "A wary ledge: half her bites.")
+}
+
+test "after a crash, a squeeze beside the white clay gets half a meal and half a taste" {
+  set_time_limit(120s)
+  var season = Season(usual_seams, 1)
+  fly(edit season, :crash)
+
+  // The flock is back by the time that she reaches step 3, whose nearest opening is ochre.
+  tab = take_up_among(season, [row(3, "??##.??", from: 9s, to: 10s)])
   hold(tab, "down", 1400ms)
   expect last_cue_of_a_flare(tab, "Flare now!")
     == "Hold it… Taken, wary: red earth Gentle 10 g · Firm 2 g"

@@ -2,8 +2,11 @@
 import json
 import test_tabs { BrowserTab, becomes_true, css, open_blank_tab, wait }
 import ../rules/bank { Foothold }
+import ../rules/flight { Bank }
 import ../rules/save { Save }
 import ../rules/season { Season }
+import ./pilot { fly }
+import ./seating { Need, choose_seating, row }
 import ./setups { after_barges, save_from_before_tastes, uneaten, usual_seams }
 
 pub const unsaved = "Your changes couldn't be saved on this device."
@@ -18,17 +21,29 @@ pub fn open_with(save: Str) -> BrowserTab {
   tab
 }
 
-pub fn take_up(season: Season) -> BrowserTab {
-  tab = open_with(json.encode(Save(season)))
-  tab.click("Continue morning {season.morning_number()}")
+fn continue_from(save: Save) -> BrowserTab {
+  tab = open_with(json.encode(save))
+  tab.click("Continue morning {save.past.size + 1}")
   tab
 }
 
-// Starts a season whose seams the tests know, from the right of the middle.
-pub fn take_wing() -> BrowserTab {
-  tab = open_with(json.encode(Save { lick: uneaten, past: [], swoops: [], side: :right }))
-  tab.click("Continue morning 1")
-  tab
+pub fn take_up(season: Season) -> BrowserTab { continue_from(Save(season)) }
+
+// A season whose seams the tests know, with its first swoop from the right of the middle.
+const unflown = Save { lick: uneaten, past: [], swoops: [], side: :right }
+
+pub fn take_wing() -> BrowserTab { continue_from(unflown) }
+
+pub fn take_wing_among(needs: [Need]) -> BrowserTab {
+  choose_seating(unflown, needs)
+  take_wing()
+}
+
+// Her next swoop is from the right, and the neighbors sit as they're needed.
+pub fn take_up_among(season: Season, needs: [Need]) -> BrowserTab {
+  save = Save { ..Save(season), side: :right }
+  choose_seating(save, needs)
+  continue_from(save)
 }
 
 pub fn reload_and_continue(tab: BrowserTab, morning: Int = 1) {
@@ -75,10 +90,14 @@ pub fn hold(tab: BrowserTab, key: Str, time: Duration) {
   tab.key_up(key)
 }
 
-// Lands perfectly on red earth, for 12 g, and then dives into the river six times.
+// A dive of 1400 ms from her first start puts the ring on this red earth.
+pub const free_red_earth = row(3, "??.????")
+
+// Lands perfectly on `free_red_earth`, for 12 g, and then dives into the river six times.
 pub fn fly_a_morning(tab: BrowserTab) {
   hold(tab, "down", 1400ms)
   flare_at(tab, "Flare now!")
+  expect tab.texts(css(".verdict header")) == ["Perfect +12 g"]
   tab.click("Come round again")
   splash(tab, 6)
 }
@@ -92,53 +111,55 @@ pub fn splash(tab: BrowserTab, times: Int) {
   }
 }
 
-// The nearest opening to this foothold is red earth.
-pub fn aim_at_taken_white_clay(tab: BrowserTab) {
-  hold(tab, "down", 1000ms)
-  hold(tab, "right", 600ms)
+// She dives from the swoop's start, and then banks.
+pub data Aim { dive_for: Duration, bank: Bank, bank_for: Duration }
+
+pub fn take_aim(tab: BrowserTab, aim: Aim) {
+  hold(tab, "down", aim.dive_for)
+  hold(tab, aim.bank.name, aim.bank_for)
 }
 
-// It takes until the fifth swoop for a ledge to fill. This leaves the ring on its white clay.
-pub fn aim_at_a_full_ledge(tab: BrowserTab) {
-  splash(tab, 4)
-  aim_at_the_top_left_seam(tab)
+// On her first swoop, this puts the ring on the white clay at step 2 of ledge 5.
+pub const at_the_right_seam = Aim { dive_for: 1000ms, bank: :right, bank_for: 600ms }
+
+// That white clay is taken, and its nearest opening is the red earth at step 0.
+pub const taken_right_seam = row(5, ".###???")
+
+// On her fifth swoop, this puts the ring on the white clay of the top left ledge.
+pub const at_the_top_left_seam = Aim { dive_for: 500ms, bank: :left, bank_for: 2600ms }
+pub const top_left_seam = Foothold { ledge: 6, step: 3 }
+pub const full_top_left_ledge = row(6, "#######")
+
+// A ledge is seldom full before the fifth swoop. This one is, and it's calm and uneaten.
+pub fn before_a_full_ledge() -> BrowserTab {
+  var season = Season(usual_seams, 1)
+  for _ in 0..4 { fly(edit season, :splash) }
+  take_up_among(season, [full_top_left_ledge])
 }
 
-// Four barges have left this foothold with two bites of white clay, and its ledge wary.
-pub const barged = Foothold { ledge: 6, step: 3 }
-
-// The second reload happens to seat the neighbors so that they fill that ledge.
-pub fn after_four_barges(at: Foothold = barged) -> BrowserTab {
-  tab = open_with(json.encode(Save { ..Save(after_barges(4, at)), side: :right }))
-  tab.reload()
-  reload_and_continue(tab)
-  tab
+// The top left seam has two bites left, and its ledge is wary.
+pub fn after_four_barges(needs: [Need]) -> BrowserTab {
+  take_up_among(after_barges(4, top_left_seam), needs)
 }
 
-pub fn aim_at_the_top_left_seam(tab: BrowserTab) {
-  hold(tab, "down", 500ms)
-  hold(tab, "left", 2600ms)
-}
+// On her second swoop, this puts the ring on the ochre to the right of the first ledge's seam.
+pub const beside_the_first_seam = Aim { dive_for: 2000ms, bank: :left, bank_for: 1300ms }
 
-// The seventh reload happens to leave the first ledge's right-hand ochre free when she gets there.
+// That ochre is free.
 pub fn continue_an_old_season() -> BrowserTab {
-  tab = open_with(save_from_before_tastes())
-  for _ in 0..6 { tab.reload() }
-  reload_and_continue(tab)
+  text = save_from_before_tastes()
+  choose_seating(json.decode<Save>(text), [row(0, "???.???")])
+  tab = open_with(text)
+  tab.click("Continue morning 1")
   tab
-}
-
-pub fn aim_beside_the_first_seam(tab: BrowserTab) {
-  hold(tab, "down", 2000ms)
-  hold(tab, "left", 1300ms)
 }
 
 // She squeezes onto a full and wary ledge, for the last of the ochre to the right of its white
 // clay.
 pub fn with_the_longest_card() -> BrowserTab {
-  tab = after_four_barges(at: Foothold { ..barged, step: 4 })
-  hold(tab, "down", 500ms)
-  hold(tab, "left", 2400ms)
+  ochre = Foothold { ..top_left_seam, step: 4 }
+  tab = take_up_among(after_barges(4, ochre), [full_top_left_ledge])
+  take_aim(tab, Aim { ..at_the_top_left_seam, bank_for: 2400ms })
   flare_at(tab, "Flare now!")
   tab
 }
