@@ -4,11 +4,11 @@ import widgets/dialog
 import widgets/toasts
 import widgets/tooltips
 import ./best
-import ./commands
 import ./controls { Pads }
 import ./game
 import ./help { Help }
 import ./hud { Cue, Gauges, Tally }
+import ./keys
 import ./preferences
 import ./review { Review }
 import ./rules/flock { Flock }
@@ -27,21 +27,12 @@ with Speakers = Synthesizer {}
 claim never uses Flock.flush except [Morning.tick_player]
 claim never uses Flock.barge_in except [Morning.tick_player]
 
-fn press_key(event: KeyEvent) {
-  if game.phase == :review { return }
-  commands.press_key(event)
-  if game.is_steering { controls.press_key(event) }
-
-  // This is a flare that came too late, and isn't meant for the button that has the focus.
-  if game.awaits_verdict and event.code == "Space" { event.prevent_default() }
-}
-
 view Page() {
   <main
     class="game dark"
-    on.mount={commands.listen_for_escape()}
-    on.keydown={press_key(event)}
-    on.keyup={controls.release_key(event)}
+    on.mount={keys.listen_for_escape()}
+    on.keydown={keys.press(event)}
+    on.keyup={controls.release_key(event.code)}
   >
     if game.phase == :review { <Review/> } else { <Riverbank/> }
     <dialog.ConfirmDialog/>

@@ -8,15 +8,6 @@ pub table Move | label: Str   | key_cap: Str {
   flare        | "Flare"      | "↑"
 }
 
-// Keys go by their place on the keyboard, so that Shift and the layout make no difference.
-pub table move_for(code: Str) -> Move? {
-  "ArrowLeft" or "KeyA"          => :left
-  "ArrowRight" or "KeyD"         => :right
-  "ArrowDown" or "KeyS"          => :dive
-  "ArrowUp" or "KeyW" or "Space" => :flare
-  else                           => none
-}
-
 // Two keys or fingers may hold the same move, and it lasts until both let go.
 type Grip = keyboard(code: Text) | pointer(id: Int)
 
@@ -36,14 +27,8 @@ fn wings() -> Wings {
   if is_held(:dive) { :diving } else { :gliding }
 }
 
-pub fn press_key(event: KeyEvent) {
-  if event.ctrl or event.alt or event.meta { return }
-  move = move_for(event.code) else return
-  event.prevent_default()
-  @held[:keyboard(event.code)] = move
-}
-
-pub fn release_key(event: KeyEvent) { _ = @held.swap_remove(:keyboard(event.code)) }
+pub fn hold_key(code: Str, move: Move) { @held[:keyboard(code)] = move }
+pub fn release_key(code: Str) { _ = @held.swap_remove(:keyboard(code)) }
 pub fn release_all() { @held = Map() }
 
 fn release_pointer(event: PointerEvent) { _ = @held.swap_remove(:pointer(event.id)) }

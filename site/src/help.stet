@@ -2,8 +2,8 @@
 import notices { Notices }
 import widgets/dialog
 import widgets/shortcuts
-import ./commands
 import ./game
+import ./keys
 import ./preferences
 import ./rules/bank { Clay }
 import ./rules/judging { Contact, firm_limit, gentle_limit }
@@ -20,7 +20,7 @@ pub view Help() {
     class="help"
     aria-label="How to land"
     on.close={game.resume()}
-    on.keydown={commands.press_key(event)}
+    on.keydown={keys.press(event)}
   >
     <header>
       <h2>"How to land"</h2>
@@ -44,7 +44,7 @@ pub view Help() {
           "Show the ring and cues"
         </label>
       </div>
-      <shortcuts.Sheet class="wide-only" commands={commands.all}/>
+      <shortcuts.Sheet class="wide-only" commands={keys.legend}/>
     </div>
   </dialog.Dialog>
 }

@@ -3,25 +3,27 @@ import ./support/player { splash, take_wing }
 
 with test_tabs
 
-fn is_on(tab: BrowserTab, action: Action) -> Bool {
-  match action {
-    :pause => tab.count(css(".help")) == 1
-    :toggle_guide => tab.count(css(".cue")) == 1
-    :toggle_sound => tab.count(css(".tools [aria-pressed=true]")) == 1
-  }
+table Setting | key: Str | shown_by: Str {
+  pause       | "escape" | ".help"
+  guide       | "g"      | ".cue"
+  sound       | "m"      | ".tools [aria-pressed=true]"
 }
+
+fn is_on(tab: BrowserTab, setting: Setting) -> Bool { tab.count(css(setting.shown_by)) == 1 }
+
+expect legend.map(command => command.keys) == Setting.all.map(setting => Text(setting.key))
 
 test "each press of a key switches just its own setting, once, in flight and in the help" {
   set_time_limit(120s)
   tab = take_wing()
   if each(false, true) { tab.press("escape") }
-  for command in all {
+  for pressed in Setting.all {
     for repeats in 0..4 {
-      expected = Action.all.map(action => is_on(tab, action) != (action == command.id))
-      tab.key_down(command.keys)
-      for _ in 0..repeats { tab.key_repeat(command.keys) }
-      tab.key_up(command.keys)
-      expect Action.all.map(action => is_on(tab, action)) == expected
+      expected = Setting.all.map(setting => is_on(tab, setting) != (setting == pressed))
+      tab.key_down(pressed.key)
+      for _ in 0..repeats { tab.key_repeat(pressed.key) }
+      tab.key_up(pressed.key)
+      expect Setting.all.map(setting => is_on(tab, setting)) == expected
     }
   }
 }
@@ -100,7 +102,7 @@ test "after the sound button has been used in flight, Space flares and doesn't p
   tab.key_down("space")
   expect tab.attribute("Flare", "aria-pressed") == "true"
   tab.key_up("space")
-  expect not is_on(tab, :toggle_sound)
+  expect not is_on(tab, :sound)
 }
 
 test "S dives with Shift held, but not with Ctrl, Alt or Meta" {
@@ -128,5 +130,5 @@ test "at the replay, G, M and Escape change no setting and open no help" {
   }
 
   tab.click("Start a new season")
-  expect Action.all.map(action => is_on(tab, action)) == [false, true, true]
+  expect Setting.all.map(setting => is_on(tab, setting)) == [false, true, true]
 }
