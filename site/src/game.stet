@@ -4,8 +4,9 @@ import ./best
 import ./controls
 import ./preferences
 import ./rules/forecast { Forecast, forecast }
-import ./rules/landing { Landing, Offer }
+import ./rules/landing { Landing }
 import ./rules/lick { draw_seams }
+import ./rules/offer { Offer }
 import ./rules/save { Save }
 import ./rules/season { Season }
 import ./rules/swoop { tick_seconds, ticked }

@@ -5,9 +5,10 @@ import widgets/shortcuts
 import ./game
 import ./keys
 import ./preferences
+import ./rules/arrival { perfect_speed }
 import ./rules/bank { Clay }
 import ./rules/judging { Contact, firm_limit, gentle_limit }
-import ./rules/landing { Outcome, bites_a_taste, perfect_speed }
+import ./rules/landing { Outcome, bites_a_taste }
 import ./rules/lick { bites_a_night, most_bites }
 import ./rules/morning { swoops_a_morning }
 import ./rules/season { mornings_a_season, need_on }

@@ -4,10 +4,12 @@ import ./rules/flight { Wings }
 import ./rules/flock { Flock }
 import ./rules/forecast { Prospect }
 import ./rules/judging { Speed }
-import ./rules/landing { Landing, Offer, is_wary_after }
+import ./rules/landing { Landing }
 import ./rules/lick { Lick }
+import ./rules/offer { Offer }
 import ./rules/season { Season, mornings_a_season }
 import ./rules/vector { Vector }
+import ./rules/wariness { is_wary_after }
 
 pub fn speed_text(speed: Speed) -> Text { "{speed / 10}.{speed % 10} m/s" }
 

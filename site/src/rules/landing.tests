@@ -1,5 +1,7 @@
 import ../support/setups { uneaten }
 import ./bank { Step }
+import ./offer { Offer }
+import ./wariness { is_wary_after }
 
 // These are all on the first ledge, as the neighbors are.
 const seam = Foothold { ledge: 0, step: 2 }

@@ -1,16 +1,17 @@
 // A morning of swoops at one bank, which grows more crowded as it goes on.
 import random { Rng }
+import ./arrival { earned_outcome, has_true_counts, is_fair_arrival }
 import ./bank { Ledge, foothold_near }
 import ./bustle
+import ./feeding { is_fair_meal, is_fair_taste }
 import ./flight { Controls, Flight }
 import ./flock { Flock, flock_size, has_budged, has_left, is_fair_approach, player }
-import ./landing {
-  Landing, Offer, earned_outcome, has_true_counts, is_as_offered, is_fair_arrival, is_fair_meal,
-  is_fair_taste, is_wary_after, land, offer_for,
-}
+import ./landing { Landing, land }
 import ./lick { Lick }
+import ./offer { Offer, is_as_offered, offer_for }
 import ./swoop { Swoop, ending_of, ticked }
 import ./vector { Vector }
+import ./wariness { is_wary_after }
 
 must only panic explicitly
 

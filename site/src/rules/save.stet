@@ -1,9 +1,10 @@
 // What's kept of a season from one visit to the next, and whether a save could be a true one.
 import json { Json }
+import ./arrival { perfect_speed }
 import ./bank { foothold_near, footholds, ledge_length }
 import ./flight { Bank, Controls, Flight, Wings }
 import ./judging { judge }
-import ./landing { Landing, perfect_speed }
+import ./landing { Landing }
 import ./lick { Lick }
 import ./morning { Morning, Side, set_out, swoops_a_morning }
 import ./season { Season }

@@ -1,7 +1,8 @@
 // A whole game: five mornings at one lick, each of which asks more of her than the last.
 import ./bank { Foothold, Ledge, ledge_count }
+import ./feeding { bites_taken, eat_meal, eat_meal_and_taste }
 import ./flight { Controls }
-import ./landing { Landing, bites_taken }
+import ./landing { Landing }
 import ./lick { Lick, Seam }
 import ./morning { Morning, swoops_a_morning }
 
@@ -83,8 +84,13 @@ fn left_by(landings: [Landing], take at_dawn: Lick) -> Lick? {
   for index, landing in landings {
     // A landing that was saved before she could lean has no taste, and keeps the grams that it
     // earned.
-    may_lean = landing.taste is not none
-    if landing.fed(edit lick, landings[..index], may_lean: may_lean) != landing { return none }
+    due = if landing.taste is none {
+      eat_meal(edit lick, landings[..index], landing)
+    } else {
+      eat_meal_and_taste(edit lick, landings[..index], landing)
+    }
+
+    if due != landing { return none }
   }
 
   lick

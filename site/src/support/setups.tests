@@ -1,5 +1,6 @@
 // The banks, seasons and saves that tests start from.
 import ../rules/bank { Foothold, footholds }
+import ../rules/feeding { eat_meal }
 import ../rules/flight { Controls, Flight }
 import ../rules/judging { Contact }
 import ../rules/landing { Landing, Outcome }
@@ -69,11 +70,8 @@ fn landing_worth(grams: Int, edit lick: Lick) -> Landing {
   for (outcome, speed) in [(Outcome.perfect, 20), (Outcome.gentle, 30), (Outcome.firm, 50)] {
     foothold =
       footholds.first_where(at => lick.meal(at, outcome.bites).grams() == grams) else continue
-    return Landing { outcome, foothold, contact: Contact { speed, angle: 11 } }.fed(
-      edit lick,
-      [],
-      may_lean: false,
-    )
+    contact = Contact { speed, angle: 11 }
+    return eat_meal(edit lick, [], Landing { outcome, foothold, contact })
   }
 
   panic("no foothold pays that")
