@@ -46,7 +46,7 @@ pub live guide: Forecast? = if @is_steering and preferences.shows_guide {
   none
 }
 
-// The cue's grams and the arrow on the cliff both come from this.
+// What the cue says of a foothold, and the arrow on the cliff, both come from this.
 pub live offer: Offer? = if @guide is some(ahead) {
   @season.morning.offer_at(ahead.aim)
 } else {

@@ -46,14 +46,12 @@ view Gauge(label: Str, reading: Str, share: F64) {
 }
 
 pub view Cue(forecast: Forecast) {
-  morning = game.season.morning
-
   <div
     class="cue"
     data-arrival={if forecast.prospect is :arrives(arrival) { arrival.name } else { "" }}
   >
     <strong>{words.cue(forecast.prospect, controls.controls.wings)}</strong>
-    <span>{words.target(forecast.aim, morning.flock, morning.lick, morning.landings())}</span>
-    if game.offer is some(offer) { <b>{words.pay(offer)}</b> }
+    <span>{words.target(game.offer)}</span>
+    if game.offer is some(offer) { <b>{words.pay(offer.pay)}</b> }
   </div>
 }

@@ -1,15 +1,11 @@
 // What the page says about a swoop and a morning.
-import ./rules/bank { Clay, foothold_near }
+import ./rules/bank { Clay }
 import ./rules/flight { Wings }
-import ./rules/flock { Flock }
 import ./rules/forecast { Prospect }
 import ./rules/judging { Speed }
 import ./rules/landing { Landing }
-import ./rules/lick { Lick }
-import ./rules/offer { Offer }
+import ./rules/offer { Offer, Pay }
 import ./rules/season { Season, mornings_a_season }
-import ./rules/vector { Vector }
-import ./rules/wariness { is_wary_after }
 
 pub fn speed_text(speed: Speed) -> Text { "{speed / 10}.{speed % 10} m/s" }
 
@@ -29,25 +25,23 @@ pub fn cue(prospect: Prospect, wings: Wings) -> Str {
   }
 }
 
-pub fn target(aim: Vector, flock: Flock, lick: Lick, earlier: [Landing]) -> Text {
-  foothold = foothold_near(aim) else return "No foothold there"
-  is_full = flock.nearest_opening(foothold) is none
-  state = state_of(flock.is_free(foothold), is_full, is_wary_after(earlier, foothold.ledge))
-  "{state}: {lick.clay(foothold).label}"
+pub fn target(offered: Offer?) -> Text {
+  offer = offered else return "No foothold there"
+  "{state_of(offer.pay, offer.is_wary)}: {offer.clay.label}"
 }
 
 // These are short enough to share a line of a phone with the clay and its grams.
-table state_of(is_free: Bool, is_full: Bool, is_wary: Bool) -> Str {
-  true  | _     | false => "Free"
-  true  | _     | true  => "Free, wary"
-  false | false | false => "Taken"
-  false | false | true  => "Taken, wary"
-  false | true  | false => "Ledge full"
-  false | true  | true  => "Full, wary"
+table state_of(offered: Pay, is_wary: Bool) -> Str {
+  :free(_)              | false => "Free"
+  :free(_)              | true  => "Free, wary"
+  :taken(_, _, some(_)) | false => "Taken"
+  :taken(_, _, some(_)) | true  => "Taken, wary"
+  :taken(_, _, none)    | false => "Ledge full"
+  :taken(_, _, none)    | true  => "Full, wary"
 }
 
-pub fn pay(offer: Offer) -> Text {
-  match offer {
+pub fn pay(offered: Pay) -> Text {
+  match offered {
     :free(perfect) => "Perfect {perfect} g"
     :taken(gentle, firm, _) => "Gentle {gentle} g · Firm {firm} g"
   }

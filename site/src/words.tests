@@ -1,17 +1,24 @@
-import ./rules/bank { Foothold }
+import ./rules/bank { Foothold, foothold_near }
+import ./rules/flock { Flock }
 import ./rules/landing { Taste }
-import ./rules/lick { Meal }
+import ./rules/lick { Lick, Meal }
+import ./rules/offer { offer_for }
+import ./rules/vector { Vector }
 import ./support/setups { uneaten }
+
+fn target_at(aim: Vector, flock: Flock, lick: Lick, earlier: [Landing]) -> Text {
+  target(offer_for(flock, lick, earlier, foothold_near(aim)))
+}
 
 test "the target says what the clay is, and whether anyone's on it" {
   seam = Foothold { ledge: 0, step: 2 }
   var flock = Flock()
-  expect target(seam.position(), flock, uneaten, []) == "Free: white clay"
+  expect target_at(seam.position(), flock, uneaten, []) == "Free: white clay"
   flock.head_for(5, seam)
-  expect target(seam.position(), flock, uneaten, []) == "Free: white clay"
+  expect target_at(seam.position(), flock, uneaten, []) == "Free: white clay"
   flock.settle(4, seam)
-  expect target(seam.position(), flock, uneaten, []) == "Taken: white clay"
-  expect target(Vector {}, flock, uneaten, []) == "No foothold there"
+  expect target_at(seam.position(), flock, uneaten, []) == "Taken: white clay"
+  expect target_at(Vector {}, flock, uneaten, []) == "No foothold there"
 }
 
 test "the target says when the ledge is full, which it isn't while its last bird is on the way" {
@@ -20,28 +27,28 @@ test "the target says when the ledge is full, which it isn't while its last bird
   for step in 0..6 { flock.settle(step + 1, Foothold { ledge: 0, step }) }
   flock.head_for(7, Foothold { ledge: 0, step: 6 })
   for _ in 0..179 { flock.fly_in() }
-  expect target(seam.position(), flock, uneaten, []) == "Taken: white clay"
+  expect target_at(seam.position(), flock, uneaten, []) == "Taken: white clay"
   flock.fly_in()
-  expect target(seam.position(), flock, uneaten, []) == "Ledge full: white clay"
+  expect target_at(seam.position(), flock, uneaten, []) == "Ledge full: white clay"
 }
 
 test "the target calls an eaten-out foothold red earth" {
   seam = Foothold { ledge: 0, step: 2 }
   var lick = uneaten
   _ = lick.eat(seam, 12)
-  expect target(seam.position(), Flock(), lick, []) == "Free: red earth"
+  expect target_at(seam.position(), Flock(), lick, []) == "Free: red earth"
 }
 
 test "the target says when its own ledge is wary" {
   seam = Foothold { ledge: 0, step: 2 }
   earlier = [Landing { outcome: :firm, foothold: seam.along(4), bumped: 1 }]
   var flock = Flock()
-  expect target(seam.position(), flock, uneaten, earlier) == "Free, wary: white clay"
+  expect target_at(seam.position(), flock, uneaten, earlier) == "Free, wary: white clay"
   flock.settle(3, seam)
-  expect target(seam.position(), flock, uneaten, earlier) == "Taken, wary: white clay"
+  expect target_at(seam.position(), flock, uneaten, earlier) == "Taken, wary: white clay"
   for step in 0..7 { flock.settle(step + 1, Foothold { ledge: 0, step }) }
-  expect target(seam.position(), flock, uneaten, earlier) == "Full, wary: white clay"
-  expect target(Foothold { ledge: 1, step: 0 }.position(), flock, uneaten, earlier)
+  expect target_at(seam.position(), flock, uneaten, earlier) == "Full, wary: white clay"
+  expect target_at(Foothold { ledge: 1, step: 0 }.position(), flock, uneaten, earlier)
     == "Free: red earth"
 }
 

@@ -1,6 +1,6 @@
 import ../support/setups { uneaten }
 import ./bank { Step }
-import ./offer { Offer }
+import ./offer { Pay }
 import ./wariness { is_wary_after }
 
 // These are all on the first ledge, as the neighbors are.
@@ -18,8 +18,8 @@ fn flock_on(held: [Step]) -> Flock {
 // The bank, over several swoops. The neighbors are seated as each swoop needs them.
 type Site { lick: Lick = uneaten, landings: List<Landing> = [] }
 
-fn Site.offer(self, held: [Step], at: Foothold) -> Offer? {
-  offer_for(flock_on(held), @lick, @landings, at)
+fn Site.offer(self, held: [Step], at: Foothold) -> Pay? {
+  offer_for(flock_on(held), @lick, @landings, at)?.pay
 }
 
 fn Site.hit(edit self, held: [Step], at: Foothold?, speed: Size, angle: u8 = 11) -> Landing {
@@ -100,19 +100,19 @@ test "a row is bumped into an opening that a neighbor is still flying to" {
 }
 
 test "a taken foothold offers the nearest opening's clay for a squeeze, and its own for a barge" {
-  expect offer_for(flock_on([0, 1, 2, 3, 4, 6]), uneaten, [], seam)
+  expect Site {}.offer([0, 1, 2, 3, 4, 6], seam)
     == :taken(gentle_grams: 6, firm_grams: 16, opening: Foothold { ledge: 0, step: 5 })
-  expect offer_for(flock_on([0, 2, 4, 5, 6]), uneaten, [], seam)
+  expect Site {}.offer([0, 2, 4, 5, 6], seam)
     == :taken(gentle_grams: 12 + 8, firm_grams: 16, opening: Foothold { ledge: 0, step: 1 })
 }
 
 test "a full ledge offers its own clay either way, and no opening" {
-  expect offer_for(flock_on([0, 1, 2, 3, 4, 5, 6]), uneaten, [], seam)
+  expect Site {}.offer([0, 1, 2, 3, 4, 5, 6], seam)
     == :taken(gentle_grams: 24, firm_grams: 16, opening: none)
 }
 
 test "a neighbor on the way neither takes a foothold nor fills a ledge" {
-  expect offer_for(with_newcomer([0, 1, 3, 4], 2), uneaten, [], seam) == :free(48)
+  expect offer_for(with_newcomer([0, 1, 3, 4], 2), uneaten, [], seam)?.pay == :free(48)
   expect offer_for(with_newcomer([0, 1, 2, 3, 4, 5], 6), uneaten, [], seam)?.opening()
     == seam.along(4)
 }
@@ -169,7 +169,7 @@ const whole_taste = Taste { from: seam, bites: 2 }
 
 test "beside white clay she leans over for 8 g, and the neighbor on it stays, and stays calm" {
   var flock = flock_on([2]), lick = uneaten
-  expect offer_for(flock, lick, [], left_ochre) == :free(32)
+  expect offer_for(flock, lick, [], left_ochre)?.pay == :free(32)
   landing = land(edit flock, edit lick, [], Contact { speed: 20, angle: 11 }, left_ochre)
   expect summed_up(landing) == (:perfect, 32, 0, 0) and landing.taste == whole_taste
   expect flock.perches[player] == left_ochre and flock.perches[1..] == flock_on([2]).perches[1..]
