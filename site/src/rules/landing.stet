@@ -46,6 +46,16 @@ pub fn Landing.grams(self) -> Int {
   @meal.grams() + (@taste?.grams() else 0)
 }
 
+// This is only for showing that a total can't overflow. No landing pays so much, but its type has
+// room for 12 bites of white clay, 12 of red earth and a taste of 2.
+pub const most_grams_a_landing = 12 * 4 + 12 * 1 + 2 * 4
+
+pub fn grams_of(landings: [Landing]) -> Int {
+  claim 0 <= result <= most_grams_a_landing * landings.size
+
+  landings.sum(landing => landing.grams())
+}
+
 // The ledge where she moved or drove off a neighbor, by barging or squeezing in.
 pub fn Landing.upset_ledge(self) -> Ledge? {
   if @bumped > 0 or @flown > 0 { @foothold?.ledge } else { none }

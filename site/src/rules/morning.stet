@@ -6,7 +6,7 @@ import ./bustle
 import ./feeding { is_fair_meal, is_fair_taste }
 import ./flight { Controls, Flight }
 import ./flock { Flock, flock_size, has_budged, has_left, is_fair_approach, player }
-import ./landing { Landing, land }
+import ./landing { Landing, grams_of, land }
 import ./lick { Lick }
 import ./offer { Offer, is_as_offered, offer_for }
 import ./swoop { Swoop, ending_of, ticked }
@@ -134,7 +134,7 @@ pub fn Morning.is_flying(self) -> Bool { @swoop.ending() is none }
 pub fn Morning.is_over(self) -> Bool { @visits.size == swoops_a_morning }
 pub fn Morning.landings(self) -> List<Landing> { @visits.map(visit => visit.landing) }
 pub fn Morning.is_wary(self, ledge: Ledge) -> Bool { is_wary_after(@landings(), ledge) }
-pub fn Morning.grams(self) -> Int { @visits.sum(visit => visit.landing.grams()) }
+pub fn Morning.grams(self) -> Int { grams_of(@landings()) }
 
 // The swoop that she's on or has just finished, counting from 1.
 pub fn Morning.swoop_number(self) -> Int {

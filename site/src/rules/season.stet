@@ -2,7 +2,7 @@
 import ./bank { Foothold, Ledge, ledge_count }
 import ./feeding { bites_taken, eat_meal, eat_meal_and_taste }
 import ./flight { Controls }
-import ./landing { Landing }
+import ./landing { Landing, grams_of, most_grams_a_landing }
 import ./lick { Lick, Seam }
 import ./morning { Morning, swoops_a_morning }
 
@@ -41,12 +41,6 @@ spec fn bites_eaten(landings: [Landing], at: Foothold) -> Int {
 spec fn bites_at_dawn(past: [List<Landing>], at: Foothold) -> Int {
   yesterday = past.last() else return 12
   min(bites_at_dawn(past[..past.size - 1], at) - bites_eaten(yesterday, at) + 4, 12)
-}
-
-pub fn grams_of(landings: [Landing]) -> Int {
-  claim 0 <= result <= 68 * landings.size
-
-  landings.sum(landing => landing.grams())
 }
 
 pub fn Season.new(seams: [Seam; ledge_count], seed: Int) -> Season {
@@ -112,8 +106,8 @@ pub fn Season.scores(self) -> List<Int> {
 }
 
 pub fn Season.grams(self) -> Int {
-  proof sum_bounds(@past, landings => grams_of(landings), 0, 68 * 7)
-  @past.sum(landings => grams_of(landings)) + grams_of(@morning.landings())
+  proof sum_bounds(@past, landings => grams_of(landings), 0, most_grams_a_landing * 7)
+  @past.sum(landings => grams_of(landings)) + @morning.grams()
 }
 
 // This is none until the season is over.
@@ -154,7 +148,6 @@ pub fn Season.pass_night(edit self, seed: Int) {
   }
 
   if not @morning.is_over() or @fate() is not none { return }
-  prove grams_of(@morning.landings()) == @morning.grams()
   @past.push(@morning.landings())
   @morning = Morning(seed, @morning.lick.after_a_night())
 }
