@@ -10,6 +10,7 @@ import ./help { Help }
 import ./hud { Cue, Gauges, Tally }
 import ./keys
 import ./preferences
+import ./progress
 import ./review { Review }
 import ./rules/flock { Flock }
 import ./rules/morning { Morning }
@@ -113,7 +114,7 @@ view Title() {
       <p>"Your best morning is {best.grams} g of clay."</p>
     }
     <div class="row">
-      if game.kept is some(season) {
+      if progress.kept is some(season) {
         <button class="primary" autofocus on.click={game.continue_season()}>
           "Continue morning {season.morning_number()}"
         </button>

@@ -1,13 +1,13 @@
-// The state of the game, and the clock that moves it on.
-import storage
+// The state of the game, the steps from one screen to the next, and the clock that moves it on.
+// It also says when to save, and when the wind and the landings sound.
 import ./best
 import ./controls
 import ./preferences
+import ./progress
 import ./rules/forecast { Forecast, forecast }
 import ./rules/landing { Landing }
 import ./rules/lick { draw_seams }
 import ./rules/offer { Offer }
-import ./rules/save { Save }
 import ./rules/season { Season }
 import ./rules/swoop { tick_seconds, ticked }
 import ./seeds { Seeds }
@@ -21,11 +21,7 @@ pub type Phase = title | playing | review
 pub var phase = Phase.title
 pub var is_paused = false
 
-live saved = storage.slot<Save?>("season", none, on.outside_change: follow_other_tab())
-
-// The season that the title offers to continue, as it was saved.
-pub var kept: Season? = read_save()
-pub var season = @kept else new_season()
+pub var season = progress.kept else new_season()
 
 // Frames and ticks don't line up, so this much of a tick is carried over to the next frame.
 var spare_ticks = 0.0
@@ -66,27 +62,9 @@ pub live landing: Landing? = if @has_landed and not @awaits_verdict {
 
 fn new_season() -> Season { Season(draw_seams(Seeds.draw()), Seeds.draw()) }
 
-fn read_save() -> Season? { (try @saved.value).restored(Seeds.draw()) }
-
-// The season goes first, since a shorter one makes room for anything else that's waiting.
-fn save() {
-  @saved.set(Save(@season))
-  best.retry_save()
-  preferences.retry_save()
-}
-
-// Another tab has played on. This one goes back to the title, or its next save would undo that.
-fn follow_other_tab() {
-  @kept = read_save()
-  if @kept is none { return }
-  @phase = :title
-  @is_paused = false
-  controls.release_all()
-}
-
 fn start() {
   Speakers.wake()
-  save()
+  progress.save(@season)
   @phase = :playing
 }
 
@@ -96,10 +74,16 @@ pub fn start_over() {
 }
 
 pub fn continue_season() {
-  @season = @kept else return
+  @season = progress.kept else return
   if not @season.morning.is_over() { return start() }
   best.record(@season)
   @phase = :review
+}
+
+pub fn return_to_title() {
+  @phase = :title
+  @is_paused = false
+  controls.release_all()
 }
 
 pub fn go_on() {
@@ -107,7 +91,7 @@ pub fn go_on() {
     @phase = :review
   } else {
     @season.come_round()
-    save()
+    progress.save(@season)
   }
 }
 
@@ -156,5 +140,5 @@ fn end_swoop(ended: Landing) {
   Speakers.play(ended)
   controls.release_all()
   if @season.morning.is_over() { best.record(@season) }
-  save()
+  progress.save(@season)
 }

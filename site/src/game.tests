@@ -1,5 +1,6 @@
 import json
 import test_tabs { becomes_true, css, open_tab, wait }
+import ./rules/save { Save }
 import ./seeds { Seeds }
 import ./support/pilot { fly }
 import ./support/player {
