@@ -15,6 +15,7 @@ import ./debris
 import ./flier { Stance }
 import ./guide
 import ./plumage { species_of }
+import ./posture
 import ./sitter { Sitter }
 import ./wake
 import ./wings { Pose, pose_of }
@@ -115,14 +116,15 @@ pub fn Scene.draw(self, pen: Pen, morning: Morning, forecast: Forecast?, opening
 }
 
 // The perched birds' tails hang in front of the hollows, but behind the lumps, which have to be
-// read.
+// read. The flying birds are in front of it all.
 fn Scene.draw_lick(self, pen: Pen, camera: Camera, morning: Morning) {
   lick = morning.lick
   deposits = footholds.filter(at => lick.own_clay(at) != :red and camera.can_see(at.position()))
   birds = @back_to_front().filter(bird => bird != player or @shot is :aftermath)
-  perched = birds.count(bird => @crowd.figures[bird].has_landed)
+  perched = birds.filter(bird => @crowd.figures[bird].has_landed)
+  flying = birds.filter(bird => not @crowd.figures[bird].has_landed)
   wary_ledges = List.filled_by(ledge_count, ledge => morning.is_wary(ledge))
-  wary = birds.filter(bird => {
+  wary = perched.filter(bird => {
     bird != player and morning.flock.perches[bird] is some(perch) and wary_ledges[perch.ledge]
   })
 
@@ -133,22 +135,19 @@ fn Scene.draw_lick(self, pen: Pen, camera: Camera, morning: Morning) {
     })
   }
 
-  for bird in birds[..perched] { @draw_bird(pen, camera, bird, is_wary: wary.has(bird)) }
+  for bird in perched { @draw_perched(pen, camera, bird, wary.has(bird)) }
   for at in deposits {
     in_meters(pen, camera, at.position(), () => clay.draw_lumps(pen, lick, at))
   }
 
   for bird in wary { @draw_alarm(pen, camera, bird) }
-  for bird in birds[perched..] { @draw_bird(pen, camera, bird) }
+  for bird in flying { @draw_flying(pen, camera, bird) }
 }
 
 // As she leans over, she's in front of her neighbors.
 fn Scene.back_to_front(self) -> List<Int> {
   birds = List.filled_by(flock_size, bird => Int(bird))
-  birds.sorted_by(bird => {
-    figure = @crowd.figures[bird]
-    (not figure.has_landed, bird == player and @leaning != 0.0, -figure.position.z)
-  })
+  birds.sorted_by(bird => (bird == player and @leaning != 0.0, -@crowd.figures[bird].position.z))
 }
 
 fn Scene.hovering(self) -> Pose {
@@ -156,25 +155,23 @@ fn Scene.hovering(self) -> Pose {
   Pose { ..pose, roll: 0.14 * (@clock * 0.9).sin(), beat: 0.15 + 0.3 * (@clock * 4.0).sin() }
 }
 
-fn Scene.draw_bird(self, pen: Pen, camera: Camera, bird: Bird, is_wary: Bool = false) {
+fn Scene.draw_flying(self, pen: Pen, camera: Camera, bird: Bird) {
+  figure = @crowd.figures[bird]
+  if camera.can_see(figure.position) { draw_flier(pen, camera, bird, figure.pose(bird, @clock)) }
+}
+
+fn Scene.draw_perched(self, pen: Pen, camera: Camera, bird: Bird, is_wary: Bool) {
   figure = @crowd.figures[bird]
   if not camera.can_see(figure.position) { return }
-  if not figure.has_landed {
-    return draw_flier(pen, camera, bird, figure.pose(bird, @clock))
+  held = if bird == player {
+    posture.of_player(@clock, figure.velocity.x, @leaning)
+  } else {
+    posture.of_neighbor(bird, @clock, figure.velocity.x, is_wary)
   }
 
-  // She turns round now and then, pecks in bursts unless she's wary, and waddles as she steps
-  // along.
-  own_clock = @clock + F64(bird) * 12.9
-  leaning = if bird == player { @leaning } else { 0.0 }
-  way = if leaning == 0.0 { (own_clock * 0.3).sin() } else { leaning }
-  facing = if way < 0.0 { -1.0 } else { 1.0 }
-  appetite = if bird == player { 1.0 } else { (2.0 * (own_clock * 0.8).sin()).clamp(0.0, 1.0) }
-  peck = if is_wary { 0.0 } else { appetite * (0.45 + 0.3 * (own_clock * 9.0).sin()) }
-  lean = figure.velocity.x * (0.12 + 0.06 * (own_clock * 25.0).sin()) - 0.15 * facing * peck
   in_meters(pen, camera, figure.position, () => {
     if is_wary { @sitter.draw_raised_wings(pen, species_of(bird)) }
-    @sitter.draw(pen, species_of(bird), facing, lean - 0.7 * leaning, peck)
+    @sitter.draw(pen, species_of(bird), held)
   })
 }
 

@@ -2,6 +2,7 @@
 import browser
 import ./brush { Pen, oval }
 import ./plumage { Species }
+import ./posture { Posture }
 
 // Her outlines are in centimeters from her feet, with y pointing up, and she faces right.
 pub type Sitter {
@@ -52,11 +53,11 @@ pub fn Sitter.draw_alarm(self, pen: Pen, pixels_a_meter: F64) {
   pen.fill(@alarm)
 }
 
-// The pen is in meters from her foothold. She faces left if `facing` is -1. `lean` tips her whole
-// body to the left, and `peck` bows her head, both in radians.
-pub fn Sitter.draw(self, pen: Pen, species: Species, facing: F64, lean: F64, peck: F64) {
+// The pen is in meters from her foothold.
+pub fn Sitter.draw(self, pen: Pen, species: Species, posture: Posture) {
+  Posture { facing, tilt, peck } = posture
   pen.translate(0, -0.24)
-  pen.rotate(lean)
+  pen.rotate(tilt)
   pen.scale(0.012 * facing, 0.012)
   pen.fill_style = "rgb(40 12 8 / 0.25)"
   oval(pen, 7.0 * facing, 25.0, 17.0, 28.0)
