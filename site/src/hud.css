@@ -61,7 +61,8 @@ dd { margin: 0; font-size: clamp(0.95rem, 3vmin, 1.25rem); font-weight: 700; lin
   .cue { bottom: calc(var(--edge) + 5rem); max-width: calc(100% - 2 * var(--edge)) }
 }
 
-/* On a short screen the cue is small, so that it doesn't hide her. Over the pads, it takes one line. */
+/* On a short screen the cue is small, so that it doesn't hide her. Over the pads, it takes one line.
+   This height is small_cue_height in scene/camera.stet. */
 @media (max-height: 34rem) {
   .cue { padding-block: 0.2rem; font-size: 0.8rem; line-height: 1.25 }
   .cue strong { font-size: inherit }

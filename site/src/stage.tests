@@ -44,8 +44,12 @@ fn camera_at(tab: BrowserTab, eye: Vector) -> Camera {
 
 fn camera_behind(tab: BrowserTab, flight: Flight) -> Camera { camera_at(tab, eye_behind(flight)) }
 
-// Once she has landed, the camera settles 8.5 m in front of her. This measures from her foothold.
-fn close_up(tab: BrowserTab) -> Camera { camera_at(tab, Vector { z: -8.5 }) }
+// Once she has landed, the camera should settle this many meters from her. The tests keep their own
+// figure, so that they notice a change to the camera's.
+const close_up_meters = 8.5
+
+// This measures from her foothold.
+fn close_up(tab: BrowserTab) -> Camera { camera_at(tab, Vector { z: -close_up_meters }) }
 
 fn color_of(tab: BrowserTab, camera: Camera, place: Vector) -> Color {
   stage_color(tab, camera.project(place))
@@ -213,5 +217,26 @@ test "at 740 by 360, the ledges are drawn enlarged from her very start" {
   camera = camera_behind(tab, start).aiming_from(start.distance())
   for seam in footholds.filter(at => uneaten.own_clay(at) == :white) {
     expect color_of(tab, camera, seam.position() + Vector { y: lump_height }) == white_clay
+  }
+}
+
+test "the camera and the style sheets agree on the heights at which a screen is short" {
+  set_time_limit(120s)
+  tab = take_wing()
+  start = set_out(0, :right).flight()
+  for height in [544, 545] {
+    tab.resize(740, height)
+    camera = camera_behind(tab, start)
+    has_small_cue = tab.bounding_box(css(".cue")).height < 50.0
+    expect has_small_cue == (height == 544)
+    expect has_small_cue == (camera.aiming_from(start.distance()) != camera)
+  }
+
+  await_verdict(tab)
+  for height in [640, 641] {
+    tab.resize(740, height)
+    has_side_card = tab.bounding_box(css(".verdict")).x > 740.0 / 2.0
+    expect has_side_card == (height == 640)
+    expect has_side_card == (close_up(tab).clear_of_the_card(1.0) != close_up(tab))
   }
 }

@@ -17,7 +17,8 @@ dt { color: inherit; font-size: 0.75rem; opacity: 0.8 }
 dd { margin: 0; font-weight: 700 }
 svg { display: block; width: 100% }
 
-/* On a short screen the card moves aside, so that it doesn't hide her. */
+/* On a short screen the card moves aside, so that it doesn't hide her.
+   This height and width are side_card_height and side_card_width in scene/camera.stet. */
 @media (max-height: 40rem) and (orientation: landscape) {
   .verdict { width: 19rem; margin-right: var(--edge) }
 }

@@ -2,8 +2,15 @@
 import ../rules/flight { Flight }
 import ../rules/vector { Vector }
 
-// In CSS pixels, with its margin, as verdict.css has it on a short screen.
-const card_width = 312.0
+// These follow the style sheets, in CSS pixels at 16 to the rem. Up to the first height, hud.css
+// makes the cue small. Up to the second, verdict.css moves the card aside, where it takes that
+// width with its margin.
+const small_cue_height = 34.0 * 16.0
+const side_card_height = 40.0 * 16.0
+const side_card_width = 19.5 * 16.0
+
+// How far the eye is from her when she's at rest, in meters.
+const close_up_distance = 8.5
 
 // The ledges are enlarged from the middle of the bottom left one, so that they grow away from her
 // and from the gauges.
@@ -26,8 +33,10 @@ pub data Camera {
 // faster she goes, the higher she can climb, so the further back it has to be to show her goal.
 pub fn eye_behind(flight: Flight) -> Vector {
   above = 0.1 + (0.9 + 0.14 * flight.speed) * (flight.distance() / 7.0).clamp(0.0, 1.0)
-  flight.position + Vector { y: above, z: -8.5 - 0.35 * flight.speed }
+  flight.position + Vector { y: above, z: -close_up_distance - 0.35 * flight.speed }
 }
+
+pub fn eye_close_to(place: Vector) -> Vector { place + Vector { z: -close_up_distance } }
 
 pub fn Camera.horizon(self) -> F64 { @height * 0.4 + @shift.y }
 
@@ -51,11 +60,14 @@ pub fn Camera.can_see(self, place: Vector) -> Bool {
   place.z > @eye.z + 2.0 and -margin < at.x < @width + margin and -margin < at.y < @height + margin
 }
 
+// Whether the canvas is wider than it's tall, and no taller than that.
+fn Camera.is_wide_within(self, tallest: F64) -> Bool { @height < @width and @height <= tallest }
+
 // On a phone that's on its side, the ledges would be too small to aim at from afar. So the eye
 // backs away from them with a longer lens, which enlarges them while she keeps her size and her
 // place. She's `distance` meters from the cliff.
 pub fn Camera.aiming_from(self, distance: F64) -> Camera {
-  if @height > 544.0 or @height >= @width { return self }
+  if not @is_wide_within(small_cue_height) { return self }
   zoom = 1.0 + distance / 25.0
   retreat = (zoom - 1.0) * (1.0 + distance / @eye.z)
   backed = Camera { ..self, eye: @eye + (@eye - foot_of_the_lick) * retreat, zoom }
@@ -65,8 +77,8 @@ pub fn Camera.aiming_from(self, distance: F64) -> Camera {
 // On a short screen the card lies to her right, and would hide her leaning. This goes a `share` of
 // the way to having a meter clear on that side.
 pub fn Camera.clear_of_the_card(self, share: F64) -> Camera {
-  if @height > 640.0 or @height >= @width { return self }
-  clearance = (@width / 2.0 - card_width) / @scale_at(0.0)
+  if not @is_wide_within(side_card_height) { return self }
+  clearance = (@width / 2.0 - side_card_width) / @scale_at(0.0)
   Camera { ..self, eye: @eye + Vector { x: share * max(1.0 - clearance, 0.0) } }
 }
 

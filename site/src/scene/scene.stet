@@ -8,7 +8,7 @@ import ../rules/morning { Morning, swoops_a_morning }
 import ../rules/vector { Vector }
 import ./backdrop { Backdrop }
 import ./brush { Pen, in_meters }
-import ./camera { Camera, eye_behind }
+import ./camera { Camera, eye_behind, eye_close_to }
 import ./clay
 import ./crowd { Crowd }
 import ./debris
@@ -87,10 +87,10 @@ fn Scene.side_to_lean(self, morning: Morning) -> F64 {
   if has_arrived { F64(taste.from.step - held.step) } else { 0.0 }
 }
 
-// The camera leans in to watch her eat, or stands back to take in what went wrong.
+// The camera closes in to watch her eat, or stands back to take in what went wrong.
 fn eye_afterward(morning: Morning) -> Vector {
   foothold = morning.flock.perches[player] else return Vector { y: 12.0, z: -38.0 }
-  foothold.position() + Vector { z: -8.5 }
+  eye_close_to(foothold.position())
 }
 
 pub fn Scene.draw(self, pen: Pen, morning: Morning, forecast: Forecast?, opening: Foothold?) {
