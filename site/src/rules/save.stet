@@ -13,23 +13,24 @@ import ./swoop { Swoop, ending_of }
 must only panic explicitly
 
 // A tick's controls as one digit, which is three times the bank's number, plus the wings'.
-pub type Move = Int where 0 <= it < 9
+pub type Digit = Int where 0 <= it < 9
 
-// A path would take a hundred times the room of the moves that it can be flown again from.
-pub data SavedSwoop { side: Side, moves: List<Move>, landing: Landing }
+// A path would take a hundred times the room of the steering that it can be flown again from.
+pub data SavedSwoop { side: Side, steering: List<Digit>, landing: Landing }
+SavedSwoop is Json { steering as "moves" }
 
 // `swoops` are those of this morning that have ended, and `side` is where one in flight began.
 pub data Save { lick: Lick, past: List<List<Landing>>, swoops: List<SavedSwoop>, side: Side? }
 pub Save is Json
 
-fn move_of(controls: Controls) -> Move {
+fn digit_of(controls: Controls) -> Digit {
   claim controls_of(result) == controls
 
   3 * Int(controls.bank) + Int(controls.wings)
 }
 
-fn controls_of(move: Move) -> Controls {
-  Controls { bank: Bank.all[move / 3], wings: Wings.all[move % 3] }
+fn controls_of(digit: Digit) -> Controls {
+  Controls { bank: Bank.all[digit / 3], wings: Wings.all[digit % 3] }
 }
 
 fn side_of(path: [Flight]) -> Side {
@@ -45,7 +46,7 @@ pub fn Save.new(season: Season) -> Save {
     past: season.past,
     swoops: morning.visits.map(visit => SavedSwoop {
       side: side_of(visit.path),
-      moves: visit.steering.map(move_of),
+      steering: visit.steering.map(digit_of),
       landing: visit.landing,
     }),
     side: if morning.is_flying() { side_of(morning.swoop.path) } else { none },
@@ -71,14 +72,14 @@ pub fn Save.restored(self, seed: Int) -> Season? {
   Season.resume(@past, Morning.resume(seed, @lick, ended, @side))
 }
 
-// This is none unless the last of its moves brings her to its landing.
+// This is none unless its last tick of steering brings her to its landing.
 fn SavedSwoop.flown_again(self, done: Int) -> Swoop? {
   claim if result is some(flown) { flown.ending() is not none }
 
   var swoop = set_out(done, @side)
-  for move in @moves {
+  for digit in @steering {
     if swoop.ending() is not none { return none }
-    swoop.tick(controls_of(move))
+    swoop.tick(controls_of(digit))
   }
 
   if is_possible(@landing) and could_end_in(swoop.flight(), @landing) { swoop } else { none }

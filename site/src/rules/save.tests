@@ -1,6 +1,6 @@
 import ../support/pilot { Plan, fly }
 import ../support/setups {
-  after_a_barge, after_barges, eat_at_least, moves_of, save_from_before_tastes, uneaten,
+  after_a_barge, after_barges, digits_of, eat_at_least, save_from_before_tastes, uneaten,
   usual_seams,
 }
 import ./bank { Foothold }
@@ -80,8 +80,8 @@ test "a save whose parts don't agree is impossible" {
   expect is_refused(save, it => it.past[0][0].contact = none)
   expect is_refused(save, it => it.swoops[0].landing.bumped = 7)
   expect is_refused(save, it => it.swoops[0].landing.was_wary = true)
-  expect is_refused(save, it => it.swoops[0].moves.truncate(50))
-  expect is_refused(save, it => it.swoops[0].moves.push(0))
+  expect is_refused(save, it => it.swoops[0].steering.truncate(50))
+  expect is_refused(save, it => it.swoops[0].steering.push(0))
   expect is_refused(save, it => it.swoops = List.filled(8, save.swoops[0]))
 }
 
@@ -121,8 +121,8 @@ test "a season can be won with a reload after every swoop and every night" {
 pub fn after_a_first_taste() -> Season {
   var season = read(save_from_before_tastes()) else panic("it's refused")
   while not season.morning.flock.is_free(Foothold { ledge: 0, step: 3 }) { season.tick_flock() }
-  for move in moves_of([(4, 120), (0, 78), (3, 140), (5, 191)]) {
-    _ = season.tick_player(controls_of(move))
+  for digit in digits_of([(4, 120), (0, 78), (3, 140), (5, 191)]) {
+    _ = season.tick_player(controls_of(digit))
   }
 
   season

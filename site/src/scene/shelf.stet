@@ -10,7 +10,7 @@ const half_length = 2.95
 
 pub fn middle_of(ledge: Ledge) -> Vector { Foothold { ledge, step: ledge_length / 2 }.position() }
 
-// The heights of a shelf's edges at one place along it, from the roof of its hollow down.
+// The heights of a shelf's edges at one place along it, from the roof of its recess down.
 data Section { x: F64, roof: F64, back: F64, brink: F64, foot: F64 }
 
 fn section_at(ledge: Ledge, x: F64) -> Section {
@@ -28,7 +28,7 @@ fn section_at(ledge: Ledge, x: F64) -> Section {
 pub fn paint(pen: Pen, ledge: Ledge) {
   sections = List.filled_by(91, i => section_at(ledge, half_length * (F64(i) / 45.0 - 1.0)))
 
-  // Generations of beaks have dug a hollow behind it.
+  // Generations of beaks have dug a recess behind it.
   pen.fill_style = "rgb(60 20 14 / 0.1)"
   for depth in [1.15, 1.05, 0.95, 0.82, 0.65] {
     fill_between(pen, sections, at => at.back + depth * (at.roof - at.back), at => at.brink)

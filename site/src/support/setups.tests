@@ -6,7 +6,7 @@ import ../rules/judging { Contact }
 import ../rules/landing { Landing, Outcome }
 import ../rules/lick { Lick, Seam }
 import ../rules/morning { Morning }
-import ../rules/save { Move }
+import ../rules/save { Digit }
 import ../rules/season { Season }
 import ../rules/swoop { Swoop }
 import ../rules/vector { Vector }
@@ -125,20 +125,20 @@ pub fn after_a_barge() -> Season {
   season
 }
 
-pub fn moves_of(runs: [(Move, Int)]) -> List<Move> {
-  runs.flat_map(((move, ticks)) => List.filled(ticks, move))
+pub fn digits_of(runs: [(Digit, Int)]) -> List<Digit> {
+  runs.flat_map(((digit, ticks)) => List.filled(ticks, digit))
 }
 
 // The game wrote this before she could lean, after a perfect landing beside the first ledge's white
 // clay.
 pub fn save_from_before_tastes() -> Text {
-  moves = moves_of([(4, 120), (0, 90), (3, 142), (5, 195)]).map(move => "{move}").join(",")
+  digits = digits_of([(4, 120), (0, 90), (3, 142), (5, 195)]).map(digit => "{digit}").join(",")
   `{"lick":{"veins":[{"seam":2,"left":0,"middle":12,"right":12},`
     + `{"seam":3,"left":12,"middle":12,"right":12},{"seam":4,"left":12,"middle":12,"right":12},`
     + `{"seam":5,"left":12,"middle":12,"right":12},{"seam":1,"left":12,"middle":12,"right":12},`
     + `{"seam":2,"left":12,"middle":12,"right":12},{"seam":3,"left":12,"middle":12,"right":12},`
     + `{"seam":4,"left":12,"middle":12,"right":12}]},"past":[],"swoops":[{"side":"right","moves":[`
-    + moves
+    + digits
     + `],"landing":{"outcome":"perfect","contact":{"speed":20,"angle":11},`
     + `"foothold":{"ledge":0,"step":1},"bumped":0,"flown":0,"was_wary":false,`
     + `"meal":{"clay":"ochre","clay_bites":12,"earth_bites":0}}}],"side":"right"}`
