@@ -1,3 +1,4 @@
+// The page: its screens, the title, and the tools in the corner.
 import icons { Icon }
 import notices { Notices }
 import widgets/dialog

@@ -1,17 +1,36 @@
 import json
 import test_tabs { BrowserTab, css, open_tab, role, wait }
+import ./rules/lick { Lick, Seam }
+import ./rules/morning { Side }
 import ./rules/save { Save }
 import ./scene/camera { Point }
 import ./seeds { Seeds }
 import ./support/player {
-  after_four_barges, at_the_top_left_seam, await_verdict, flare_at, full_top_left_ledge, hold,
-  open_with, splash, take_aim, take_wing, unsaved, with_the_longest_card,
+  after_four_barges, at_the_top_left_seam, await_verdict, continue_from, flare_at,
+  full_top_left_ledge, hold, open_with, splash, take_aim, take_wing, unsaved, with_the_longest_card,
 }
 import ./support/screen { is_on_screen, phones, scarlet, stage_color }
 import ./support/seating { ChosenSeeds }
 import ./support/setups { after_a_barge }
 
 with test_tabs, Seeds = ChosenSeeds {}
+
+test "README.md's first swoop gets her a meal, from either side and whichever seams are drawn" {
+  set_time_limit(120s)
+  (side, seam) = (each(Side.all), each(Seam(1), Seam(5)))
+  tab = continue_from(Save { lick: Lick([seam; 8]), past: [], swoops: [], side })
+  expect tab.is_visible("No foothold there")
+  while tab.texts(css(".cue span")) == ["No foothold there"] {
+    hold(tab, "down", 100ms)
+    wait(400ms)
+  }
+
+  flare_at(tab, "Flare now!")
+  expect tab.texts(css(".verdict h2")) is ["Perfect" | "Gentle" | "Squeezed in"]
+  expect tab.has_text(css(".verdict strong"), "+")
+  tab.click("Come round again")
+  expect tab.is_visible("2 of 7")
+}
 
 test "a swoop starts in sight of red clay under a blue sky" {
   tab = open_tab("/")

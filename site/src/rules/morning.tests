@@ -45,6 +45,20 @@ test "the bank holds 38 neighbors on the first swoop, and two more on each after
   expect crowds == [38, 40, 42, 44, 46, 48, 50]
 }
 
+test "while she's perched she fills a place in the crowd, and no two neighbors make for one foothold" {
+  var season = Season(usual_seams, 1), counts = List<Int>()
+  fly(edit season, :barge(Foothold { ledge: 5, step: 2 }))
+  for _ in 0..7200 {
+    season.tick_flock()
+    counts.push(season.morning.flock.perched_count())
+    wanted = season.morning.flock.approaches.filter_map(approach => approach?.foothold)
+    expect Set.of(wanted).size == wanted.size
+  }
+
+  // By the second minute, a neighbor has left and not been replaced.
+  expect counts[3600..].max() == 38
+}
+
 test "after a crash the bank stays empty for four seconds, and then fills again" {
   var season = Season(usual_seams, 2)
   expect fly(edit season, :crash, is_bustling: true).outcome == :crashed

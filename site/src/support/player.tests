@@ -21,7 +21,7 @@ pub fn open_with(save: Str) -> BrowserTab {
   tab
 }
 
-fn continue_from(save: Save) -> BrowserTab {
+pub fn continue_from(save: Save) -> BrowserTab {
   tab = open_with(json.encode(save))
   tab.click("Continue morning {save.past.size + 1}")
   tab
